@@ -1,0 +1,174 @@
+// Totals of what was ordered and what was packed, at any level.
+//
+// Ordered and packed garments are first compared in cells, each of which is one color and size at
+// one destination. A total adds up its cells' shortages and surpluses separately.
+import ./garments { Garment, Pile }
+
+// Garments that are ordered, or packed, for one destination as one assortment.
+pub data Lot { destination: Text, assortment: Text, pile: Pile }
+
+// There's an assortment only at a level that tells assortments apart.
+pub data Cell { destination: Text, assortment: Text?, garment: Garment }
+
+// How a level treats destinations, assortments, colors or sizes: it adds them all together, has a
+// total for each, or looks at only one.
+pub type Split = together | apart | only(Text)
+
+pub data Level {
+  destination: Split = :together,
+  assortment: Split = :together,
+  color: Split = :together,
+  size: Split = :together,
+}
+
+// What one total covers. A none stands for all.
+pub data Scope {
+  destination: Text? = none,
+  assortment: Text? = none,
+  color: Text? = none,
+  size: Text? = none,
+}
+
+pub data Total { ordered: Int = 0, packed: Int = 0, short: Int = 0, over: Int = 0 }
+
+data Count { ordered: Int = 0, packed: Int = 0 }
+
+fn Split.admits(self, name: Text?) -> Bool {
+  if self is :only(wanted) { name == wanted } else { true }
+}
+
+fn Split.keep(self, take name: Text?) -> Text? {
+  if self is :together { none } else { name }
+}
+
+pub fn Level.cell(self, lot: Lot, garment: Garment) -> Cell {
+  Cell { destination: lot.destination, assortment: @assortment.keep(lot.assortment), garment }
+}
+
+// Returns the total that a cell counts toward, or none if this level leaves the cell out.
+pub fn Level.scope_of(self, cell: Cell) -> Scope? {
+  is_admitted = @destination.admits(cell.destination)
+    and @assortment.admits(cell.assortment)
+    and @color.admits(cell.garment.color)
+    and @size.admits(cell.garment.size)
+  if not is_admitted { return none }
+
+  Scope {
+    destination: @destination.keep(cell.destination),
+    assortment: @assortment.keep(cell.assortment),
+    color: @color.keep(cell.garment.color),
+    size: @size.keep(cell.garment.size),
+  }
+}
+
+// A garment counts only in the cell of its own color, size and destination.
+spec fn share_of(cell: Cell, level: Level, lot: Lot) -> Int {
+  is_same_assortment = if level.assortment is :together {
+    cell.assortment is none
+  } else {
+    cell.assortment == lot.assortment
+  }
+
+  if lot.destination == cell.destination and is_same_assortment {
+    lot.pile.count(cell.garment)
+  } else {
+    0
+  }
+}
+
+spec fn garments_in(cell: Cell, level: Level, lots: [Lot]) -> Int {
+  lots.sum(lot => share_of(cell, level, lot))
+}
+
+fn Level.add_lot(self, edit cells: Map<Cell, Int>, lot: Lot) {
+  claim every cell: Cell {
+    (cells.get(cell) else 0) == ((old cells).get(cell) else 0) + share_of(cell, self, lot)
+  }
+
+  for garment, count in lot.pile.counts {
+    invariant every cell: Cell {
+      added = if _rest.has(cell.garment) { 0 } else { share_of(cell, self, lot) }
+      (cells.get(cell) else 0) == ((old cells).get(cell) else 0) + added
+    }
+
+    cells.get_or_insert(@cell(lot, garment), 0) += count
+  }
+}
+
+fn Level.by_cell(self, lots: [Lot]) -> Map<Cell, Int> {
+  claim every cell: Cell { (result.get(cell) else 0) == garments_in(cell, self, lots) }
+
+  var cells = Map<Cell, Int>()
+  for lot in lots { @add_lot(edit cells, lot) }
+  cells
+}
+
+fn side_by_side(ordered: Map<Cell, Int>, packed: Map<Cell, Int>) -> Map<Cell, Count> {
+  claim every cell: Cell {
+    count = result.get(cell) else Count {}
+    count.ordered == (ordered.get(cell) else 0) and count.packed == (packed.get(cell) else 0)
+  }
+
+  var counts = Map<Cell, Count>()
+  for cell, count in ordered {
+    invariant every other: Cell {
+      so_far = counts.get(other) else Count {}
+      so_far.packed == 0
+        and so_far.ordered == if _rest.has(other) { 0 } else { ordered.get(other) else 0 }
+    }
+
+    counts[cell] = Count { ordered: count }
+  }
+
+  for cell, count in packed {
+    invariant every other: Cell {
+      so_far = counts.get(other) else Count {}
+      so_far.ordered == (ordered.get(other) else 0)
+        and so_far.packed == if _rest.has(other) { 0 } else { packed.get(other) else 0 }
+    }
+
+    counts.get_or_insert(cell, Count {}).packed = count
+  }
+
+  counts
+}
+
+spec fn sum_in(scope: Scope, level: Level, counts: Map<Cell, Count>, f: fn(Count) -> Int) -> Int {
+  counts.entry_list()
+    .sum(entry => if level.scope_of(entry.key) == scope { f(entry.value) } else { 0 })
+}
+
+fn Level.add_up(self, counts: Map<Cell, Count>) -> Map<Scope, Total> {
+  claim every scope: Scope {
+    total = result.get(scope) else Total {}
+    total.ordered == sum_in(scope, self, counts, count => count.ordered)
+      and total.packed == sum_in(scope, self, counts, count => count.packed)
+      and total.short == sum_in(scope, self, counts, count => max(count.ordered - count.packed, 0))
+      and total.over == sum_in(scope, self, counts, count => max(count.packed - count.ordered, 0))
+  }
+
+  var totals = Map<Scope, Total>()
+  for entry in counts.entry_list() {
+    scope = @scope_of(entry.key) else continue
+    count = entry.value
+    edit total = totals.get_or_insert(scope, Total {})
+    total.ordered += count.ordered
+    total.packed += count.packed
+    total.short += max(count.ordered - count.packed, 0)
+    total.over += max(count.packed - count.ordered, 0)
+  }
+
+  totals
+}
+
+pub fn Level.totals(self, ordered: [Lot], packed: [Lot]) -> Map<Scope, Total> {
+  // Whatever else was packed, a size's whole shortage shows in the total that covers it.
+  claim every cell: Cell {
+    missing = garments_in(cell, self, ordered) - garments_in(cell, self, packed)
+    if missing > 0 and @scope_of(cell) is some(scope) {
+      result.get(scope) is some(total) and total.short >= missing
+    }
+  }
+
+  @add_up(side_by_side(@by_cell(ordered), @by_cell(packed)))
+}

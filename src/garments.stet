@@ -60,6 +60,15 @@ pub fn Pile.add_all(edit self, other: Pile) {
   for garment, count in other.counts { @add(garment, count) }
 }
 
+pub fn Pile.times(self, factor: Int) -> Pile {
+  require factor >= 0
+  claim every garment: Garment { result.count(garment) == @count(garment) * factor }
+
+  var pile = Pile()
+  for garment, count in @counts { pile.add(garment, count * factor) }
+  pile
+}
+
 // Returns the garments that this pile has and `other` lacks.
 pub fn Pile.beyond(self, other: Pile) -> Pile {
   claim every garment: Garment {

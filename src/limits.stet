@@ -2,7 +2,7 @@
 import ./garments { Quantity, parse_quantity }
 import ./totals { Level, Lot, Scope, Total }
 
-type Hundredths = Decimal(2)
+pub type Hundredths = Decimal(2)
 pub type Percent = Hundredths where 0 <= it <= 100
 
 pub type Allowance = garments(Quantity) | percent(Percent)

@@ -1,0 +1,66 @@
+import ./samples { navy }
+
+const start = """
+  sizes S M L
+  assortment MIX Navy S=1 M=2 L=1
+  ship Leeds MIX=10
+  limit short=5%
+  """
+
+test "reads an order, with comments, quotes and names in any case" {
+  order = parse("""
+    \u{feff}# Spring polos
+    sizes S M L
+
+    assortment Mix Navy S=1 m=2  # a fixed mix
+    assortment DUO NAVY L=3 "Off White" L=3
+    ship "New York" MIX=10 duo=2
+    limit destination color size=l short=2.5% over=4
+    limit short=9
+    full-cartons-only
+    """)
+  expect order.colors.all == ["Navy", "Off White"]
+  expect order.mixes["DUO"].total() == 6
+  expect order.lots()[0] == Line { destination: "New York", assortment: "Mix" }.lot(navy([10, 20]))
+  expect order.is_full_cartons_only
+
+  level = Level { destination: :apart, color: :apart, size: :only("L") }
+  expect order.limits == [
+    Limit { level, side: :short, allowance: :percent(2.5) },
+    Limit { level, side: :over, allowance: :garments(4) },
+    Limit { level: Level {}, side: :short, allowance: :garments(9) },
+  ]
+}
+
+test "a mistake is refused with its line" {
+  (line, message) = each(
+    ("sizes s", "the size S is listed twice"),
+    ("sizes \"\"", "a name is blank"),
+    ("sizes \"X\u{1b}L\"", "a name has a control character in it"),
+    ("ship L'Aquila MIX=1", "a quote isn't closed"),
+    ("assortment mix Navy S=1", "the assortment MIX is defined twice"),
+    ("assortment B S=1", "expected a color before S=1"),
+    ("assortment B Navy S=1 M 2", "expected SIZE=COUNT after the color \"M\""),
+    ("assortment B Navy S=1 S=2", "Navy S is listed twice"),
+    ("assortment B Navy XL=1", "no earlier line has the size \"XL\""),
+    ("assortment B Navy S=0", "the assortment B is empty"),
+    ("assortment B Navy S=1000000000 M=1", "that makes more than 1,000,000,000 garments"),
+    ("ship Oslo", "expected a destination, and then ASSORTMENT=CARTONS"),
+    ("ship New York MIX=1", "expected ASSORTMENT=CARTONS, but found \"York\""),
+    ("ship leeds MIX=1", "MIX is ordered twice for Leeds"),
+    ("ship Oslo MIX=-1", "\"-1\" isn't a whole number from 0 to 1,000,000,000"),
+    ("ship Oslo MIX=250000000", "that makes more than 1,000,000,000 garments"),
+    ("limit size", "a limit needs short= or over="),
+    ("limit size=S size=M short=1", "size is given twice"),
+    ("limit color=Red short=1", "no earlier line has the color \"Red\""),
+  )
+  expect parse("{start}\n{line}") fails InputError { message, line: 5 }
+}
+
+test "an order needs cartons, and a limit on every shortage" {
+  expect parse("") fails InputError { message: "no cartons are ordered", .. }
+  expect parse(start.replace("short=5%", each("over=5%", "size=M short=5%"))) fails InputError {
+    message: "no limit on shortages covers Navy S for Leeds",
+    ..,
+  }
+}

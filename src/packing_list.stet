@@ -1,0 +1,141 @@
+// The factory's packing list, which is a CSV file with a column for each size.
+import csv
+import unicode
+import ./garments { Garment, Pile, Quantity }
+import ./input { InputError, Names, check_garment_total, invalid, read_quantity }
+import ./order { Order }
+
+// This keeps a slip in a range, such as 1-2000000000, from using up the memory.
+const max_cartons = 1_000_000
+
+// `label` is the assortment that's marked on the carton, if the packing list gives it.
+pub data Carton { number: Int, destination: Text, label: Text?, contents: Pile }
+
+data Columns { carton: Int, destination: Int, assortment: Int?, color: Int, sizes: Map<Text, Int> }
+
+// The names start as the order's, so that its spellings are used. Others are faults for the audit
+// to report, and not mistakes in the file.
+type Reader {
+  columns: Columns,
+  destinations: Names,
+  assortments: Names,
+  colors: Names,
+  cartons: Map<Int, Carton> = Map(),
+  garments: Quantity = 0,
+}
+
+// Returns the cartons in the order of their numbers.
+pub fn parse(text: Str, order: Order) -> List<Carton> {
+  read_rows(text, order) catch csv.ParseError(e) {
+    fail InputError { message: "{e.kind.message()}", line: e.line }
+  }
+}
+
+fn read_rows(text: Str, order: Order) -> List<Carton> {
+  var rows = csv.named_reader(text, csv.guess_separator(text))
+  rows.rename_columns(name => unicode.name_key(csv.unescape_formula(name)))
+  var reader = Reader {
+    columns: find_columns(rows.names, order),
+    destinations: order.destinations,
+    assortments: order.assortments,
+    colors: order.colors,
+  }
+
+  while rows.next() {
+    cells = rows.row.map(cell => copy unicode.trim(csv.unescape_formula(cell)))
+    if cells.all(cell => cell.is_empty()) { continue }
+    reader.read_row(rows.names, cells) catch e { fail InputError { ..e, line: rows.line } }
+  }
+
+  reader.cartons.values().sorted_by(carton => carton.number)
+}
+
+fn find_columns(headings: [Text], order: Order) -> Columns {
+  var sizes = Map<Text, Int>()
+  for at, heading in headings {
+    if heading is "carton" | "destination" | "assortment" | "color" | "" { continue }
+    size = order.sizes.find(heading)
+      else fail invalid("the column \"{heading}\" isn't one of the order's sizes")
+    sizes[size] = at
+  }
+
+  Columns {
+    carton: required_column(headings, "carton"),
+    destination: required_column(headings, "destination"),
+    assortment: headings.find("assortment"),
+    color: required_column(headings, "color"),
+    sizes,
+  }
+}
+
+fn required_column(headings: [Text], name: Str) -> Int {
+  headings.find(name) else fail invalid("there's no {name} column")
+}
+
+// Spreadsheets add empty columns, but garments in one would go uncounted.
+fn check_headings(headings: [Text], cells: [Text]) {
+  for at, cell in cells {
+    if headings[at].is_empty() and not cell.is_empty() {
+      fail invalid("\"{cell}\" is in a column with no heading")
+    }
+  }
+}
+
+fn Reader.read_row(edit self, headings: [Text], cells: [Text]) {
+  check_headings(headings, cells)
+  (first, last) = read_numbers(cells[@columns.carton])
+  destination = @destinations.add(cells[@columns.destination])
+  color = @colors.add(cells[@columns.color])
+  var label: Text? = none, pile = Pile()
+  if @columns.assortment is some(at) and not cells[at].is_empty() {
+    label = @assortments.add(cells[at])
+  }
+
+  for size, at in @columns.sizes {
+    if not cells[at].is_empty() { pile.add(Garment { color, size }, read_quantity(cells[at])) }
+  }
+
+  for number in first..=last {
+    @garments = check_garment_total(@garments + pile.total())
+    @add(Carton { number, destination, label, contents: pile }, color)
+  }
+}
+
+// A carton of several colors has a row for each.
+fn Reader.add(edit self, take row: Carton, color: Str) {
+  if edit @cartons.get(row.number) is some(carton) {
+    if carton.destination != row.destination or carton.label != row.label {
+      fail invalid("carton {row.number} already has another destination or assortment")
+    }
+
+    if carton.contents.counts.any((garment, _) => garment.color == color) {
+      fail invalid("carton {row.number} already has a row for {color}")
+    }
+
+    return carton.contents.add_all(row.contents)
+  }
+
+  if @cartons.size == max_cartons {
+    fail invalid("that makes more than {max_cartons.with_commas()} cartons")
+  }
+
+  @cartons[row.number] = row
+}
+
+// Reads "7" or "7-12".
+fn read_numbers(cell: Str) -> (Int, Int) {
+  (from, to) = cell.cut('-')
+  if parse_number(from) is some(first)
+      and parse_number(to else from) is some(last)
+      and first <= last {
+    return (first, last)
+  }
+
+  fail invalid("expected a carton's number or a range such as 7-12, but found \"{cell}\"")
+}
+
+// A shipping container code (SSCC) has 18 digits, and that leaves room to number new cartons.
+fn parse_number(text: Str) -> Int? {
+  digits = text.trim()
+  if digits.size > 18 { none } else { Int(try digits.parse_digits(10)) }
+}

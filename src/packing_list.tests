@@ -1,0 +1,52 @@
+import ./samples { heading, navy, polos }
+
+test "reads ranges, and cartons of several colors, in the order of their numbers" {
+  text = """
+    {heading}
+    9,Oslo,,Navy,1,,
+    9,Oslo,,Red,,2,0
+    ,,,,,,
+    1-2, leeds ,mix,NAVY,1,2,1
+    """
+  cartons = parse(text, polos())
+  expect cartons.map(carton => carton.number) == [1, 2, 9]
+  expect cartons[1]
+    == Carton { number: 2, destination: "Leeds", label: "MIX", contents: navy([1, 2, 1]) }
+  expect cartons[2].label is none
+  expect cartons[2].contents.beyond(navy([1])) == Pile.of(Garment { color: "Red", size: "M" }, 2)
+}
+
+test "reads a spreadsheet's export, with columns in any order and no assortments" {
+  expect parse("\u{feff}Color;m;Carton;Destination;\r\nNavy;6;3;Oslo;\r\n", polos())
+    == [Carton { number: 3, destination: "Oslo", label: none, contents: navy([0, 6]) }]
+}
+
+test "a mistake is refused with its line" {
+  (row, message) = each(
+    ("2,Leeds,MIX,Navy,1,2,1", "carton 2 already has a row for Navy"),
+    ("2,Oslo,MIX,Red,1,2,1", "carton 2 already has another destination or assortment"),
+    ("5-4,Oslo,,Navy,1,,", "expected a carton's number or a range such as 7-12, but found \"5-4\""),
+    ("4,,MIX,Navy,1,2,1", "a name is blank"),
+    ("4,Oslo,MIX,Navy,1,-2,1", "\"-2\" isn't a whole number from 0 to 1,000,000,000"),
+    ("4-5,Oslo,MIX,Navy,500000000,,", "that makes more than 1,000,000,000 garments"),
+  )
+  expect parse("{heading}\n1-3,Leeds,MIX,Navy,1,2,1\n{row}", polos()) fails InputError {
+    message,
+    line: 3,
+  }
+}
+
+test "no column is skipped, since it could hold garments" {
+  expect parse("{heading},XL", polos()) fails InputError {
+    message: "the column \"xl\" isn't one of the order's sizes",
+    ..,
+  }
+
+  expect parse("{heading},\n1,Oslo,,Navy,,,,7", polos()) fails InputError {
+    message: "\"7\" is in a column with no heading",
+    line: 2,
+  }
+
+  expect parse("{heading},m", polos()) fails InputError { line: 1, .. }
+  expect parse("", polos()) fails InputError { message: "there's no carton column", .. }
+}

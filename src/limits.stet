@@ -48,7 +48,7 @@ fn Limit.is_broken_by(self, total: Total) -> Bool {
   @side.amount(total) > @allowance.out_of(total.ordered)
 }
 
-pub fn Limit.breaches(self, ordered: [Lot], packed: [Lot]) -> List<Breach> {
+fn Limit.breaches(self, ordered: [Lot], packed: [Lot]) -> List<Breach> {
   claim result.is_empty()
     == every _, total in @level.totals(ordered, packed) { is_within(self, total) }
 
@@ -58,4 +58,14 @@ pub fn Limit.breaches(self, ordered: [Lot], packed: [Lot]) -> List<Breach> {
   }
 
   breaches
+}
+
+pub fn breaches(limits: [Limit], ordered: [Lot], packed: [Lot]) -> List<Breach> {
+  claim result.is_empty() == every limit in limits {
+    every _, total in limit.level.totals(ordered, packed) { is_within(limit, total) }
+  }
+
+  var found = List<Breach>()
+  for limit in limits { found.append(limit.breaches(ordered, packed)) }
+  found
 }

@@ -1,5 +1,5 @@
 // What the buyer asked for.
-import ./garments { Pile }
+import ./garments { Garment, Pile }
 import ./input { Names }
 import ./limits { Limit }
 import ./totals { Lot }
@@ -7,6 +7,9 @@ import ./totals { Lot }
 // A line of the order, which is also what a carton's label has to say.
 pub data Line { destination: Text, assortment: Text }
 pub Line is Ordered
+
+// How a carton's contents compare with an assortment.
+pub type Fit = full | part | wrong
 
 pub data Order {
   sizes: Names = Names(),
@@ -25,4 +28,17 @@ pub fn Line.lot(self, take pile: Pile) -> Lot {
 
 pub fn Order.lots(self) -> List<Lot> {
   @cartons.map((line, count) => line.lot(@mixes[line.assortment].times(count)))
+}
+
+// Returns the garment of a single-size assortment, if a carton of it may ship part-filled.
+pub fn Order.part_garment(self, assortment: Str) -> Garment? {
+  if @is_full_cartons_only { none } else { @mixes[assortment].only_garment() }
+}
+
+pub fn Order.fit(self, contents: Pile, assortment: Str) -> Fit {
+  mix = @mixes[assortment]
+  if contents == mix { return :full }
+  garment = @part_garment(assortment) else return :wrong
+  is_part = contents.only_garment() == garment and contents.count(garment) < mix.count(garment)
+  if is_part { :part } else { :wrong }
 }

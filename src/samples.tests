@@ -2,6 +2,7 @@
 import ./garments { Garment, Pile }
 import ./order { Order }
 import ./order_file
+import ./packing_list { Carton }
 
 pub const sizes: List<Text> = ["S", "M", "L"]
 
@@ -24,4 +25,8 @@ pub const polo_lines = """
 
 pub fn polos(limits: Str = "limit short=0 over=0") -> Order {
   order_file.parse("{polo_lines}\n{limits}")
+}
+
+pub fn cartons_of(order: Order, rows: [Str]) -> List<Carton> {
+  packing_list.parse("{heading}\n{rows.join("\n")}", order)
 }

@@ -42,3 +42,7 @@ pub fn Order.fit(self, contents: Pile, assortment: Str) -> Fit {
   is_part = contents.only_garment() == garment and contents.count(garment) < mix.count(garment)
   if is_part { :part } else { :wrong }
 }
+
+pub fn Order.size_rank(self, size: Str) -> Int {
+  @sizes.position(size) else panic("the readers refuse a size that the order doesn't list")
+}

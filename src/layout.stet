@@ -1,0 +1,52 @@
+// How the reports show tables, garments and runs of cartons.
+import unicode { Align }
+import ./garments { Pile }
+import ./order { Order }
+
+pub type Row = List<Text>
+
+pub fn cells(numbers: [Int]) -> Row { numbers.map(number => "{number}") }
+
+// Returns a titled table with `words` columns and then `numbers` columns, or nothing if it has no
+// rows.
+pub fn section(title: Str, words: [Text], numbers: [Text], take rows: List<Row>) -> Text {
+  if rows.is_empty() { return "" }
+
+  rows.insert(0, words + numbers)
+  alignments = List.filled(words.size, Align.left) + List.filled(numbers.size, Align.right)
+  var text = "{title}\n"
+  for line in unicode.format_table(rows, alignments).lines() { text.add("  {line}\n") }
+  text + "\n"
+}
+
+// Makes one row, headed by a range such as 4-9, of consecutive cartons whose rows are the same.
+pub fn in_ranges<T: Equal + Copy + Owned>(numbered: [(Int, T)]) -> List<(Text, T)> {
+  var ranges = List<(Text, T)>(), start = 0
+  for at, (number, row) in numbered {
+    if numbered.get(at + 1) is some(next) and next.0 == number + 1 and next.1 == row { continue }
+    ranges.push((if start == at { "{number}" } else { "{numbered[start].0}-{number}" }, row))
+    start = at + 1
+  }
+
+  ranges
+}
+
+// Returns a text such as "Navy S=1 M=2, White M=2".
+pub fn describe_pile(order: Order, pile: Pile) -> Text {
+  entries = pile.key().sorted_by(((garment, _)) => (garment.color, order.size_rank(garment.size)))
+  entries
+    .group_by(((garment, _)) => garment.color)
+    .map((color, group) => {
+      counts = group.map(((garment, count)) => "{garment.size}={count}")
+      "{color} {counts.join(" ")}"
+    })
+    .join(", ")
+}
+
+// Returns a text such as "lacks Navy S=1; has extra Navy M=1", and leaves out the empty piles.
+pub fn describe_piles(order: Order, piles: [(Str, Pile)]) -> Text {
+  piles
+    .filter(((_, pile)) => not pile.is_empty())
+    .map(((verb, pile)) => "{verb} {describe_pile(order, pile)}")
+    .join("; ")
+}

@@ -1,0 +1,70 @@
+// Changes to cartons, and what carrying them out leaves.
+import ./garments { Garment, Pile }
+import ./order { Line }
+import ./packing_list { Carton }
+
+// What happens to one packed carton. A carton that's opened is emptied onto the packing table.
+pub type Action = keep | hold | relabel(Line) | open
+
+// `actions` has an item for each packed carton. The `repacked` cartons are filled from the table,
+// and may reuse the numbers of opened ones.
+pub data Plan { actions: List<Action>, repacked: List<Carton> }
+
+// `loose` is what's left on the table.
+pub data Outcome { shipped: List<Carton> = [], held: List<Carton> = [], loose: Pile = Pile() }
+
+spec fn count_in(cartons: [Carton], garment: Garment) -> Int {
+  cartons.sum(carton => carton.contents.count(garment))
+}
+
+spec fn Outcome.count(self, garment: Garment) -> Int {
+  count_in(@shipped, garment) + count_in(@held, garment) + @loose.count(garment)
+}
+
+pub fn garments_in(cartons: [Carton]) -> Pile {
+  claim every garment: Garment { result.count(garment) == count_in(cartons, garment) }
+
+  var pile = Pile()
+  for carton in cartons { pile.add_all(carton.contents) }
+  pile
+}
+
+// Returns none if the opened cartons don't hold all that the repacked ones need.
+pub fn Plan.carry_out(self, cartons: [Carton]) -> Outcome? {
+  require @actions.size == cartons.size
+
+  // No garment of any color or size is created or lost.
+  claim if result is some(outcome) {
+    every garment: Garment { outcome.count(garment) == count_in(cartons, garment) }
+  }
+
+  // The buyer is never promised a garment that the factory hasn't packed.
+  claim if result is some(outcome) {
+    every garment: Garment {
+      count_in(outcome.shipped, garment) <= count_in(cartons, garment)
+    }
+  }
+
+  var outcome = Outcome {}
+  for at, carton in cartons { outcome.receive(carton, @actions[at]) }
+
+  needed = garments_in(@repacked)
+  if not needed.beyond(outcome.loose).is_empty() { return none }
+  outcome.loose = outcome.loose.beyond(needed)
+  outcome.shipped.extend(@repacked)
+  outcome
+}
+
+fn Outcome.receive(edit self, carton: Carton, action: Action) {
+  claim every garment: Garment {
+    @count(garment) == (old self).count(garment) + carton.contents.count(garment)
+  }
+
+  match action {
+    :keep => @shipped.push(carton)
+    :hold => @held.push(carton)
+    :relabel(line) =>
+      @shipped.push(Carton { ..carton, destination: line.destination, label: line.assortment })
+    :open => @loose.add_all(carton.contents)
+  }
+}

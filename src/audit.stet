@@ -4,13 +4,14 @@ import ./order { Line, Order }
 import ./packing_list { Carton }
 import ./totals { Lot }
 
-pub table Status | may_ship: Bool {
-  full           | true
-  part           | true
-  wrong_contents | false
-  wrong_label    | false
-  not_ordered    | false  // Its destination didn't order its assortment.
-  extra_part     | false  // An earlier carton of its line is part-filled too.
+// A carton is true to its line if its contents, its label and its destination all suit that line.
+pub table Status | may_ship: Bool | is_true_to_line: Bool {
+  full           | true           | true
+  part           | true           | true
+  extra_part     | false          | true  // An earlier one on its line is part-filled.
+  wrong_contents | false          | false
+  wrong_label    | false          | false
+  not_ordered    | false          | false  // Its destination didn't order this assortment.
 }
 
 // `line` has the carton's destination, and the assortment that it was meant to be.

@@ -60,6 +60,14 @@ pub fn Pile.add_all(edit self, other: Pile) {
   for garment, count in other.counts { @add(garment, count) }
 }
 
+// Removes the garments of `other`, as far as this pile has them.
+pub fn Pile.take_up_to(edit self, other: Pile) {
+  for garment, count in other.counts {
+    left = @count(garment) - count
+    if left > 0 { @counts[garment] = left } else { _ = @counts.swap_remove(garment) }
+  }
+}
+
 pub fn Pile.times(self, factor: Int) -> Pile {
   require factor >= 0
   claim every garment: Garment { result.count(garment) == @count(garment) * factor }

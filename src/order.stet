@@ -46,3 +46,17 @@ pub fn Order.fit(self, contents: Pile, assortment: Str) -> Fit {
 pub fn Order.size_rank(self, size: Str) -> Int {
   @sizes.position(size) else panic("the readers refuse a size that the order doesn't list")
 }
+
+// Divides a number of garments into full cartons of an assortment, and one part-filled carton if
+// any are left. Returns each kind of carton's contents, and how many there are.
+pub fn Order.into_cartons(self, assortment: Str, count: Int) -> List<(Pile, Int)> {
+  mix = @mixes[assortment]
+  var kinds: List<(Pile, Int)> = [(mix, count / mix.total())]
+  rest = count % mix.total()
+  if rest > 0 {
+    garment = @part_garment(assortment) else panic("only whole cartons of this assortment may ship")
+    kinds.push((Pile.of(garment, rest), 1))
+  }
+
+  kinds
+}

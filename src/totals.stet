@@ -95,7 +95,7 @@ fn Level.add_lot(self, edit cells: Map<Cell, Int>, lot: Lot) {
   }
 }
 
-fn Level.by_cell(self, lots: [Lot]) -> Map<Cell, Int> {
+pub fn Level.by_cell(self, lots: [Lot]) -> Map<Cell, Int> {
   claim every cell: Cell { (result.get(cell) else 0) == garments_in(cell, self, lots) }
 
   var cells = Map<Cell, Int>()

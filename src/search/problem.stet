@@ -1,0 +1,173 @@
+// The choice of what to ship, as a problem about numbers.
+//
+// Any acceptable shipment has some full cartons on each line of the order, and perhaps one
+// part-filled carton. So it's described by one amount for each line, and since any carton can be
+// opened, it can be made whenever the packed garments are enough.
+import /src/audit { Finding }
+import /src/garments { Garment, Pile, PileKey }
+import /src/limits { Limit, Side }
+import /src/order { Line, Order }
+import /src/packing_list { Carton }
+import /src/plan { garments_in }
+import /src/totals { Cell, Scope }
+
+// One line's amount. It counts garments if the line may have a part-filled carton, and otherwise
+// cartons. Either way, `unit` is what 1 stands for.
+pub data Variable {
+  line: Line,
+  unit: Pile,
+  unit_size: Int,
+  per_carton: Int,
+  ordered: Int,
+  most: Int,
+  full: Supply,
+  parts: List<Supply>,  // The part-filled cartons that are already packed, from the emptiest up.
+  sums: List<(Int, Int)> = [],  // Each sum that this adds to, and how much one unit adds.
+  rules: List<Int> = [],
+}
+
+// Packed cartons that each hold `amount` of a line. `in_place` of them are already marked for it.
+// Cartons with the same contents are of one `kind`, and can be relabeled for each other's lines.
+pub data Supply { amount: Int, kind: Int, in_place: Int }
+
+// The kind of any contents that no carton has.
+pub const unpacked_kind = 0
+
+// A number of shipped garments. How far it's below or above its target counts against these rules.
+pub data Sum { target: Int, short_rules: List<Int> = [], over_rules: List<Int> = [] }
+
+// One total of one of the buyer's limits, or that no more of a garment ships than was packed.
+pub data Rule { side: Side, allowed: Int, variables: List<Int> = [] }
+
+pub type Problem {
+  pub readonly variables: List<Variable>,
+  pub readonly packed_of_kind: List<Int>,
+  pub readonly sums: List<Sum> = [],
+  pub readonly rules: List<Rule> = [],
+}
+
+pub fn Problem.new(order: Order, cartons: [Carton], findings: [Finding]) -> Problem {
+  stock = Stock(cartons, findings)
+  var problem = Problem {
+    variables: order.cartons.keys().map(line => stock.variable(order, line)),
+    packed_of_kind: stock.packed_of_kind,
+  }
+
+  problem.add_stock_rules(stock.garments)
+  var sum_of_cell = Map<Cell, Int>()
+  for limit in order.limits { problem.add_limit(order, limit, edit sum_of_cell) }
+  problem
+}
+
+// Returns the garments that ship on each line.
+pub fn Problem.targets(self, amounts: [Int]) -> Map<Line, Int> {
+  var targets = Map<Line, Int>()
+  for at, variable in @variables { targets[variable.line] = amounts[at] * variable.unit_size }
+  targets
+}
+
+fn Problem.add_stock_rules(edit self, packed: Pile) {
+  var sum_of = Map<Garment, Int>()
+  for at in 0..@variables.size {
+    for (garment, count) in @variables[at].unit.key() {
+      if not sum_of.has(garment) {
+        sum_of[garment] = @sums.size
+        @sums.push(Sum { target: packed.count(garment), over_rules: [@rules.size] })
+        @rules.push(Rule { side: :over, allowed: 0 })
+      }
+
+      sum = sum_of[garment]
+      @connect(at, count, sum, @sums[sum].over_rules[0])
+    }
+  }
+}
+
+fn Problem.add_limit(edit self, order: Order, limit: Limit, edit sum_of: Map<Cell, Int>) {
+  lots = order.lots()
+  ordered = limit.level.by_cell(lots)
+  var rule_of = Map<Scope, Int>()
+  for scope, total in limit.level.totals(lots, []) {
+    rule_of[scope] = @rules.size
+    @rules.push(Rule { side: limit.side, allowed: limit.allowance.out_of(total.ordered) })
+  }
+
+  // The lots and the variables are both in the order of the lines.
+  for at, lot in lots {
+    for (garment, count) in @variables[at].unit.key() {
+      cell = limit.level.cell(lot, garment)
+      scope = limit.level.scope_of(cell) else continue
+      if not sum_of.has(cell) {
+        sum_of[cell] = @sums.size
+        @sums.push(Sum { target: ordered[cell] })
+      }
+
+      @connect(at, count, sum_of[cell], rule_of[scope])
+    }
+  }
+}
+
+fn Problem.connect(edit self, variable: Int, count: Int, sum: Int, rule: Int) {
+  @variables[variable].sums.push_unique((sum, count))
+  if not @variables[variable].rules.has(rule) {
+    @variables[variable].rules.push(rule)
+    @rules[rule].variables.push(variable)
+  }
+
+  match @rules[rule].side {
+    :short => @sums[sum].short_rules.push_unique(rule)
+    :over => @sums[sum].over_rules.push_unique(rule)
+  }
+}
+
+// What's packed, indexed for making the variables.
+type Stock {
+  garments: Pile,
+  kinds: Map<PileKey, Int> = Map(),
+  packed_of_kind: List<Int> = [0],
+  in_place: Map<(Line, Int), Int> = Map(),  // By line and kind.
+  single_size_counts: Map<Garment, Set<Int>> = Map(),
+}
+
+fn Stock.new(cartons: [Carton], findings: [Finding]) -> Stock {
+  var stock = Stock { garments: garments_in(cartons) }
+  for at, carton in cartons {
+    kind = stock.kinds.get_or_insert(carton.contents.key(), stock.packed_of_kind.size)
+    stock.packed_of_kind.grow_to(kind + 1, 0)
+    stock.packed_of_kind[kind] += 1
+    if findings[at].status.is_true_to_line { stock.in_place.increment((findings[at].line, kind)) }
+    if carton.contents.only_garment() is some(garment) {
+      stock.single_size_counts.get_or_insert(garment, Set()).add(carton.contents.total())
+    }
+  }
+
+  stock
+}
+
+fn Stock.variable(self, order: Order, line: Line) -> Variable {
+  mix = order.mixes[line.assortment]
+  var unit = copy mix, parts = List<Supply>()
+  if order.part_garment(line.assortment) is some(garment) {
+    unit = Pile.of(garment, 1)
+    counts = (@single_size_counts.get(garment)?.keys() else []).filter(count => count < mix.total())
+    parts = counts.sorted().map(count => @supply(line, Pile.of(garment, count), count))
+  }
+
+  per_carton = mix.total() / unit.total()
+  most = unit.counts.map((garment, count) => @garments.count(garment) / count).min()
+    else panic("no assortment is empty")
+  Variable {
+    line,
+    unit,
+    unit_size: unit.total(),
+    per_carton,
+    ordered: order.cartons[line] * per_carton,
+    most,
+    full: @supply(line, mix, per_carton),
+    parts,
+  }
+}
+
+fn Stock.supply(self, line: Line, contents: Pile, amount: Int) -> Supply {
+  kind = @kinds.get(contents.key()) else unpacked_kind
+  Supply { amount, kind, in_place: @in_place.get((line, kind)) else 0 }
+}

@@ -1,0 +1,42 @@
+// What to do about a shipment. The search proposes a plan, and the audit has to accept its outcome.
+import ./audit { Audit }
+import ./order { Order }
+import ./packing_list { Carton }
+import ./plan { Outcome, Plan }
+import ./repack
+import ./search/problem { Problem }
+import ./search/search
+
+pub data Proposal { plan: Plan, outcome: Outcome }
+
+pub type Advice = ship_as_packed | change(Proposal) | impossible | undecided
+
+// `audit` is the audit of these cartons.
+pub fn advise(
+  order: Order,
+  cartons: [Carton],
+  audit: Audit,
+  effort: Int = search.usual_effort,
+) -> Advice {
+  claim (result is :ship_as_packed) == audit.is_acceptable()
+  claim if result is :change(proposal) {
+    proposal.plan.actions.size == cartons.size
+      and proposal.plan.carry_out(cartons) is some(outcome)
+      and identical(outcome, proposal.outcome)
+      and Audit.of(order, outcome.shipped).is_acceptable()
+  }
+
+  if audit.is_acceptable() { return :ship_as_packed }
+
+  problem = Problem(order, cartons, audit.findings)
+  amounts = match search.solve(problem, effort) {
+    :amounts(found) => found
+    :impossible => return :impossible
+    :undecided => return :undecided
+  }
+
+  plan = repack.plan_for(order, cartons, audit.findings, problem.targets(amounts))
+  outcome = plan.carry_out(cartons) else panic("a plan opens enough cartons")
+  if not Audit.of(order, outcome.shipped).is_acceptable() { panic("the search keeps every limit") }
+  :change(Proposal { plan, outcome })
+}

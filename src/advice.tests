@@ -1,0 +1,59 @@
+import ./model
+import ./samples { cartons_of, navy, polos }
+import ./small_worlds { World }
+
+fn advice_on(limit_lines: Str, rows: [Str], effort: Int = search.usual_effort) -> Advice {
+  order = polos(limit_lines)
+  cartons = cartons_of(order, rows)
+  advise(order, cartons, Audit.of(order, cartons), effort)
+}
+
+const leeds = "1-3,Leeds,MIX,Navy,1,2,1\n4-5,Leeds,SOLID,Navy,,6,"
+
+test "changes are proposed exactly when some packing would be acceptable" {
+  var changed = 0, impossible = 0
+  for seed in 0..1000 {
+    World { order, cartons } = World(u64(seed))
+    is_possible = not model.acceptable_shipments(order, cartons).is_empty()
+    match advise(order, cartons, Audit.of(order, cartons)) {
+      :ship_as_packed => expect is_possible
+      :change(proposal) => {
+        numbers = (proposal.outcome.shipped + proposal.outcome.held).map(carton => carton.number)
+        expect is_possible and Set.of(numbers).size == numbers.size
+        changed += 1
+      }
+      :impossible => {
+        expect not is_possible
+        impossible += 1
+      }
+      :undecided => panic("a small world is searched to the end")
+    }
+  }
+
+  expect changed > 200 and impossible > 200
+}
+
+test "a faulty carton is held if the limits allow, and otherwise repacked" {
+  rows = [leeds, "6,Oslo,MIX,Navy,1,2,1", "7,Oslo,MIX,Navy,1,2,2"]
+  expect advice_on("limit short=4", rows) is :change(loose) and loose.plan.actions[6] == :hold
+  expect advice_on("limit short=3", rows) is :change(tight)
+    and tight.outcome.loose == navy([0, 0, 1])
+}
+
+test "a wrongly labeled carton is relabeled, even if holding it would do" {
+  expect advice_on("limit short=4", [leeds, "6,Oslo,MIX,Navy,1,2,1", "7,Oslo,SOLID,Navy,1,2,1"])
+      is :change(proposal)
+    and proposal.outcome.shipped.size == 7
+}
+
+test "spare garments of one size can't mend a shortage of another" {
+  rows = [leeds, "6,Oslo,MIX,Navy,1,2,1", "7,Oslo,MIX,Navy,0,30,1"]
+  expect advice_on("limit destination short=3", rows) is :change(_)
+  expect advice_on("limit destination short=3\nlimit size=S short=0", rows) is :impossible
+}
+
+test "a search that runs out of effort doesn't say that there's no plan" {
+  rows = ["1-3,Leeds,MIX,Navy,1,2,1", "4,Leeds,SOLID,Navy,2,15,2"]
+  expect advice_on("limit short=1", rows, effort: 0) is :undecided
+  expect advice_on("limit short=1", rows) is :change(_)
+}

@@ -1,0 +1,32 @@
+import /src/audit { Audit }
+import /src/small_worlds { World }
+import ./board { Cost, exactly }
+
+// Tries every amount of each variable from `first` on.
+fn cheapest(edit board: Board, first: Int) -> Cost? {
+  if first == board.ranges.size {
+    return if board.broken_rules == 0 { board.cost } else { none }
+  }
+
+  var costs = List<Cost>()
+  for amount in 0..=board.problem.variables[first].most {
+    board.set(first, exactly(amount))
+    if cheapest(edit board, first + 1) is some(cost) { costs.push(cost) }
+  }
+
+  costs.min()
+}
+
+test "on a small order, the search finds the least work" {
+  for seed in 0..1000 {
+    World { order, cartons } = World(u64(seed))
+    problem = Problem(order, cartons, Audit.of(order, cartons).findings)
+    var board = Board(problem), found: Cost? = none
+    if solve(problem, usual_effort) is :amounts(amounts) {
+      board.set_all(amounts)
+      found = board.cost
+    }
+
+    expect found == cheapest(edit board, 0)
+  }
+}

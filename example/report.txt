@@ -97,3 +97,40 @@ Broken limits
   New York / NAVY-MIX        72  12 short  7 (10%)
 
 NOT ACCEPTABLE: 1 faulty carton and 11 broken limits.
+
+Proposed changes
+  carton  action  ship to   as        garments
+  10      repack  New York  NAVY-MIX  take out Navy M=1; put in Navy L=1
+  19      empty                       take out Navy L=24
+
+Where the garments end up
+  color  size  packed  shipped  held  loose
+  Navy   S         32       32     0      0
+  Navy   M        172      171     0      1
+  Navy   L        177      154     0     23
+  Navy   XL        32       32     0      0
+  White  M         15       15     0      0
+  White  L         15       15     0      0
+
+Garments to ship by destination, assortment
+  destination  assortment  ordered  packed  short  over
+  Hamburg      NAVY-L           72      75      0     3
+  Hamburg      NAVY-M           96      92      4     0
+  Hamburg      NAVY-MIX        120     120      0     0
+  New York     DUO              60      60      0     0
+  New York     NAVY-MIX         72      72      0     0
+
+Garments to ship by destination, color, size
+  destination  color  size  ordered  packed  short  over
+  Hamburg      Navy   S          20      20      0     0
+  Hamburg      Navy   M         136     132      4     0
+  Hamburg      Navy   L         112     115      0     3
+  Hamburg      Navy   XL         20      20      0     0
+  New York     Navy   S          12      12      0     0
+  New York     Navy   M          39      39      0     0
+  New York     Navy   L          39      39      0     0
+  New York     Navy   XL         12      12      0     0
+  New York     White  M          15      15      0     0
+  New York     White  L          15      15      0     0
+
+PLAN: hold back 0, relabel 0 and open 2. Then 29 cartons ship, and every limit holds.

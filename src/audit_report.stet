@@ -38,7 +38,7 @@ fn carton_section(order: Order, cartons: [Carton], audit: Audit, is_brief: Bool)
   }
 
   title = if is_brief { "Faulty cartons" } else { "Cartons" }
-  rows = in_ranges(numbered).map(((range, row)) => [range] + row)
+  rows = in_ranges(numbered)
   section(title, ["carton", "destination", "assortment", "status"], [], rows)
 }
 

@@ -1,6 +1,6 @@
 // How the reports show tables, garments and runs of cartons.
 import unicode { Align }
-import ./garments { Pile }
+import ./garments { Garment, Pile }
 import ./order { Order }
 
 pub type Row = List<Text>
@@ -20,24 +20,29 @@ pub fn section(title: Str, words: [Text], numbers: [Text], take rows: List<Row>)
 }
 
 // Makes one row, headed by a range such as 4-9, of consecutive cartons whose rows are the same.
-pub fn in_ranges<T: Equal + Copy + Owned>(numbered: [(Int, T)]) -> List<(Text, T)> {
-  var ranges = List<(Text, T)>(), start = 0
+pub fn in_ranges(numbered: [(Int, Row)]) -> List<Row> {
+  var rows = List<Row>(), start = 0
   for at, (number, row) in numbered {
     if numbered.get(at + 1) is some(next) and next.0 == number + 1 and next.1 == row { continue }
-    ranges.push((if start == at { "{number}" } else { "{numbered[start].0}-{number}" }, row))
+    range = if start == at { "{number}" } else { "{numbered[start].0}-{number}" }
+    rows.push([range] + row)
     start = at + 1
   }
 
-  ranges
+  rows
+}
+
+// Lists a pile's garments by color, and then in the order of the sizes.
+pub fn garments_of(order: Order, pile: Pile) -> List<Garment> {
+  pile.counts.keys().sorted_by(garment => (garment.color, order.size_rank(garment.size)))
 }
 
 // Returns a text such as "Navy S=1 M=2, White M=2".
-pub fn describe_pile(order: Order, pile: Pile) -> Text {
-  entries = pile.key().sorted_by(((garment, _)) => (garment.color, order.size_rank(garment.size)))
-  entries
-    .group_by(((garment, _)) => garment.color)
+fn describe_pile(order: Order, pile: Pile) -> Text {
+  garments_of(order, pile)
+    .group_by(garment => garment.color)
     .map((color, group) => {
-      counts = group.map(((garment, count)) => "{garment.size}={count}")
+      counts = group.map(garment => "{garment.size}={pile.count(garment)}")
       "{color} {counts.join(" ")}"
     })
     .join(", ")

@@ -4,13 +4,15 @@
 import cli
 import io
 import system
+import ./advice { Advice, advise }
+import ./advice_report
 import ./audit { Audit }
 import ./audit_report
 import ./input { InputError }
 import ./order_file
 import ./packing_list
 
-// Checks a garment packing list against the buyer's order.
+// Checks a garment packing list against the buyer's order, and proposes carton changes.
 data Options {
   order: cli.File,         // the order: its sizes, assortments, cartons and limits
   packing_list: cli.File,  // the packed cartons, as CSV
@@ -19,10 +21,13 @@ data Options {
 
 Options is cli.Cli { order as "ORDER", packing_list as "PACKING_LIST" }
 
-table Exit       | code: u8 {
-  acceptable     | 0
-  not_acceptable | 1
-  failed         | 2
+const failure_code: u8 = 2
+
+table exit_code(advice: Advice) -> u8 {
+  :ship_as_packed => 0
+  :change(_)      => 1
+  :impossible     => 3
+  :undecided      => 4
 }
 
 data Refusal { message: Text }
@@ -32,7 +37,7 @@ fn refuse(file: Str, e: InputError) -> Refusal {
   Refusal { message: "{place}: {e.message}" }
 }
 
-fn run(options: Options) -> Exit {
+fn run(options: Options) -> Advice {
   order_text = io.read_text(options.order.path())
   order = order_file.parse(order_text) catch e { fail refuse("order", e) }
   packing_text = io.read_text(options.packing_list.path())
@@ -40,19 +45,21 @@ fn run(options: Options) -> Exit {
 
   audit = Audit.of(order, cartons)
   io.write_stdout(audit_report.text(order, cartons, audit, options.brief))
-  if audit.is_acceptable() { :acceptable } else { :not_acceptable }
+  advice = advise(order, cartons, audit)
+  io.write_stdout(advice_report.text(order, cartons, advice, options.brief))
+  advice
 }
 
 fn main() -> u8 {
   options = cli.read<Options>("cartons") catch e { return cli.report(e) }
-  exit = run(options) catch failure {
+  advice = run(options) catch failure {
     message = match failure {
       Refusal(refusal) => refusal.message
       io.Error(e) => "{e}"
     }
 
-    return io.report(Exit.failed.code, "cartons: {system.unquoted_line(message)}")
+    return io.report(failure_code, "cartons: {system.unquoted_line(message)}")
   }
 
-  exit.code
+  exit_code(advice)
 }

@@ -36,6 +36,51 @@ test "a shipment within its limits is acceptable" with scenarios {
   })
 }
 
+test "cartons can be emptied, and new ones packed" with scenarios {
+  with_example(() => {
+    write_polos("short=0", ["1-3,Leeds,,Navy,1,2,1", "4-5,Oslo,,Navy,1,2,1", "6-8,Leeds,,Navy,,4,"])
+    expect run_command("order packing --brief").stdout.ends_with("""
+      Proposed changes
+        carton  action  ship to  as     garments
+        6-7     repack  Leeds    SOLID  put in Navy M=2
+        8       empty                   take out Navy M=4
+
+      PLAN: hold back 0, relabel 0 and open 3. Then 7 cartons ship, and every limit holds.
+
+      """)
+
+    write_polos("short=0", ["1-3,Leeds,,Navy,1,2,1", "4-5,Oslo,,Navy,1,2,1", "6,Leeds,,Navy,,12,"])
+    expect run_command("order packing --brief").stdout.contains("""
+      6       repack      Leeds    SOLID  take out Navy M=6
+        7       new carton  Leeds    SOLID  put in Navy M=6
+      """)
+  })
+}
+
+test "when nothing can help, it says which garments are missing" with scenarios {
+  with_example(() => {
+    // With only four S, a MIX carton is lost, and no other assortment can carry its L.
+    write_polos("short=1", [
+      "1-3,Leeds,,Navy,1,2,1", "4-5,Leeds,,Navy,,6,", "6,Oslo,,Navy,1,2,1", "7,Oslo,,Navy,0,3,1",
+    ])
+    stdout = """
+      Faulty cartons
+        carton  destination  assortment  status
+        7       Oslo         MIX         lacks Navy S=1; has extra Navy M=1
+
+      NOT ACCEPTABLE: 1 faulty carton and 0 broken limits.
+
+      Garments that would complete the order
+        color  size  ordered  packed  missing
+        Navy   S           5       4        1
+
+      NO PLAN: no way of packing these garments keeps every limit.
+
+      """
+    expect run_command("order packing --brief") == CommandResult { exit_code: 3, stdout }
+  })
+}
+
 fn refused(message: Str) -> CommandResult {
   CommandResult { exit_code: 2, stderr: "cartons: {message}\n" }
 }
@@ -72,5 +117,8 @@ test "a damaged file is refused or reported on, with no panic" (
 
   order = order_file.parse(order_text) catch _ { return }
   cartons = packing_list.parse(packing_text, order) catch _ { return }
-  expect audit_report.text(order, cartons, Audit.of(order, cartons), false).contains("ACCEPTABLE")
+  audit = Audit.of(order, cartons)
+  expect audit_report.text(order, cartons, audit, false).contains("ACCEPTABLE")
+  advice = advise(order, cartons, audit)
+  expect advice_report.text(order, cartons, advice, false).is_empty() == audit.is_acceptable()
 }

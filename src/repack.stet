@@ -72,7 +72,7 @@ fn still_wanted(vacancies: Vacancies) -> List<Wanted> {
   var wanted = List<Wanted>()
   for _, vacancy in vacancies {
     for line, count in vacancy.by_line {
-      wanted.grow_by(count, Wanted { line, contents: vacancy.contents })
+      wanted.grow_by(count, Wanted { line, contents: copy vacancy.contents })
     }
   }
 

@@ -26,6 +26,11 @@ pub data Variable {
   rules: List<Int> = [],
 }
 
+// Returns the most that the line can ship with no carton changed.
+pub fn Variable.in_place(self) -> Int {
+  @full.in_place * @per_carton + (@parts.last_where(part => part.in_place > 0)?.amount else 0)
+}
+
 // Packed cartons that each hold `amount` of a line. `in_place` of them are already marked for it.
 // Cartons with the same contents are of one `kind`, and can be relabeled for each other's lines.
 pub data Supply { amount: Int, kind: Int, in_place: Int }

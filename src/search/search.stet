@@ -1,18 +1,90 @@
 // Chooses how much of each line to ship.
-import ./board { Board }
+import random
+import ./board { Board, Cost }
 import ./branch
 import ./problem { Problem }
+import ./repair { repair }
 
 // This is a few seconds' work.
 pub const usual_effort = 200_000_000
 
+const largest_neighborhood = 6
+const effort_per_neighborhood = 20_000
+const quiet_passes_to_stop = 8
+
 // Only a search that has ruled out every choice answers `impossible`.
 pub type Answer = amounts(List<Int>) | impossible | undecided
 
+data Solution { amounts: List<Int>, cost: Cost }
+
+// A short full search settles a small order. A large one needs the local search, and if that finds
+// nothing, a longer full search may still show that there's nothing to find.
 pub fn solve(problem: Problem, effort: Int) -> Answer {
+  var solutions = List<Solution>()
+  var is_complete = search_fully(problem, effort / 100, edit solutions)
+  if not is_complete { search_locally(problem, effort, edit solutions) }
+  if not is_complete and solutions.is_empty() {
+    is_complete = search_fully(problem, effort / 4, edit solutions)
+  }
+
+  if solutions.min_by(solution => solution.cost) is some(best) { return :amounts(best.amounts) }
+  if is_complete { :impossible } else { :undecided }
+}
+
+// Returns whether it got to the end.
+fn search_fully(problem: Problem, effort: Int, edit solutions: List<Solution>) -> Bool {
   var board = Board(problem)
   everything = List.filled_by(problem.variables.size, at => at)
   searched = branch.search(edit board, everything, none, effort)
-  if searched.has_found { return :amounts(board.amounts()) }
-  if searched.is_complete { :impossible } else { :undecided }
+  if searched.has_found {
+    solutions.push(Solution { amounts: board.amounts(), cost: board.cost })
+  }
+
+  searched.is_complete
 }
+
+// The start from the order itself needs no repair if no garment is missing, so then this can't
+// fail.
+fn search_locally(problem: Problem, effort: Int, edit solutions: List<Solution>) {
+  var board = Board(problem)
+  var rng = random.new(1)  // The seed is fixed so that the same files always get the same plan.
+  as_packed = problem.variables.map(variable => variable.in_place())
+  as_ordered = problem.variables.map(variable => variable.ordered)
+  for start in [as_packed, as_ordered] {
+    board.set_all(start)
+    if not repair(edit board, edit rng, effort / 8) { continue }
+    improve(edit board, edit rng, effort / 4)
+    solutions.push(Solution { amounts: board.amounts(), cost: board.cost })
+  }
+}
+
+// Lowers the cost by searching a few related variables at a time, while the others stay as they
+// are.
+fn improve(edit board: Board, edit rng: random.Rng, effort: Int) {
+  deadline = board.effort + effort
+  var quiet_passes = 0
+  while quiet_passes < quiet_passes_to_stop {
+    quiet_passes += 1
+    for at in 0..board.ranges.size {
+      if board.effort >= deadline { return }
+      free = neighborhood(board.problem, edit rng, at)
+      if branch.search(edit board, free, board.cost, effort_per_neighborhood).has_found {
+        quiet_passes = 0
+      }
+    }
+  }
+}
+
+// Returns `first` and some variables that are linked to it by rules.
+fn neighborhood(problem: Problem, edit rng: random.Rng, first: Int) -> List<Int> {
+  var members: List<Int> = [first]
+  for _ in 1..largest_neighborhood {
+    member = one_of(edit rng, members)
+    rule = one_of(edit rng, problem.variables[member].rules)
+    members.push_unique(one_of(edit rng, problem.rules[rule].variables))
+  }
+
+  members
+}
+
+fn one_of(edit rng: random.Rng, choices: [Int]) -> Int { choices[rng.below(choices.size)] }

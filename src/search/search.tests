@@ -30,3 +30,17 @@ test "on a small order, the search finds the least work" {
     expect found == cheapest(edit board, 0)
   }
 }
+
+test "the local search alone finds amounts whenever there are some" {
+  for seed in 0..300 {
+    World { order, cartons } = World(u64(seed))
+    problem = Problem(order, cartons, Audit.of(order, cartons).findings)
+    var board = Board(problem), solutions = List<Solution>()
+    search_locally(problem, 200_000, edit solutions)
+    expect solutions.is_empty() == (cheapest(edit board, 0) is none)
+    for solution in solutions {
+      board.set_all(solution.amounts)
+      expect board.broken_rules == 0 and board.cost == solution.cost
+    }
+  }
+}

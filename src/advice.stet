@@ -2,14 +2,16 @@
 import ./audit { Audit }
 import ./order { Order }
 import ./packing_list { Carton }
-import ./plan { Outcome, Plan }
+import ./plan { Outcome, Plan, garments_in }
 import ./repack
 import ./search/problem { Problem }
 import ./search/search
+import ./shortfall { Shortfall, shortfalls }
 
 pub data Proposal { plan: Plan, outcome: Outcome }
 
-pub type Advice = ship_as_packed | change(Proposal) | impossible | undecided
+// `impossible` has no shortfalls if it took the search to rule out every packing.
+pub type Advice = ship_as_packed | change(Proposal) | impossible(List<Shortfall>) | undecided
 
 // `audit` is the audit of these cartons.
 pub fn advise(
@@ -28,10 +30,13 @@ pub fn advise(
 
   if audit.is_acceptable() { return :ship_as_packed }
 
+  too_few = shortfalls(order, garments_in(cartons))
+  if not too_few.is_empty() { return :impossible(too_few) }
+
   problem = Problem(order, cartons, audit.findings)
   amounts = match search.solve(problem, effort) {
     :amounts(found) => found
-    :impossible => return :impossible
+    :impossible => return :impossible([])
     :undecided => return :undecided
   }
 

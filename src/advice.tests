@@ -22,7 +22,7 @@ test "changes are proposed exactly when some packing would be acceptable" {
         expect is_possible and Set.of(numbers).size == numbers.size
         changed += 1
       }
-      :impossible => {
+      :impossible(_) => {
         expect not is_possible
         impossible += 1
       }
@@ -49,7 +49,7 @@ test "a wrongly labeled carton is relabeled, even if holding it would do" {
 test "spare garments of one size can't mend a shortage of another" {
   rows = [leeds, "6,Oslo,MIX,Navy,1,2,1", "7,Oslo,MIX,Navy,0,30,1"]
   expect advice_on("limit destination short=3", rows) is :change(_)
-  expect advice_on("limit destination short=3\nlimit size=S short=0", rows) is :impossible
+  expect advice_on("limit destination short=3\nlimit size=S short=0", rows) is :impossible([_])
 }
 
 test "a search that runs out of effort doesn't say that there's no plan" {

@@ -1,12 +1,13 @@
 // The report on what to do about a shipment that isn't acceptable.
 import ./advice { Advice, Proposal }
 import ./audit { Audit }
-import ./audit_report { totals_section }
+import ./audit_report { describe_scope, totals_section }
 import ./garments { Pile }
 import ./layout { Row, cells, describe_piles, garments_of, in_ranges, section }
 import ./order { Order }
 import ./packing_list { Carton }
 import ./plan { Outcome, Plan, garments_in }
+import ./shortfall { Shortfall }
 import ./totals { Level }
 
 const levels_after_changes = [
@@ -18,7 +19,8 @@ pub fn text(order: Order, cartons: [Carton], advice: Advice, is_brief: Bool) -> 
   match advice {
     :ship_as_packed => ""
     :change(proposal) => "\n" + proposal_text(order, cartons, proposal, is_brief)
-    :impossible => "\n"
+    :impossible(shortfalls) => "\n"
+      + shortfall_section(shortfalls)
       + missing_section(order, cartons)
       + "NO PLAN: no way of packing these garments keeps every limit.\n"
     :undecided => "\n"
@@ -87,6 +89,13 @@ fn balance_section(order: Order, cartons: [Carton], outcome: Outcome) -> Text {
     ["packed", "shipped", "held", "loose"],
     rows,
   )
+}
+
+fn shortfall_section(shortfalls: [Shortfall]) -> Text {
+  rows = shortfalls.map(
+    shortfall => [describe_scope(shortfall.scope)] + cells([shortfall.missing, shortfall.allowed])
+  )
+  section("Shortages that no repacking can mend", ["where"], ["missing", "allowed"], rows)
 }
 
 fn missing_section(order: Order, cartons: [Carton]) -> Text {

@@ -107,10 +107,9 @@ fn breach_section(order: Order, breaches: [Breach]) -> Text {
 
 fn breach_row(breach: Breach) -> Row {
   Breach { limit, scope, total } = breach
-  names = parts(scope).map(part => part.name)
   allowed = limit.allowance.out_of(total.ordered)
   [
-    if names.is_empty() { "whole shipment" } else { names.join(" / ") },
+    describe_scope(scope),
     "{total.ordered}",
     "{limit.side.amount(total)} {limit.side.name}",
     match limit.allowance {
@@ -130,6 +129,11 @@ fn verdict(audit: Audit) -> Text {
     .with_noun("faulty carton", "faulty cartons")
   broken = audit.breaches.size.with_noun("broken limit", "broken limits")
   "NOT ACCEPTABLE: {faulty} and {broken}.\n"
+}
+
+pub fn describe_scope(scope: Scope) -> Text {
+  names = parts(scope).map(part => part.name)
+  if names.is_empty() { "whole shipment" } else { names.join(" / ") }
 }
 
 data ScopePart { heading: Text, name: Text }

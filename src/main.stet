@@ -26,7 +26,7 @@ const failure_code: u8 = 2
 table exit_code(advice: Advice) -> u8 {
   :ship_as_packed => 0
   :change(_)      => 1
-  :impossible     => 3
+  :impossible(_)  => 3
   :undecided      => 4
 }
 

@@ -81,6 +81,19 @@ test "when nothing can help, it says which garments are missing" with scenarios 
   })
 }
 
+test "it names a limit that too few garments were made for" with scenarios {
+  with_example(() => {
+    write_polos("destination color short=10%", ["1-5,Leeds,,Navy,1,2,1"])
+    result = run_command("order packing --brief")
+    expect result.exit_code == 3
+    expect result.stdout.contains("""
+      Shortages that no repacking can mend
+        where  missing  allowed
+        Navy        12        2
+      """)
+  })
+}
+
 fn refused(message: Str) -> CommandResult {
   CommandResult { exit_code: 2, stderr: "cartons: {message}\n" }
 }

@@ -9,13 +9,15 @@ import ./advice_report
 import ./audit { Audit }
 import ./audit_report
 import ./input { InputError }
+import ./order { Order }
 import ./order_file
-import ./packing_list
+import ./packing_list { Carton }
 
 // Checks a garment packing list against the buyer's order, and proposes carton changes.
 data Options {
   order: cli.File,         // the order: its sizes, assortments, cartons and limits
   packing_list: cli.File,  // the packed cartons, as CSV
+  out: cli.File?,          // save the packing list of the cartons that ship
   brief: Bool,             // leave out the totals and the cartons that are right
 }
 
@@ -37,7 +39,24 @@ fn refuse(file: Str, e: InputError) -> Refusal {
   Refusal { message: "{place}: {e.message}" }
 }
 
+fn check_output_is_no_input(options: Options) {
+  out = options.out else return
+  if io.is_same_file(out.path(), options.order.path())
+      or io.is_same_file(out.path(), options.packing_list.path()) {
+    fail Refusal { message: "--out would overwrite an input" }
+  }
+}
+
+fn save_shipment(path: Path, order: Order, cartons: [Carton], advice: Advice) {
+  match advice {
+    :ship_as_packed => io.save(path, packing_list.format(cartons, order))
+    :change(proposal) => io.save(path, packing_list.format(proposal.outcome.shipped, order))
+    :impossible(_) | :undecided => {}
+  }
+}
+
 fn run(options: Options) -> Advice {
+  check_output_is_no_input(options)
   order_text = io.read_text(options.order.path())
   order = order_file.parse(order_text) catch e { fail refuse("order", e) }
   packing_text = io.read_text(options.packing_list.path())
@@ -47,6 +66,7 @@ fn run(options: Options) -> Advice {
   io.write_stdout(audit_report.text(order, cartons, audit, options.brief))
   advice = advise(order, cartons, audit)
   io.write_stdout(advice_report.text(order, cartons, advice, options.brief))
+  if options.out is some(out) { save_shipment(out.path(), order, cartons, advice) }
   advice
 }
 

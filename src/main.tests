@@ -1,5 +1,5 @@
 // These tests run the real main on a simulated machine.
-import server/scenarios { CommandResult, run_command, write_file }
+import server/scenarios { CommandResult, read_file, run_command, write_file }
 import ./samples { heading, polo_lines }
 
 const example_order: [u8] = embed "../example/order.txt"
@@ -105,6 +105,26 @@ test "a file that's missing or wrong is refused, with no report" with scenarios 
     expect run_command("order packing") == refused("packing list, line 2: a name is blank")
     write_file("order", "")
     expect run_command("order packing") == refused("order: no cartons are ordered")
+  })
+}
+
+test "the saved packing list is acceptable as it stands" with scenarios {
+  with_example(() => {
+    expect run_command("order packing --out revised").exit_code == 1
+    expect run_command("order revised --out again").exit_code == 0
+    expect read_file("again") == read_file("revised")
+  })
+}
+
+test "nothing is saved over an input, or without a plan" with scenarios {
+  with_example(() => {
+    for name in ["order", "./packing"] {
+      expect run_command("order packing --out {name}") == refused("--out would overwrite an input")
+    }
+
+    write_polos("short=0", [])
+    expect run_command("order packing --out revised").exit_code == 3
+    expect read_file("revised") is none
   })
 }
 

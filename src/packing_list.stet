@@ -139,3 +139,19 @@ fn parse_number(text: Str) -> Int? {
   digits = text.trim()
   if digits.size > 18 { none } else { Int(try digits.parse_digits(10)) }
 }
+
+// Returns a packing list that `parse` reads back, for cartons that aren't empty.
+pub fn format(cartons: [Carton], order: Order) -> Text {
+  var sheet = csv.Writer.for_people(',', [:codes, :words, :codes, :words])
+  sheet.write_row(["carton", "destination", "assortment", "color"] + order.sizes.all)
+
+  // There are no ranges, since a spreadsheet would turn 1-9 into a date.
+  for carton in cartons.sorted_by(carton => carton.number) {
+    for color in Set.of(carton.contents.key().map(((garment, _)) => garment.color)) {
+      counts = order.sizes.all.map(size => "{carton.contents.count(Garment { color, size })}")
+      sheet.write_row(["{carton.number}", carton.destination, carton.label else "", color] + counts)
+    }
+  }
+
+  "\u{feff}" + sheet.take_text()  // Without this mark, Excel garbles accented letters.
+}

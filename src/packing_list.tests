@@ -50,3 +50,14 @@ test "no column is skipped, since it could hold garments" {
   expect parse("{heading},m", polos()) fails InputError { line: 1, .. }
   expect parse("", polos()) fails InputError { message: "there's no carton column", .. }
 }
+
+test "a written packing list reads back, whatever its names" {
+  name = each("Oslo", "São Paulo", "a, \"b\"; c", "=1+1", "'s-Hertogenbosch", "007", "MAR12")
+  var contents = navy([1, 0, 2])
+  contents.add(Garment { color: name, size: "M" }, 3)
+  cartons: List<Carton> = [
+    Carton { number: 0, destination: name, label: none, contents },
+    Carton { number: 340123451234567895, destination: "Leeds", label: name, contents },
+  ]
+  expect parse(format(cartons, polos()), polos()) == cartons
+}

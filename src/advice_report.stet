@@ -40,11 +40,12 @@ fn proposal_text(order: Order, cartons: [Carton], proposal: Proposal, is_brief: 
     }
   }
 
-  relabeled = plan.actions.count(action => action is :relabel(_))
-  opened = plan.actions.count(action => action is :open)
-  report
-    + "PLAN: hold back {outcome.held.size}, relabel {relabeled} and open {opened}. "
-    + "Then {outcome.shipped.size.with_noun("carton ships", "cartons ship")}, and every limit holds.\n"
+  held = outcome.held.size.with_commas()
+  relabeled = plan.actions.count(action => action is :relabel(_)).with_commas()
+  opened = plan.actions.count(action => action is :open).with_commas()
+  shipped = outcome.shipped.size.with_noun("carton ships", "cartons ship")
+  report.add("PLAN: hold back {held}, relabel {relabeled} and open {opened}. ")
+  report + "Then {shipped}, and every limit holds.\n"
 }
 
 fn change_section(order: Order, cartons: [Carton], plan: Plan) -> Text {

@@ -48,6 +48,9 @@ pub fn Board.new(problem: Problem) -> Board {
 // Returns by how many garments a rule is broken.
 pub fn Board.excess(self, rule: Int) -> Int { max(@loads[rule] - @problem.rules[rule].allowed, 0) }
 
+// Counts a pass over some rules or variables, which is much quicker than changing as many.
+pub fn Board.count_pass(edit self, items: Int) { @effort += items / 4 }
+
 pub fn Board.amounts(self) -> List<Int> { @ranges.map(range => range.low) }
 
 pub fn Board.set_all(edit self, amounts: [Int]) {

@@ -66,6 +66,7 @@ fn narrow_all(edit board: Board, free: [Int], bound: Cost?, deadline: Int) -> Bo
   var has_changed = true
   while has_changed and board.effort < deadline {
     has_changed = false
+    board.count_pass(free.size)
     for at in free {
       if not is_promising(board, bound) { return false }
       before = board.ranges[at]

@@ -16,6 +16,7 @@ pub fn repair(edit board: Board, edit rng: random.Rng, effort: Int) -> Bool {
   deadline = board.effort + effort
   var weights = List.filled(board.problem.rules.size, 1.0)
   while board.broken_rules > 0 {
+    board.count_pass(weights.size)
     for rule in 0..weights.size {
       if board.excess(rule) == 0 { continue }
       if board.effort >= deadline { return false }

@@ -1,7 +1,7 @@
 // What to do about a shipment. The search proposes a plan, and the audit has to accept its outcome.
 import ./audit { Audit }
-import ./order { Order }
-import ./packing_list { Carton }
+import ./order { Line, Order }
+import ./packing_list { Carton, max_cartons }
 import ./plan { Outcome, Plan, garments_in }
 import ./repack
 import ./search/problem { Problem }
@@ -13,6 +13,9 @@ pub data Proposal { plan: Plan, outcome: Outcome }
 // `impossible` has no shortfalls if it took the search to rule out every packing.
 pub type Advice = ship_as_packed | change(Proposal) | impossible(List<Shortfall>) | undecided
 
+// The plan that was found has more cartons than a packing list may.
+pub data TooManyCartons {}
+
 // `audit` is the audit of these cartons.
 pub fn advise(
   order: Order,
@@ -20,8 +23,8 @@ pub fn advise(
   audit: Audit,
   effort: Int = search.usual_effort,
 ) -> Advice {
-  claim (result is :ship_as_packed) == audit.is_acceptable()
-  claim if result is :change(proposal) {
+  claim (succeeds and result is :ship_as_packed) == audit.is_acceptable()
+  claim if succeeds and result is :change(proposal) {
     proposal.plan.actions.size == cartons.size
       and proposal.plan.carry_out(cartons) is some(outcome)
       and identical(outcome, proposal.outcome)
@@ -40,8 +43,20 @@ pub fn advise(
     :undecided => return :undecided
   }
 
-  plan = repack.plan_for(order, cartons, audit.findings, problem.targets(amounts))
+  targets = problem.targets(amounts)
+  if carton_count(order, targets) > max_cartons { fail TooManyCartons {} }
+
+  plan = repack.plan_for(order, cartons, audit.findings, targets)
   outcome = plan.carry_out(cartons) else panic("a plan opens enough cartons")
   if not Audit.of(order, outcome.shipped).is_acceptable() { panic("the search keeps every limit") }
   :change(Proposal { plan, outcome })
+}
+
+fn carton_count(order: Order, targets: Map<Line, Int>) -> Int {
+  var total = 0
+  for line, target in targets {
+    total += target.ceil_div(order.mixes[line.assortment].total())
+  }
+
+  total
 }

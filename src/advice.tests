@@ -57,3 +57,8 @@ test "a search that runs out of effort doesn't say that there's no plan" {
   expect advice_on("limit short=1", rows, effort: 0) is :undecided
   expect advice_on("limit short=1", rows) is :change(_)
 }
+
+test "a plan of millions of cartons is refused before it's built" {
+  singles = "assortment ONE Navy S=1\nship Rome ONE=900000000\nlimit short=1%"
+  expect advice_on(singles, ["1,Rome,ONE,Navy,900000000,,"]) fails TooManyCartons {}
+}

@@ -4,14 +4,14 @@
 import cli
 import io
 import system
-import ./advice { Advice, advise }
+import ./advice { Advice, TooManyCartons, advise }
 import ./advice_report
 import ./audit { Audit }
 import ./audit_report
 import ./input { InputError }
 import ./order { Order }
 import ./order_file
-import ./packing_list { Carton }
+import ./packing_list { Carton, max_cartons }
 
 // Checks a garment packing list against the buyer's order, and proposes carton changes.
 data Options {
@@ -75,6 +75,7 @@ fn main() -> u8 {
   advice = run(options) catch failure {
     message = match failure {
       Refusal(refusal) => refusal.message
+      TooManyCartons(_) => "the plan would ship more than {max_cartons.with_commas()} cartons"
       io.Error(e) => "{e}"
     }
 

@@ -6,7 +6,7 @@ import ./input { InputError, Names, check_garment_total, invalid, read_quantity 
 import ./order { Order }
 
 // This keeps a slip in a range, such as 1-2000000000, from using up the memory.
-const max_cartons = 1_000_000
+pub const max_cartons = 1_000_000
 
 // `label` is the assortment that's marked on the carton, if the packing list gives it.
 pub data Carton { number: Int, destination: Text, label: Text?, contents: Pile }

@@ -34,6 +34,10 @@ printf '%s\n' $heading 1-600000,Leeds,Navy,400,600 600001-800000,Oslo,Navy,401,5
 expect_working_plan
 grep -qF 'hold back 0, relabel 100,000 and open 400,000' plan
 
+printf '%s\n' $heading 1-2000000000,Leeds,Navy,1,1 > packing.csv
+expect_exit 2 order packing.csv 2> err
+grep -qF 'more than 1,000,000 cartons' err
+
 # 900 order lines, with cartons that are misdirected, short or wrongly mixed.
 awk -v heading=$heading 'BEGIN {
   print "sizes S M" > "order"

@@ -1,4 +1,4 @@
-import ./model
+import ./model { Boxed }
 import ./samples { cartons_of, navy, polos }
 import ./small_worlds { World }
 
@@ -10,20 +10,28 @@ fn advice_on(limit_lines: Str, rows: [Str], effort: Int = search.usual_effort) -
 
 const leeds = "1-3,Leeds,MIX,Navy,1,2,1\n4-5,Leeds,SOLID,Navy,,6,"
 
+fn is_among(acceptable: [List<Boxed>], order: Order, shipped: [Carton]) -> Bool {
+  findings = Audit.of(order, shipped).findings
+  boxes =
+    List.filled_by(shipped.size, at => Boxed(findings[at].line, shipped[at].contents)).sorted()
+  acceptable.any(shipment => shipment.sorted() == boxes)
+}
+
 test "changes are proposed exactly when some packing would be acceptable" {
   var changed = 0, impossible = 0
   for seed in 0..1000 {
     World { order, cartons } = World(u64(seed))
-    is_possible = not model.acceptable_shipments(order, cartons).is_empty()
+    acceptable = model.acceptable_shipments(order, cartons)
     match advise(order, cartons, Audit.of(order, cartons)) {
-      :ship_as_packed => expect is_possible
+      :ship_as_packed => expect is_among(acceptable, order, cartons)
       :change(proposal) => {
         numbers = (proposal.outcome.shipped + proposal.outcome.held).map(carton => carton.number)
-        expect is_possible and Set.of(numbers).size == numbers.size
+        expect is_among(acceptable, order, proposal.outcome.shipped)
+        expect Set.of(numbers).size == numbers.size
         changed += 1
       }
       :impossible(_) => {
-        expect not is_possible
+        expect acceptable.is_empty()
         impossible += 1
       }
       :undecided => panic("a small world is searched to the end")

@@ -7,12 +7,18 @@ import ./packing_list { Carton }
 import ./totals { Split }
 
 pub data Boxed { line: Line, small: Int, medium: Int }
+pub Boxed is Ordered
 
 fn sizes_of(pile: Pile) -> (Int, Int) {
   (
     pile.count(Garment { color: "Navy", size: "S" }),
     pile.count(Garment { color: "Navy", size: "M" }),
   )
+}
+
+pub fn Boxed.new(line: Line, contents: Pile) -> Boxed {
+  (small, medium) = sizes_of(contents)
+  Boxed { line, small, medium }
 }
 
 // Returns every acceptable shipment that could be packed from the cartons' garments.

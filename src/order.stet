@@ -36,6 +36,21 @@ pub fn Order.part_garment(self, assortment: Str) -> Garment? {
 }
 
 pub fn Order.fit(self, contents: Pile, assortment: Str) -> Fit {
+  // A carton that fits holds nothing beyond its mix, and a full one lacks nothing either.
+  claim every garment: Garment {
+    wanted = @mixes[assortment].count(garment)
+    match result {
+      :full => contents.count(garment) == wanted
+      :part => contents.count(garment) <= wanted
+      :wrong => true
+    }
+  }
+
+  // A fixed mix never ships part-filled.
+  claim if result is :part {
+    @mixes[assortment].counts.size == 1 and not @is_full_cartons_only
+  }
+
   mix = @mixes[assortment]
   if contents == mix { return :full }
   garment = @part_garment(assortment) else return :wrong

@@ -12,3 +12,15 @@
 4. If I carry out a proposal, the shipment is acceptable.
 5. I'm never told that no carton changes can help when some would.
 6. I'm never asked to change a shipment that's already acceptable.
+
+## Other rules
+- An order is refused unless some limit on shortages covers every garment in it.
+- A percentage is rounded down to whole garments, so it allows nothing in a total where nothing was ordered.
+- A carton's label names its intended assortment, unless the contents don't fit it and do fit another. With no usable label, it's the assortment that fits, preferring one that its destination ordered, or else the nearest.
+- Faulty cartons count in the totals of the shipment as it's packed, at the destination that they're marked for.
+- A destination, label or color that the order lacks makes a faulty carton. A size column that it lacks is refused.
+- Carton numbers have at most 18 digits, and run across the whole shipment, not for each destination. New cartons are numbered after the highest.
+- Of two plans that take the same work, the one nearer to the order is preferred. So a faulty carton is held back, and not repacked, if the limits allow that.
+- The same files always get the same plan, on any machine. The search can only give up if some garment is missing.
+- Each file may have up to a billion garments, and a packing list or a plan up to a million cartons.
+- `--out` can't name an input, and is left untouched if there's no plan.

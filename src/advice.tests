@@ -1,6 +1,6 @@
 import ./model { Boxed }
 import ./samples { cartons_of, navy, polos }
-import ./small_worlds { World }
+import ./small_worlds { World, world_count }
 
 fn advice_on(limit_lines: Str, rows: [Str], effort: Int = search.usual_effort) -> Advice {
   order = polos(limit_lines)
@@ -10,35 +10,35 @@ fn advice_on(limit_lines: Str, rows: [Str], effort: Int = search.usual_effort) -
 
 const leeds = "1-3,Leeds,MIX,Navy,1,2,1\n4-5,Leeds,SOLID,Navy,,6,"
 
-fn is_among(acceptable: [List<Boxed>], order: Order, shipped: [Carton]) -> Bool {
+fn is_acceptable(possible: [List<Boxed>], order: Order, shipped: [Carton]) -> Bool {
   findings = Audit.of(order, shipped).findings
   boxes =
     List.filled_by(shipped.size, at => Boxed(findings[at].line, shipped[at].contents)).sorted()
-  acceptable.any(shipment => shipment.sorted() == boxes)
+  possible.any(shipment => shipment.sorted() == boxes) and model.keeps_limits(order, boxes)
 }
 
 test "changes are proposed exactly when some packing would be acceptable" {
   var changed = 0, impossible = 0
-  for seed in 0..1000 {
+  for seed in 0..world_count {
     World { order, cartons } = World(u64(seed))
-    acceptable = model.acceptable_shipments(order, cartons)
+    possible = model.possible_shipments(order, cartons)
     match advise(order, cartons, Audit.of(order, cartons)) {
-      :ship_as_packed => expect is_among(acceptable, order, cartons)
+      :ship_as_packed => expect is_acceptable(possible, order, cartons)
       :change(proposal) => {
         numbers = (proposal.outcome.shipped + proposal.outcome.held).map(carton => carton.number)
-        expect is_among(acceptable, order, proposal.outcome.shipped)
+        expect is_acceptable(possible, order, proposal.outcome.shipped)
         expect Set.of(numbers).size == numbers.size
         changed += 1
       }
       :impossible(_) => {
-        expect acceptable.is_empty()
+        expect not possible.any(shipment => model.keeps_limits(order, shipment))
         impossible += 1
       }
       :undecided => panic("a small world is searched to the end")
     }
   }
 
-  expect changed > 200 and impossible > 200
+  expect changed > 400 and impossible > 400
 }
 
 test "a faulty carton is held if the limits allow, and otherwise repacked" {

@@ -1,4 +1,7 @@
+import ./model { Boxed }
 import ./samples { cartons_of, polos }
+import ./small_worlds { World, world_count }
+import ./totals { Scope }
 
 const exact = ["1-3,Leeds,MIX,Navy,1,2,1", "4-5,Leeds,SOLID,Navy,,6,", "6-7,Oslo,,Navy,1,2,1"]
 
@@ -61,4 +64,35 @@ test "two wrong cartons aren't acceptable, though their mistakes cancel out" {
     "7,Oslo,MIX,Navy,0,3,1",
   ])
   expect result.breaches.is_empty() and not result.is_acceptable()
+}
+
+test "a limit on one color counts that color, and no other" {
+  limits = """
+    assortment WHITE White M=6
+    ship Leeds WHITE=1
+    limit short=50%
+    limit color=White short=0
+    """
+  expect audit(limits, [exact[0], exact[2], "8,Leeds,,White,,6,"]).is_acceptable()
+
+  // Leeds gets more M than it ordered, but the spare ones are Navy.
+  result = audit(limits, [exact[0], exact[1], exact[2], "8,Leeds,,White,,5,", "9,Leeds,,Navy,,6,"])
+  expect result.breaches.map(breach => breach.scope) == [Scope { color: "White" }]
+  expect not result.is_acceptable()
+}
+
+test "the audit finds the same broken limits as the model" {
+  var on_one_color = 0
+  for seed in 0..world_count {
+    World { order, cartons } = World(u64(seed))
+    result = Audit.of(order, cartons)
+    boxes =
+      List.filled_by(cartons.size, at => Boxed(result.findings[at].line, cartons[at].contents))
+    expected = order.limits.flat_map(limit => model.breaches(order, limit, boxes))
+    expect result.breaches.size == expected.size
+    expect expected.all(breach => result.breaches.has(breach))
+    on_one_color += expected.count(breach => breach.limit.level.color is :only(_))
+  }
+
+  expect on_one_color > 50
 }

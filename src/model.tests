@@ -1,110 +1,140 @@
 // A slow and plain version of the rules in README.md, for small worlds. It calls nothing of the
 // program's but to count a pile.
 import ./garments { Garment, Pile }
-import ./limits { Limit }
+import ./limits { Breach, Limit }
 import ./order { Line, Order }
 import ./packing_list { Carton }
-import ./totals { Split }
+import ./totals { Level, Scope, Split, Total }
 
-pub data Boxed { line: Line, small: Int, medium: Int }
+const colors: List<Text> = ["Navy", "White", "Red"]
+const sizes: List<Text> = ["S", "M"]
+
+const all_garments: List<Garment> =
+  colors.flat_map(color => sizes.map(size => Garment { color, size }))
+
+// `counts` has an item for each of `all_garments`.
+pub data Boxed { line: Line, counts: List<Int> }
 pub Boxed is Ordered
 
-fn sizes_of(pile: Pile) -> (Int, Int) {
-  (
-    pile.count(Garment { color: "Navy", size: "S" }),
-    pile.count(Garment { color: "Navy", size: "M" }),
-  )
-}
-
 pub fn Boxed.new(line: Line, contents: Pile) -> Boxed {
-  (small, medium) = sizes_of(contents)
-  Boxed { line, small, medium }
+  Boxed { line, counts: all_garments.map(garment => contents.count(garment)) }
 }
 
-// Returns every acceptable shipment that could be packed from the cartons' garments.
-pub fn acceptable_shipments(order: Order, cartons: [Carton]) -> List<List<Boxed>> {
-  small = cartons.sum(carton => sizes_of(carton.contents).0)
-  medium = cartons.sum(carton => sizes_of(carton.contents).1)
+// Returns every shipment with no faulty carton that could be packed from the cartons' garments.
+pub fn possible_shipments(order: Order, cartons: [Carton]) -> List<List<Boxed>> {
+  stock = all_garments.map(garment => cartons.sum(carton => carton.contents.count(garment)))
   var shipments: List<List<Boxed>> = [[]]
   for line, _ in order.cartons {
     shipments = shipments.flat_map(start => {
-      packings(
-        order,
-        line,
-        small - start.sum(box => box.small),
-        medium - start.sum(box => box.medium),
-      ).map(boxes => start + boxes)
+      packings(order, line, left_after(stock, start)).map(boxes => start + boxes)
     })
   }
 
-  shipments.filter(shipment => order.limits.all(limit => holds(order, limit, shipment)))
+  shipments
 }
 
+pub fn keeps_limits(order: Order, shipment: [Boxed]) -> Bool {
+  order.limits.all(limit => breaches(order, limit, shipment).is_empty())
+}
+
+fn left_after(stock: [Int], boxes: [Boxed]) -> List<Int> {
+  List.filled_by(stock.size, at => stock[at] - boxes.sum(box => box.counts[at]))
+}
+
+fn can_fill(stock: [Int], box: Boxed) -> Bool { left_after(stock, [box]).all(count => count >= 0) }
+
 // Returns every way to pack one line from at most these garments.
-fn packings(order: Order, line: Line, small: Int, medium: Int) -> List<List<Boxed>> {
-  full = full_box(order, line)
+fn packings(order: Order, line: Line, stock: [Int]) -> List<List<Boxed>> {
   var ways: List<List<Boxed>> = [[]]
-  if not order.is_full_cartons_only {
-    for count in 1..full.small + full.medium {
-      if full.medium == 0 and count <= small { ways.push([Boxed { ..full, small: count }]) }
-      if full.small == 0 and count <= medium { ways.push([Boxed { ..full, medium: count }]) }
-    }
+  for part in part_boxes(order, line) {
+    if can_fill(stock, part) { ways.push([part]) }
   }
 
-  if full.small <= small and full.medium <= medium {
-    for rest in packings(order, line, small - full.small, medium - full.medium) {
-      ways.push([full] + rest)
-    }
+  full = full_box(order, line)
+  if can_fill(stock, full) {
+    for rest in packings(order, line, left_after(stock, [full])) { ways.push([full] + rest) }
   }
 
   ways
 }
 
-fn full_box(order: Order, line: Line) -> Boxed {
-  (small, medium) = sizes_of(order.mixes[line.assortment])
-  Boxed { line, small, medium }
+fn full_box(order: Order, line: Line) -> Boxed { Boxed(line, order.mixes[line.assortment]) }
+
+// Returns each part-filled carton that a line may have one of.
+fn part_boxes(order: Order, line: Line) -> List<Boxed> {
+  full = full_box(order, line)
+  if order.is_full_cartons_only or full.counts.count(count => count > 0) > 1 { return [] }
+  List.filled_by(full.counts.sum() - 1, at => Boxed {
+    line,
+    counts: full.counts.map(count => min(count, at + 1)),
+  })
 }
 
-fn holds(order: Order, limit: Limit, shipped: [Boxed]) -> Bool {
+pub fn breaches(order: Order, limit: Limit, shipped: [Boxed]) -> List<Breach> {
+  totals(order, limit.level, shipped).filter_map((scope, total) => {
+    wrong = if limit.side is :short { total.short } else { total.over }
+    is_broken = match limit.allowance {
+      :garments(most) => wrong > most
+      :percent(most) => wrong * 10_000 > total.ordered * most.units
+    }
+
+    if is_broken { Breach { limit, scope, total } } else { none }
+  })
+}
+
+// Returns each of a level's totals in which something is ordered or shipped.
+pub fn totals(order: Order, level: Level, shipped: [Boxed]) -> Map<Scope, Total> {
   ordered =
     order.cartons.keys().flat_map(line => List.filled(order.cartons[line], full_box(order, line)))
-  for destinations in groups(limit.level.destination, ["Leeds", "Oslo"]) {
-    for assortments in groups(limit.level.assortment, order.mixes.keys()) {
-      for sizes in groups(limit.level.size, ["S", "M"]) {
-        var base = 0, wrong = 0
-        for destination in destinations {
-          for size in sizes {
-            asked = count(ordered, destination, assortments, size)
-            got = count(shipped, destination, assortments, size)
-            base += asked
-            wrong += max(if limit.side is :short { asked - got } else { got - asked }, 0)
-          }
+  destinations = Set.of((ordered + shipped).map(box => box.line.destination)).keys()
+  var found = Map<Scope, Total>()
+  for destination in choices(level.destination, destinations) {
+    for assortment in choices(level.assortment, order.mixes.keys()) {
+      for color in choices(level.color, colors) {
+        for size in choices(level.size, sizes) {
+          scope = Scope { destination, assortment, color, size }
+          total = total_of(scope, destinations, ordered, shipped)
+          if total != Total {} { found[scope] = total }
         }
-
-        is_broken = match limit.allowance {
-          :garments(most) => wrong > most
-          :percent(most) => wrong * 10_000 > base * most.units
-        }
-
-        if is_broken { return false }
       }
     }
   }
 
-  true
+  found
 }
 
-fn groups(split: Split, names: [Text]) -> List<List<Text>> {
+fn choices(split: Split, names: [Text]) -> List<Text?> {
   match split {
-    :together => [copy names]
-    :apart => names.map(name => List.filled(1, name))
-    :only(name) => [[name]]
+    :together => [none]
+    :apart => names.map(name => some(name))
+    :only(name) => [name]
   }
 }
 
-fn count(boxes: [Boxed], destination: Str, assortments: [Text], size: Str) -> Int {
+fn total_of(scope: Scope, destinations: [Text], ordered: [Boxed], shipped: [Boxed]) -> Total {
+  var total = Total {}
+  for destination in destinations {
+    for at, garment in all_garments {
+      if is_in(scope.destination, destination)
+          and is_in(scope.color, garment.color)
+          and is_in(scope.size, garment.size) {
+        asked = count_in(ordered, destination, scope.assortment, at)
+        got = count_in(shipped, destination, scope.assortment, at)
+        total.ordered += asked
+        total.packed += got
+        if got < asked { total.short += asked - got } else { total.over += got - asked }
+      }
+    }
+  }
+
+  total
+}
+
+fn is_in(choice: Text?, name: Str) -> Bool { choice is none or choice == name }
+
+fn count_in(boxes: [Boxed], destination: Str, assortment: Text?, garment: Int) -> Int {
   boxes.sum(box => {
-    if box.line.destination != destination or not assortments.has(box.line.assortment) { return 0 }
-    if size == "S" { box.small } else { box.medium }
+    is_counted = box.line.destination == destination and is_in(assortment, box.line.assortment)
+    if is_counted { box.counts[garment] } else { 0 }
   })
 }

@@ -5,51 +5,60 @@ import ./order_file
 import ./packing_list { Carton }
 import ./samples { cartons_of }
 
+pub const world_count = 2000
+
 pub data World { order: Order, cartons: List<Carton> }
 
+// A mix has numbers of S and M in each color.
+data Mix { name: Text, navy: [Int; 2] = [0, 0], white: [Int; 2] = [0, 0] }
+
 // TWIN has the same mix as MIX, and a full TWO-S is also a part-filled THREE-S.
-const mixes: List<(Text, Int, Int)> = [
-  ("MIX", 1, 2),
-  ("TWIN", 1, 2),
-  ("THREE-S", 3, 0),
-  ("TWO-S", 2, 0),
-  ("TWO-M", 0, 2),
+const navy_mixes: List<Mix> = [
+  Mix { name: "MIX", navy: [1, 2] },
+  Mix { name: "TWIN", navy: [1, 2] },
+  Mix { name: "THREE-S", navy: [3, 0] },
+  Mix { name: "TWO-S", navy: [2, 0] },
+  Mix { name: "TWO-M", navy: [0, 2] },
+]
+
+// The first two differ only in their colors, and so do the last three.
+const two_color_mixes: List<Mix> = [
+  Mix { name: "MIX", navy: [1, 2] },
+  Mix { name: "DUO", navy: [0, 1], white: [1, 1] },
+  Mix { name: "TWO-S", navy: [2, 0] },
+  Mix { name: "DUO-S", navy: [1, 0], white: [1, 0] },
+  Mix { name: "WHITE-S", white: [2, 0] },
 ]
 
 const destinations: List<Text> = ["Leeds", "Oslo"]
 const allowances: List<Text> = ["0", "1", "2", "3", "10%", "25%", "33.33%", "50%"]
 
-const levels: List<Text> = [
-  "",
-  "size",
-  "color",
-  "destination",
-  "assortment",
-  "destination size",
-  "destination assortment",
-]
-
-const narrow_levels: List<Text> = ["size=M", "destination=Oslo size", "assortment=MIX destination"]
-
+// Half of the worlds are all Navy, so that their lines often compete for the same garments.
 pub fn World.new(seed: u64) -> World {
   var rng = random.new(seed), text = "sizes S M L\n", rows = List<Text>()
-  for (name, small, medium) in mixes { text.add("assortment {name} Navy S={small} M={medium}\n") }
+  mixes = if seed % 2 == 0 { navy_mixes } else { two_color_mixes }
+  for mix in mixes {
+    text.add("assortment {mix.name} Navy S={mix.navy[0]} M={mix.navy[1]}")
+    text.add(" White S={mix.white[0]} M={mix.white[1]}\n")
+  }
+
   for destination in destinations {
     var choices = copy mixes
     rng.shuffle(edit choices)
     for mix in choices[..1 + rng.below(2)] {
       count = 1 + rng.below(2)
-      text.add("ship {destination} {mix.0}={count}\n")
+      text.add("ship {destination} {mix.name}={count}\n")
       for _ in 0..nudged(edit rng, count) {
-        rows.push("{rows.size + 1},{packed_row(edit rng, destination, mix)}")
+        packed = if seed % 2 == 1 and rng.below(8) == 0 { recolored(mix) } else { copy mix }
+        rows.push(packed_rows(edit rng, rows.size + 1, destination, packed))
       }
     }
   }
 
-  text.add("limit {pick(edit rng, levels)} short={pick(edit rng, allowances)}\n")
+  text.add(limit_line(edit rng, "short", may_narrow: false))
   for _ in 0..rng.below(4) {
     side = pick(edit rng, ["short", "over"])
-    text.add("limit {pick(edit rng, levels + narrow_levels)} {side}={pick(edit rng, allowances)}\n")
+    text.add(limit_line(edit rng, side, may_narrow: true))
   }
 
   if rng.below(4) == 0 { text.add("full-cartons-only") }
@@ -57,10 +66,47 @@ pub fn World.new(seed: u64) -> World {
   World { order, cartons: cartons_of(order, rows.map(row => row[..])) }
 }
 
-fn packed_row(edit rng: random.Rng, destination: Str, mix: (Text, Int, Int)) -> Text {
-  marked_for = if rng.below(6) == 0 { pick(edit rng, destinations) } else { destination }
-  label = if rng.below(6) == 0 { pick(edit rng, ["", "", "MIX", "TWO-S"]) } else { mix.0 }
-  "{marked_for},{label},Navy,{nudged(edit rng, mix.1)},{nudged(edit rng, mix.2)},"
+fn limit_line(edit rng: random.Rng, side: Str, may_narrow: Bool) -> Text {
+  choices = [
+    ("destination", pick(edit rng, destinations)),
+    ("assortment", pick(edit rng, ["MIX", "TWO-S"])),
+    ("color", pick(edit rng, ["Navy", "White"])),
+    ("size", pick(edit rng, ["S", "M"])),
+  ]
+
+  var line = "limit"
+  for (word, name) in choices {
+    match rng.below(6) {
+      0 | 1 => line.add(" {word}")
+      2 if may_narrow => line.add(" {word}={name}")
+      else => {}
+    }
+  }
+
+  "{line} {side}={pick(edit rng, allowances)}\n"
+}
+
+fn recolored(mix: Mix) -> Mix { Mix { ..mix, navy: mix.white, white: mix.navy } }
+
+// Returns one carton's rows, which may have any kind of mistake.
+fn packed_rows(edit rng: random.Rng, number: Int, destination: Str, mix: Mix) -> Text {
+  marked_for = if rng.below(6) == 0 {
+    pick(edit rng, destinations + ["Paris"])
+  } else {
+    destination
+  }
+
+  label = if rng.below(6) == 0 { pick(edit rng, ["", "", "MIX", "TWO-S", "ODD"]) } else { mix.name }
+  start = "{number},{marked_for},{label}"
+
+  var rows = List<Text>()
+  for (color, counts) in [("Navy", mix.navy), ("White", mix.white)] {
+    if counts == [0, 0] { continue }
+    rows.push("{start},{color},{nudged(edit rng, counts[0])},{nudged(edit rng, counts[1])},")
+  }
+
+  if rng.below(40) == 0 { rows.push("{start},Red,1,0,") }
+  rows.join("\n")
 }
 
 fn nudged(edit rng: random.Rng, count: Int) -> Int {

@@ -2,14 +2,14 @@ import random
 import /src/audit { Audit }
 import /src/plan { garments_in }
 import /src/repack
-import /src/small_worlds { World }
+import /src/small_worlds { World, world_count }
 
 fn near_order(problem: Problem, edit rng: random.Rng) -> List<Int> {
   problem.variables.map(variable => max(variable.ordered + 1 - rng.below(4), 0))
 }
 
 test "the board's figures are those of the real cartons" {
-  for seed in 0..1000 {
+  for seed in 0..world_count {
     World { order, cartons } = World(u64(seed))
     findings = Audit.of(order, cartons).findings
     problem = Problem(order, cartons, findings)
@@ -36,7 +36,7 @@ test "the board's figures are those of the real cartons" {
 }
 
 test "ranges never look worse than a choice within them" {
-  for seed in 0..1000 {
+  for seed in 0..world_count {
     World { order, cartons } = World(u64(seed))
     problem = Problem(order, cartons, Audit.of(order, cartons).findings)
     var board = Board(problem), rng = random.new(u64(seed))

@@ -1,5 +1,5 @@
 import /src/audit { Audit }
-import /src/small_worlds { World }
+import /src/small_worlds { World, world_count }
 import ./board { Cost, exactly }
 
 // Tries every amount of each variable from `first` on.
@@ -18,7 +18,7 @@ fn cheapest(edit board: Board, first: Int) -> Cost? {
 }
 
 test "on a small order, the search finds the least work" {
-  for seed in 0..1000 {
+  for seed in 0..world_count {
     World { order, cartons } = World(u64(seed))
     problem = Problem(order, cartons, Audit.of(order, cartons).findings)
     var board = Board(problem), found: Cost? = none
@@ -32,7 +32,7 @@ test "on a small order, the search finds the least work" {
 }
 
 test "the local search alone finds amounts whenever there are some" {
-  for seed in 0..300 {
+  for seed in 0..600 {
     World { order, cartons } = World(u64(seed))
     problem = Problem(order, cartons, Audit.of(order, cartons).findings)
     var board = Board(problem), solutions = List<Solution>()

@@ -27,6 +27,16 @@ pub fn Line.lot(self, take pile: Pile) -> Lot {
 }
 
 pub fn Order.lots(self) -> List<Lot> {
+  // Each line of the order has one lot, which is its mix times its number of cartons.
+  claim result.size == @cartons.size
+  claim every at, entry in @cartons.entry_list() {
+    result[at].destination == entry.key.destination
+      and result[at].assortment == entry.key.assortment
+      and every garment: Garment {
+        result[at].pile.count(garment) == @mixes[entry.key.assortment].count(garment) * entry.value
+      }
+  }
+
   @cartons.map((line, count) => line.lot(@mixes[line.assortment].times(count)))
 }
 

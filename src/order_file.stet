@@ -4,11 +4,13 @@ import ./garments { Garment, Pile, Quantity }
 import ./input { InputError, Names, check_garment_total, invalid, read_quantity }
 import ./limits { Allowance, Limit, Side }
 import ./order { Line, Order }
-import ./totals { Level, Split }
+import ./totals { Level, Lot, Split }
 
 type Reader { order: Order = Order {}, garments: Quantity = 0 }
 
 pub fn parse(text: Str) -> Order {
+  claim if succeeds { are_shortages_limited(result.limits, result.lots()) }
+
   var reader = Reader {}
   for at, line in text.trim_prefix("\u{feff}").lines() {
     reader.read_line(line) catch e { fail InputError { ..e, line: at + 1 } }
@@ -19,8 +21,20 @@ pub fn parse(text: Str) -> Order {
   reader.order
 }
 
+spec fn are_shortages_limited(limits: [Limit], ordered: [Lot]) -> Bool {
+  every lot in ordered {
+    every garment, _ in lot.pile.counts {
+      any limit in limits {
+        limit.side is :short and limit.level.scope_of(limit.level.cell(lot, garment)) is not none
+      }
+    }
+  }
+}
+
 // Without this, a forgotten limit would make an empty shipment acceptable.
 fn check_shortages_are_limited(order: Order) {
+  claim if succeeds { are_shortages_limited(order.limits, order.lots()) }
+
   levels = order.limits.filter(limit => limit.side is :short).map(limit => limit.level)
   for lot in order.lots() {
     for garment, _ in lot.pile.counts {

@@ -45,8 +45,29 @@ pub fn Level.cell(self, lot: Lot, garment: Garment) -> Cell {
   Cell { destination: lot.destination, assortment: @assortment.keep(lot.assortment), garment }
 }
 
+// Whether garments with this `name` count toward the total that's headed by `heading`.
+spec fn Split.covers(self, heading: Text?, name: Text?) -> Bool {
+  match self {
+    :together => heading is none
+    :apart => heading == name
+    :only(wanted) => heading == wanted and name == wanted
+  }
+}
+
+pub spec fn Level.covers(self, scope: Scope, cell: Cell) -> Bool {
+  @destination.covers(scope.destination, cell.destination)
+    and @assortment.covers(scope.assortment, cell.assortment)
+    and @color.covers(scope.color, cell.garment.color)
+    and @size.covers(scope.size, cell.garment.size)
+}
+
 // Returns the total that a cell counts toward, or none if this level leaves the cell out.
 pub fn Level.scope_of(self, cell: Cell) -> Scope? {
+  claim if result is some(scope) { @covers(scope, cell) }
+  claim every scope: Scope {
+    if @covers(scope, cell) { result == scope }
+  }
+
   is_admitted = @destination.admits(cell.destination)
     and @assortment.admits(cell.assortment)
     and @color.admits(cell.garment.color)

@@ -1,5 +1,5 @@
 // Judges a shipment against its order. Nothing else decides whether one is acceptable.
-import ./limits { Breach, is_within }
+import ./limits { Breach }
 import ./order { Line, Order }
 import ./packing_list { Carton }
 import ./totals { Lot }
@@ -46,11 +46,7 @@ pub fn Audit.of(order: Order, cartons: [Carton]) -> Audit {
   // A shipment is acceptable exactly when every carton may ship and every limit holds.
   claim result.is_acceptable()
     == ((every finding in result.findings { finding.status.may_ship })
-      and every limit in order.limits {
-        every _, total in limit.level.totals(order.lots(), result.packed) {
-          is_within(limit, total)
-        }
-      })
+      and every limit in order.limits { limit.holds(order.lots(), result.packed) })
 
   // The buyer never opens an accepted carton to find something else than was ordered and labeled.
   claim if result.is_acceptable() {

@@ -1,6 +1,6 @@
 // The buyer's tolerances, and where a shipment breaks them.
 import ./garments { Quantity, parse_quantity }
-import ./totals { Level, Lot, Scope, Total }
+import ./totals { Cell, Figure, Level, Lot, Scope, Total, garments_in }
 
 pub type Hundredths = Decimal(2)
 pub type Percent = Hundredths where 0 <= it <= 100
@@ -34,12 +34,53 @@ pub fn Side.amount(self, total: Total) -> Int {
   }
 }
 
-pub spec fn is_within(limit: Limit, total: Total) -> Bool {
-  amount = if limit.side is :short { total.short } else { total.over }
-  match limit.allowance {
+spec fn Allowance.allows(self, amount: Int, ordered: Int) -> Bool {
+  match self {
     :garments(count) => amount <= count
-    :percent(percent) => amount * 100 * 100 <= total.ordered * percent.units
+    :percent(percent) => amount * 100 * 100 <= ordered * percent.units
   }
+}
+
+// What it means for a shipment to keep a limit, without the code that adds up the totals.
+pub spec fn Limit.holds(self, ordered: [Lot], packed: [Lot]) -> Bool {
+  every scope: Scope { @holds_in(scope, ordered, packed) }
+}
+
+spec fn Limit.holds_in(self, scope: Scope, ordered: [Lot], packed: [Lot]) -> Bool {
+  figure: Figure = if @side is :short { :short } else { :over }
+  @allowance.allows(
+    @level.sum_of(figure, scope, ordered, packed),
+    @level.sum_of(:ordered, scope, ordered, packed),
+  )
+}
+
+// The buyer is never left shorter of one size than its whole total allows, whatever else is over.
+pub proof fn no_shortage_is_hidden(
+  limit: Limit,
+  ordered: [Lot],
+  packed: [Lot],
+  scope: Scope,
+  cell: Cell,
+) {
+  require limit.side is :short, limit.holds(ordered, packed), limit.level.covers(scope, cell)
+  claim limit.allowance.allows(
+    garments_in(cell, limit.level, ordered) - garments_in(cell, limit.level, packed),
+    limit.level.sum_of(:ordered, scope, ordered, packed),
+  )
+}
+
+// A factory that packs just what was ordered never breaks a limit.
+pub proof fn exact_quantities_keep_a_limit(limit: Limit, ordered: [Lot], packed: [Lot]) {
+  require every cell: Cell {
+    garments_in(cell, limit.level, packed) == garments_in(cell, limit.level, ordered)
+  }
+
+  claim limit.holds(ordered, packed)
+}
+
+spec fn is_within(limit: Limit, total: Total) -> Bool {
+  amount = if limit.side is :short { total.short } else { total.over }
+  limit.allowance.allows(amount, total.ordered)
 }
 
 fn Limit.is_broken_by(self, total: Total) -> Bool {
@@ -49,11 +90,20 @@ fn Limit.is_broken_by(self, total: Total) -> Bool {
 }
 
 fn Limit.breaches(self, ordered: [Lot], packed: [Lot]) -> List<Breach> {
-  claim result.is_empty()
-    == every _, total in @level.totals(ordered, packed) { is_within(self, total) }
+  claim result.is_empty() == @holds(ordered, packed)
+
+  totals = @level.totals(ordered, packed)
+  prove every scope: Scope {
+    @holds_in(scope, ordered, packed) == is_within(self, totals.get(scope) else Total {})
+  }
+
+  prove @holds(ordered, packed) == every _, total in totals { is_within(self, total) }
 
   var breaches = List<Breach>()
-  for scope, total in @level.totals(ordered, packed) {
+  for scope, total in totals {
+    invariant breaches.is_empty()
+      == every done, figures in totals { _rest.has(done) or is_within(self, figures) }
+
     if @is_broken_by(total) { breaches.push(Breach { limit: self, scope, total }) }
   }
 
@@ -61,9 +111,7 @@ fn Limit.breaches(self, ordered: [Lot], packed: [Lot]) -> List<Breach> {
 }
 
 pub fn breaches(limits: [Limit], ordered: [Lot], packed: [Lot]) -> List<Breach> {
-  claim result.is_empty() == every limit in limits {
-    every _, total in limit.level.totals(ordered, packed) { is_within(limit, total) }
-  }
+  claim result.is_empty() == every limit in limits { limit.holds(ordered, packed) }
 
   var found = List<Breach>()
   for limit in limits { found.append(limit.breaches(ordered, packed)) }

@@ -4,6 +4,8 @@
 // one destination. A total adds up its cells' shortages and surpluses separately.
 import ./garments { Garment, Pile }
 
+part proofs/totals
+
 // Garments that are ordered, or packed, for one destination as one assortment.
 pub data Lot { destination: Text, assortment: Text, pile: Pile }
 
@@ -97,7 +99,9 @@ spec fn share_of(cell: Cell, level: Level, lot: Lot) -> Int {
   }
 }
 
-spec fn garments_in(cell: Cell, level: Level, lots: [Lot]) -> Int {
+pub spec fn garments_in(cell: Cell, level: Level, lots: [Lot]) -> Int {
+  claim result >= 0
+
   lots.sum(lot => share_of(cell, level, lot))
 }
 
@@ -154,18 +158,35 @@ fn side_by_side(ordered: Map<Cell, Int>, packed: Map<Cell, Int>) -> Map<Cell, Co
   counts
 }
 
-spec fn sum_in(scope: Scope, level: Level, counts: Map<Cell, Count>, f: fn(Count) -> Int) -> Int {
-  counts.entry_list()
-    .sum(entry => if level.scope_of(entry.key) == scope { f(entry.value) } else { 0 })
+// The four numbers of a Total.
+pub type Figure = ordered | packed | short | over
+
+spec fn Figure.of_cell(self, ordered: Int, packed: Int) -> Int {
+  match self {
+    :ordered => ordered
+    :packed => packed
+    :short => max(ordered - packed, 0)
+    :over => max(packed - ordered, 0)
+  }
+}
+
+spec fn sum_in(scope: Scope, level: Level, counts: Map<Cell, Count>, figure: Figure) -> Int {
+  counts.entry_list().sum(entry => {
+    if level.covers(scope, entry.key) {
+      figure.of_cell(entry.value.ordered, entry.value.packed)
+    } else {
+      0
+    }
+  })
 }
 
 fn Level.add_up(self, counts: Map<Cell, Count>) -> Map<Scope, Total> {
   claim every scope: Scope {
     total = result.get(scope) else Total {}
-    total.ordered == sum_in(scope, self, counts, count => count.ordered)
-      and total.packed == sum_in(scope, self, counts, count => count.packed)
-      and total.short == sum_in(scope, self, counts, count => max(count.ordered - count.packed, 0))
-      and total.over == sum_in(scope, self, counts, count => max(count.packed - count.ordered, 0))
+    total.ordered == sum_in(scope, self, counts, :ordered)
+      and total.packed == sum_in(scope, self, counts, :packed)
+      and total.short == sum_in(scope, self, counts, :short)
+      and total.over == sum_in(scope, self, counts, :over)
   }
 
   var totals = Map<Scope, Total>()
@@ -182,7 +203,55 @@ fn Level.add_up(self, counts: Map<Cell, Count>) -> Map<Scope, Total> {
   totals
 }
 
+spec fn without_repeats(cells: [Cell]) -> [Cell] {
+  claim result.all_distinct(cell => cell)
+  claim every cell: Cell { result.has(cell) == cells.has(cell) }
+
+  last = cells.last() else return []
+  others = without_repeats(cells[..cells.size - 1])
+  if others.has(last) { others } else { others + [last] }
+}
+
+// Lists each cell that the lots have a garment in, once.
+spec fn cells_of(level: Level, lots: [Lot]) -> [Cell] {
+  claim result.all_distinct(cell => cell)
+  claim every cell: Cell { garments_in(cell, level, lots) == 0 or result.has(cell) }
+
+  lot = lots.last() else return []
+  cells = lot.pile.counts.keys().map(garment => level.cell(lot, garment))
+  without_repeats(cells_of(level, lots[..lots.size - 1]) + cells)
+}
+
+spec fn Level.added_by(
+  self,
+  cell: Cell,
+  figure: Figure,
+  scope: Scope,
+  ordered: [Lot],
+  packed: [Lot],
+) -> Int {
+  if not @covers(scope, cell) { return 0 }
+  figure.of_cell(garments_in(cell, self, ordered), garments_in(cell, self, packed))
+}
+
+// What one figure of one total has to be: the sum of that figure for each cell that it covers.
+pub spec fn Level.sum_of(self, figure: Figure, scope: Scope, ordered: [Lot], packed: [Lot]) -> Int {
+  claim result >= 0
+  claim every cell: Cell { result >= @added_by(cell, figure, scope, ordered, packed) }
+
+  cells_of(self, ordered + packed).sum(cell => @added_by(cell, figure, scope, ordered, packed))
+}
+
 pub fn Level.totals(self, ordered: [Lot], packed: [Lot]) -> Map<Scope, Total> {
+  // Every figure is exact, and a total is only left out if they're all 0.
+  claim every scope: Scope {
+    total = result.get(scope) else Total {}
+    total.ordered == @sum_of(:ordered, scope, ordered, packed)
+      and total.packed == @sum_of(:packed, scope, ordered, packed)
+      and total.short == @sum_of(:short, scope, ordered, packed)
+      and total.over == @sum_of(:over, scope, ordered, packed)
+  }
+
   // Whatever else was packed, a size's whole shortage shows in the total that covers it.
   claim every cell: Cell {
     missing = garments_in(cell, self, ordered) - garments_in(cell, self, packed)
@@ -191,5 +260,14 @@ pub fn Level.totals(self, ordered: [Lot], packed: [Lot]) -> Map<Scope, Total> {
     }
   }
 
-  @add_up(side_by_side(@by_cell(ordered), @by_cell(packed)))
+  counts = side_by_side(@by_cell(ordered), @by_cell(packed))
+  prove every scope: Scope {
+    every figure: Figure {
+      sum_in(scope, self, counts, figure) == @sum_of(figure, scope, ordered, packed)
+    }
+  } by {
+    counts_add_up(scope, self, ordered, packed, counts, figure)
+  }
+
+  @add_up(counts)
 }

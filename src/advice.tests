@@ -10,27 +10,25 @@ fn advice_on(limit_lines: Str, rows: [Str], effort: Int = search.usual_effort) -
 
 const leeds = "1-3,Leeds,MIX,Navy,1,2,1\n4-5,Leeds,SOLID,Navy,,6,"
 
-fn is_acceptable(possible: [List<Boxed>], order: Order, shipped: [Carton]) -> Bool {
+fn boxes_of(order: Order, shipped: [Carton]) -> List<Boxed> {
   findings = Audit.of(order, shipped).findings
-  boxes =
-    List.filled_by(shipped.size, at => Boxed(findings[at].line, shipped[at].contents)).sorted()
-  possible.any(shipment => shipment.sorted() == boxes) and model.keeps_limits(order, boxes)
+  List.filled_by(shipped.size, at => Boxed(findings[at].line, shipped[at].contents))
 }
 
 test "changes are proposed exactly when some packing would be acceptable" {
   var changed = 0, impossible = 0
   for seed in 0..world_count {
     World { order, cartons } = World(u64(seed))
-    possible = model.possible_shipments(order, cartons)
     match advise(order, cartons, Audit.of(order, cartons)) {
-      :ship_as_packed => expect is_acceptable(possible, order, cartons)
+      :ship_as_packed => expect model.is_acceptable(order, cartons, boxes_of(order, cartons))
       :change(proposal) => {
         numbers = (proposal.outcome.shipped + proposal.outcome.held).map(carton => carton.number)
-        expect is_acceptable(possible, order, proposal.outcome.shipped)
+        expect model.is_acceptable(order, cartons, boxes_of(order, proposal.outcome.shipped))
         expect Set.of(numbers).size == numbers.size
         changed += 1
       }
       :impossible(_) => {
+        possible = model.possible_shipments(order, cartons)
         expect not possible.any(shipment => model.keeps_limits(order, shipment))
         impossible += 1
       }

@@ -41,6 +41,18 @@ test "a line may have one part-filled carton, unless the order forbids it" {
   expect audit("limit short=0\nfull-cartons-only", rows).findings[0].status == :wrong_contents
 }
 
+test "part-filled cartons are counted for each line, wherever they are in the list" {
+  limits = "assortment BIG Navy M=9\nship Oslo SOLID=1 BIG=1\nlimit short=0"
+  result = audit(limits, [
+    "1,Leeds,SOLID,Navy,,5,",
+    "2,Oslo,SOLID,Navy,,5,",
+    "3,Oslo,BIG,Navy,,6,",
+    "4,Oslo,,Navy,,6,",
+    "5,Leeds,,Navy,,1,",
+  ])
+  expect result.findings.map(found => found.status) == [:part, :part, :part, :full, :extra_part]
+}
+
 test "the exact order is acceptable, and an empty shipment isn't" {
   expect audit("limit destination assortment color size short=0 over=0", exact).is_acceptable()
   expect not audit("limit short=99%", []).is_acceptable()
@@ -95,4 +107,21 @@ test "the audit finds the same broken limits as the model" {
   }
 
   expect on_one_color > 50
+}
+
+test "a labeled shipment is acceptable exactly when the model says so" {
+  var accepted = 0, refused = 0
+  for seed in 0..world_count {
+    World { order, cartons } = World(u64(seed))
+    boxes = cartons.filter_map(carton => {
+      Boxed(Line { destination: carton.destination, assortment: try carton.label }, carton.contents)
+    })
+
+    if boxes.size < cartons.size { continue }
+    is_acceptable = model.is_acceptable(order, cartons, boxes)
+    expect Audit.of(order, cartons).is_acceptable() == is_acceptable
+    if is_acceptable { accepted += 1 } else { refused += 1 }
+  }
+
+  expect accepted > 20 and refused > 500
 }

@@ -29,6 +29,8 @@ pub fn Pile.of(garment: Garment, count: Int) -> Pile {
 pub fn Pile.count(self, garment: Garment) -> Int { @counts.get(garment) else 0 }
 
 pub fn Pile.total(self) -> Int {
+  claim result == @counts.values().sum()
+
   var total = 0
   for _, count in @counts { total += count }
   total
@@ -90,6 +92,8 @@ pub fn Pile.beyond(self, other: Pile) -> Pile {
 
 // Counts the garments that are in both piles.
 pub fn Pile.overlap(self, other: Pile) -> Int {
+  claim result == @counts.entry_list().sum(entry => min(entry.value, other.count(entry.key)))
+
   var common = 0
   for garment, count in @counts { common += min(count, other.count(garment)) }
   common

@@ -33,6 +33,13 @@ pub fn possible_shipments(order: Order, cartons: [Carton]) -> List<List<Boxed>> 
   shipments
 }
 
+// Returns whether the boxes can be packed from the cartons' garments, and may then ship.
+pub fn is_acceptable(order: Order, cartons: [Carton], boxes: [Boxed]) -> Bool {
+  sorted = boxes.sorted()
+  possible_shipments(order, cartons).any(shipment => shipment.sorted() == sorted)
+    and keeps_limits(order, boxes)
+}
+
 pub fn keeps_limits(order: Order, shipment: [Boxed]) -> Bool {
   order.limits.all(limit => breaches(order, limit, shipment).is_empty())
 }

@@ -45,7 +45,22 @@ pub fn Order.part_garment(self, assortment: Str) -> Garment? {
   if @is_full_cartons_only { none } else { @mixes[assortment].only_garment() }
 }
 
+pub spec fn is_full(contents: Pile, mix: Pile) -> Bool {
+  every garment: Garment { contents.count(garment) == mix.count(garment) }
+}
+
+// The mix is of one color and size, and the carton has some of it, but not all and nothing else.
+pub spec fn is_part_filled(contents: Pile, mix: Pile) -> Bool {
+  mix.counts.size == 1
+    and contents.counts.size == 1
+    and every garment, count in contents.counts { count < mix.count(garment) }
+}
+
 pub fn Order.fit(self, contents: Pile, assortment: Str) -> Fit {
+  claim (result is :full) == is_full(contents, @mixes[assortment])
+  claim (result is :part)
+    == (is_part_filled(contents, @mixes[assortment]) and not @is_full_cartons_only)
+
   // A carton that fits holds nothing beyond its mix, and a full one lacks nothing either.
   claim every garment: Garment {
     wanted = @mixes[assortment].count(garment)

@@ -18,7 +18,7 @@ fn boxes_of(order: Order, shipped: [Carton]) -> List<Boxed> {
 test "changes are proposed exactly when some packing would be acceptable" {
   var changed = 0, impossible = 0
   for seed in 0..world_count {
-    World { order, cartons } = World(u64(seed))
+    World { order, cartons, .. } = World(u64(seed))
     match advise(order, cartons, Audit.of(order, cartons)) {
       :ship_as_packed => expect model.is_acceptable(order, cartons, boxes_of(order, cartons))
       :change(proposal) => {

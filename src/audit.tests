@@ -96,7 +96,7 @@ test "a limit on one color counts that color, and no other" {
 test "the audit finds the same broken limits as the model" {
   var on_one_color = 0
   for seed in 0..world_count {
-    World { order, cartons } = World(u64(seed))
+    World { order, cartons, .. } = World(u64(seed))
     result = Audit.of(order, cartons)
     boxes =
       List.filled_by(cartons.size, at => Boxed(result.findings[at].line, cartons[at].contents))
@@ -112,7 +112,7 @@ test "the audit finds the same broken limits as the model" {
 test "a labeled shipment is acceptable exactly when the model says so" {
   var accepted = 0, refused = 0
   for seed in 0..world_count {
-    World { order, cartons } = World(u64(seed))
+    World { order, cartons, .. } = World(u64(seed))
     boxes = cartons.filter_map(carton => {
       Boxed(Line { destination: carton.destination, assortment: try carton.label }, carton.contents)
     })

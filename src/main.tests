@@ -1,6 +1,8 @@
 // These tests run the real main on a simulated machine.
 import server/scenarios { CommandResult, read_file, run_command, write_file }
+import ./packers { Floor, count_in, garments_in, read_list, rows_under }
 import ./samples { heading, polo_lines }
+import ./small_worlds { World, world_count }
 
 const example_order: [u8] = embed "../example/order.txt"
 const example_packing: [u8] = embed "../example/packing.csv"
@@ -126,6 +128,62 @@ test "nothing is saved over an input, or without a plan" with scenarios {
     expect run_command("order packing --out revised").exit_code == 3
     expect read_file("revised") is none
   })
+}
+
+// Has the packers follow a report, and checks what they end up with against the saved list and the
+// rest of the report.
+fn check_by_hand(world: World, report: Str, saved: Str) -> Floor {
+  floor = packers.follow(report, world.packing_text)
+  expect floor.shipping == read_list(saved)
+  expect floor.loose.all((_, count) => count > 0)
+
+  var balance = List<List<Text>>()
+  for garment, packed in garments_in(read_list(world.packing_text)) {
+    (shipped, held) = (count_in(floor.shipping, garment), count_in(floor.held, garment))
+    loose = floor.loose.get(garment) else 0
+    expect shipped + held + loose == packed
+    balance.push([garment.0, garment.1, "{packed}", "{shipped}", "{held}", "{loose}"])
+  }
+
+  expect rows_under("Where the garments end up", report).sorted() == balance.sorted()
+
+  relabeled = floor.actions.count((_, action) => action == "relabel")
+  opened = floor.actions.count((_, action) => action is "repack" | "empty")
+  expect report.contains(
+    "PLAN: hold back {floor.held.size}, relabel {relabeled} and open {opened}. "
+      + "Then {floor.shipping.size} carton"
+  )
+
+  floor
+}
+
+test "the printed changes keep every garment, and give the saved list" with scenarios {
+  var actions = Set<Text>(), actions_on_ranges = Set<Text>()
+  scenarios.run(
+    main,
+    autostart: false,
+    () => for seed in 0..world_count {
+      world = World(u64(seed))
+      write_file("order", world.order_text)
+      write_file("packing", world.packing_text)
+      write_file("revised", "untouched")
+      result = run_command("order packing --out revised")
+      saved = read_file("revised") else panic("it was just written")
+      changes = rows_under("Proposed changes", result.stdout)
+      match result.exit_code {
+        0 => expect changes.is_empty() and read_list(saved) == read_list(world.packing_text)
+        1 => {
+          actions.extend(check_by_hand(world, result.stdout, saved).actions.values())
+          actions_on_ranges.extend(changes.filter(row => row[0].has('-')).map(row => row[1]))
+          expect run_command("order revised --brief").exit_code == 0
+        }
+        else => expect result.exit_code == 3 and changes.is_empty() and saved == "untouched"
+      }
+    },
+  )
+
+  expect actions.keys().sorted() == ["empty", "hold back", "new carton", "relabel", "repack"]
+  expect actions_on_ranges.size >= 3
 }
 
 // Changes one byte, or cuts the text off there.

@@ -3,11 +3,18 @@ import random
 import ./order { Order }
 import ./order_file
 import ./packing_list { Carton }
-import ./samples { cartons_of }
+import ./samples { heading }
 
 pub const world_count = 2000
 
-pub data World { order: Order, cartons: List<Carton> }
+pub data World { order_text: Text, packing_text: Text, order: Order, cartons: List<Carton> }
+
+// `rows` have columns for S, M and L.
+pub fn World.of(take order_text: Text, rows: [Text]) -> World {
+  order = order_file.parse(order_text)
+  packing_text = "{heading}\n{rows.join("\n")}"
+  World { cartons: packing_list.parse(packing_text, order), order, order_text, packing_text }
+}
 
 // A mix has numbers of S and M in each color.
 data Mix { name: Text, navy: [Int; 2] = [0, 0], white: [Int; 2] = [0, 0] }
@@ -35,7 +42,7 @@ const allowances: List<Text> = ["0", "1", "2", "3", "10%", "25%", "33.33%", "50%
 
 // Half of the worlds are all Navy, so that their lines often compete for the same garments.
 pub fn World.new(seed: u64) -> World {
-  var rng = random.new(seed), text = "sizes S M L\n", rows = List<Text>()
+  var rng = random.new(seed), text = "sizes S M L\n", rows = List<Text>(), number = 0
   mixes = if seed % 2 == 0 { navy_mixes } else { two_color_mixes }
   for mix in mixes {
     text.add("assortment {mix.name} Navy S={mix.navy[0]} M={mix.navy[1]}")
@@ -50,7 +57,8 @@ pub fn World.new(seed: u64) -> World {
       text.add("ship {destination} {mix.name}={count}\n")
       for _ in 0..nudged(edit rng, count) {
         packed = if seed % 2 == 1 and rng.below(8) == 0 { recolored(mix) } else { copy mix }
-        rows.push(packed_rows(edit rng, rows.size + 1, destination, packed))
+        number += if rng.below(4) == 0 { 2 } else { 1 }
+        rows.push(packed_rows(edit rng, number, destination, packed))
       }
     }
   }
@@ -62,8 +70,7 @@ pub fn World.new(seed: u64) -> World {
   }
 
   if rng.below(4) == 0 { text.add("full-cartons-only") }
-  order = order_file.parse(text)
-  World { order, cartons: cartons_of(order, rows.map(row => row[..])) }
+  World.of(text, rows)
 }
 
 fn limit_line(edit rng: random.Rng, side: Str, may_narrow: Bool) -> Text {
@@ -102,10 +109,10 @@ fn packed_rows(edit rng: random.Rng, number: Int, destination: Str, mix: Mix) ->
   var rows = List<Text>()
   for (color, counts) in [("Navy", mix.navy), ("White", mix.white)] {
     if counts == [0, 0] { continue }
-    rows.push("{start},{color},{nudged(edit rng, counts[0])},{nudged(edit rng, counts[1])},")
+    rows.push("{start},{color},{nudged(edit rng, counts[0])},{nudged(edit rng, counts[1])},0")
   }
 
-  if rng.below(40) == 0 { rows.push("{start},Red,1,0,") }
+  if rng.below(40) == 0 { rows.push("{start},Red,1,0,0") }
   rows.join("\n")
 }
 

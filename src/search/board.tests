@@ -10,7 +10,7 @@ fn near_order(problem: Problem, edit rng: random.Rng) -> List<Int> {
 
 test "the board's figures are those of the real cartons" {
   for seed in 0..world_count {
-    World { order, cartons } = World(u64(seed))
+    World { order, cartons, .. } = World(u64(seed))
     findings = Audit.of(order, cartons).findings
     problem = Problem(order, cartons, findings)
     var board = Board(problem), rng = random.new(u64(seed))
@@ -37,7 +37,7 @@ test "the board's figures are those of the real cartons" {
 
 test "ranges never look worse than a choice within them" {
   for seed in 0..world_count {
-    World { order, cartons } = World(u64(seed))
+    World { order, cartons, .. } = World(u64(seed))
     problem = Problem(order, cartons, Audit.of(order, cartons).findings)
     var board = Board(problem), rng = random.new(u64(seed))
     board.set_all(near_order(problem, edit rng))

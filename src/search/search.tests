@@ -19,7 +19,7 @@ fn cheapest(edit board: Board, first: Int) -> Cost? {
 
 test "on a small order, the search finds the least work" {
   for seed in 0..world_count {
-    World { order, cartons } = World(u64(seed))
+    World { order, cartons, .. } = World(u64(seed))
     problem = Problem(order, cartons, Audit.of(order, cartons).findings)
     var board = Board(problem), found: Cost? = none
     if solve(problem, usual_effort) is :amounts(amounts) {
@@ -33,7 +33,7 @@ test "on a small order, the search finds the least work" {
 
 test "the local search alone finds amounts whenever there are some" {
   for seed in 0..600 {
-    World { order, cartons } = World(u64(seed))
+    World { order, cartons, .. } = World(u64(seed))
     problem = Problem(order, cartons, Audit.of(order, cartons).findings)
     var board = Board(problem), solutions = List<Solution>()
     search_locally(problem, 200_000, edit solutions)

@@ -1,3 +1,4 @@
+import ./large_worlds { mixed_up }
 import ./model { Boxed }
 import ./samples { cartons_of, navy, polos }
 import ./small_worlds { World, world_count }
@@ -37,6 +38,29 @@ test "changes are proposed exactly when some packing would be acceptable" {
   }
 
   expect changed > 400 and impossible > 400
+}
+
+test "a large shipment that has a plan is never called impossible, however soon the search stops" {
+  var changed = 0, undecided = 0
+  for seed in 0..100 {
+    World { order, cartons, .. } = mixed_up(u64(seed), is_short: true)
+    for effort in [0, 2_000, 200_000] {
+      advice = advise(order, cartons, Audit.of(order, cartons), effort)
+      expect advice is not :impossible(_)
+      if advice is :change(_) { changed += 1 }
+      if advice is :undecided { undecided += 1 }
+    }
+  }
+
+  expect changed > 50 and undecided > 50
+}
+
+test "the search never gives up if no garment is missing" {
+  for seed in 0..100 {
+    World { order, cartons, .. } = mixed_up(u64(seed), is_short: false)
+    expect advise(order, cartons, Audit.of(order, cartons), effort: 0) is :change(_)
+      | :ship_as_packed
+  }
 }
 
 test "a faulty carton is held if the limits allow, and otherwise repacked" {

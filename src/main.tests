@@ -1,5 +1,6 @@
 // These tests run the real main on a simulated machine.
 import server/scenarios { CommandResult, read_file, run_command, write_file }
+import ./large_worlds { mixed_up }
 import ./packers { Floor, count_in, garments_in, read_list, rows_under }
 import ./samples { heading, polo_lines }
 import ./small_worlds { World, world_count }
@@ -184,6 +185,22 @@ test "the printed changes keep every garment, and give the saved list" with scen
 
   expect actions.keys().sorted() == ["empty", "hold back", "new carton", "relabel", "repack"]
   expect actions_on_ranges.size >= 3
+}
+
+test "a large shipment's printed changes keep every garment, and give the saved list" {
+  var new_ranges = 0
+  for seed in 0..100 {
+    world = mixed_up(u64(seed), is_short: seed % 2 == 0)
+    World { order, cartons, .. } = world
+    advice = advise(order, cartons, Audit.of(order, cartons), effort: 200_000)
+    :change(proposal) = advice else continue
+    report = advice_report.text(order, cartons, advice, false)
+    _ = check_by_hand(world, report, packing_list.format(proposal.outcome.shipped, order))
+    new_ranges += rows_under("Proposed changes", report)
+      .count(row => row[0].has('-') and row[1] == "new carton")
+  }
+
+  expect new_ranges > 10
 }
 
 // Changes one byte, or cuts the text off there.

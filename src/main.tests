@@ -119,6 +119,23 @@ test "the saved packing list is acceptable as it stands" with scenarios {
   })
 }
 
+test "new cartons get numbers that a packing list may have" with scenarios {
+  (highest, new) = each(
+    (999_999_999_999_999_997, "999999999999999998 999999999999999999"),
+    (999_999_999_999_999_998, "4 6"),
+  )
+  with_example(() => {
+    write_polos("short=0", [
+      "1-3,Leeds,,Navy,1,2,1",
+      "5,Oslo,,Navy,1,2,1",
+      "{highest},Leeds,,Navy,1,14,1",
+    ])
+    rows = rows_under("Proposed changes", run_command("order packing --out revised").stdout)
+    expect run_command("order revised").exit_code == 0
+    expect rows.filter(row => row[1] == "new carton").map(row => row[0]).join(" ") == new
+  })
+}
+
 test "nothing is saved over an input, or without a plan" with scenarios {
   with_example(() => {
     for name in ["order", "./packing"] {

@@ -1,9 +1,11 @@
 // Reads an order. README.md describes the format.
 import shlex
+import unicode
 import ./garments { Garment, Pile, Quantity }
 import ./input { InputError, Names, check_garment_total, invalid, read_quantity }
 import ./limits { Allowance, Limit, Side }
 import ./order { Line, Order }
+import ./packing_list { fixed_headings }
 import ./totals { Level, Lot, Split }
 
 type Reader { order: Order = Order {}, garments: Quantity = 0 }
@@ -69,7 +71,10 @@ fn declared(names: Names, noun: Str, typed: Str) -> Text {
 fn Reader.read_sizes(edit self, words: [Text]) {
   for word in words {
     if @order.sizes.find(word) is some(size) { fail invalid("the size {size} is listed twice") }
-    _ = @order.sizes.add(word)
+    size = @order.sizes.add(word)
+    if fixed_headings.has(unicode.name_key(size)) {
+      fail invalid("a size can't be named {size}, which is another column of the packing list")
+    }
   }
 }
 

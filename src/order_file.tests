@@ -35,6 +35,7 @@ test "reads an order, with comments, quotes and names in any case" {
 test "a mistake is refused with its line" {
   (line, message) = each(
     ("sizes s", "the size S is listed twice"),
+    ("sizes Color", "a size can't be named Color, which is another column of the packing list"),
     ("sizes \"\"", "a name is blank"),
     ("sizes \"X\u{1b}L\"", "a name has a control character in it"),
     ("ship L'Aquila MIX=1", "a quote isn't closed"),

@@ -8,8 +8,15 @@ import ./order { Order }
 // This keeps a slip in a range, such as 1-2000000000, from using up the memory.
 pub const max_cartons = 1_000_000
 
+// A shipping container code (SSCC) has 18 digits.
+const max_number_digits = 18
+pub const max_carton_number = Int(10).pow(max_number_digits) - 1
+
 // `label` is the assortment that's marked on the carton, if the packing list gives it.
 pub data Carton { number: Int, destination: Text, label: Text?, contents: Pile }
+
+// Every other column is a size.
+pub const fixed_headings: List<Text> = ["carton", "destination", "assortment", "color"]
 
 data Columns { carton: Int, destination: Int, assortment: Int?, color: Int, sizes: Map<Text, Int> }
 
@@ -53,7 +60,7 @@ fn read_rows(text: Str, order: Order) -> List<Carton> {
 fn find_columns(headings: [Text], order: Order) -> Columns {
   var sizes = Map<Text, Int>()
   for at, heading in headings {
-    if heading is "carton" | "destination" | "assortment" | "color" | "" { continue }
+    if fixed_headings.has(heading) or heading.is_empty() { continue }
     size = order.sizes.find(heading)
       else fail invalid("the column \"{heading}\" isn't one of the order's sizes")
     sizes[size] = at
@@ -134,16 +141,15 @@ fn read_numbers(cell: Str) -> (Int, Int) {
   fail invalid("expected a carton's number or a range such as 7-12, but found \"{cell}\"")
 }
 
-// A shipping container code (SSCC) has 18 digits, and that leaves room to number new cartons.
 fn parse_number(text: Str) -> Int? {
   digits = text.trim()
-  if digits.size > 18 { none } else { Int(try digits.parse_digits(10)) }
+  if digits.size > max_number_digits { none } else { Int(try digits.parse_digits(10)) }
 }
 
 // Returns a packing list that `parse` reads back, for cartons that aren't empty.
 pub fn format(cartons: [Carton], order: Order) -> Text {
   var sheet = csv.Writer.for_people(',', [:codes, :words, :codes, :words])
-  sheet.write_row(["carton", "destination", "assortment", "color"] + order.sizes.all)
+  sheet.write_row(fixed_headings + order.sizes.all)
 
   // There are no ranges, since a spreadsheet would turn 1-9 into a date.
   for carton in cartons.sorted_by(carton => carton.number) {

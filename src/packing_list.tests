@@ -1,3 +1,6 @@
+import arrays
+import shlex
+import ./order_file
 import ./samples { heading, navy, polos }
 
 test "reads ranges, and cartons of several colors, in the order of their numbers" {
@@ -26,6 +29,10 @@ test "a mistake is refused with its line" {
     ("2,Leeds,MIX,Navy,1,2,1", "carton 2 already has a row for Navy"),
     ("2,Oslo,MIX,Red,1,2,1", "carton 2 already has another destination or assortment"),
     ("5-4,Oslo,,Navy,1,,", "expected a carton's number or a range such as 7-12, but found \"5-4\""),
+    (
+      "1000000000000000000,Oslo,,Navy,1,,",
+      "expected a carton's number or a range such as 7-12, but found \"1000000000000000000\"",
+    ),
     ("4,,MIX,Navy,1,2,1", "a name is blank"),
     ("4,Oslo,MIX,Navy,1,-2,1", "\"-2\" isn't a whole number from 0 to 1,000,000,000"),
     ("4-5,Oslo,MIX,Navy,500000000,,", "that makes more than 1,000,000,000 garments"),
@@ -60,4 +67,35 @@ test "a written packing list reads back, whatever its names" {
     Carton { number: 340123451234567895, destination: "Leeds", label: name, contents },
   ]
   expect parse(format(cartons, polos()), polos()) == cartons
+}
+
+// Pieces of names that mean something to a CSV reader, a spreadsheet or this format.
+const awkward: List<Text> = [
+  ",", ";", "|", "\"", "'", "=", "-", "+", "@", " ", "0", "1", "é", "TRUE", "color", "Carton",
+]
+
+type Piece = Int where 0 <= it < 16
+type Name = List<Piece> where 1 <= it.size <= 4
+
+fn spelled(name: Name) -> Text { name.map(piece => awkward[piece]).join("") }
+
+test "a written packing list reads back, with any names that an order accepts" (
+  names: [Name; 4],
+  number: u32,
+  count: u16,
+) {
+  [size, color, label, destination] = arrays.map(names, name => shlex.quote(spelled(name)))
+  order = order_file.parse("""
+    sizes {size}
+    assortment {label} {color} {size}=1
+    ship {destination} {label}=1
+    limit short=0
+    """) catch _ {
+    return
+  }
+
+  lot = order.lots()[0]
+  contents = lot.pile.times(Int(count) + 1)
+  carton = Carton { number, destination: lot.destination, label: lot.assortment, contents }
+  expect parse(format([carton], order), order) == [carton]
 }

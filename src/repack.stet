@@ -2,7 +2,7 @@
 import ./audit { Finding }
 import ./garments { Pile, PileKey }
 import ./order { Line, Order }
-import ./packing_list { Carton }
+import ./packing_list { Carton, max_carton_number }
 import ./plan { Action, Plan }
 
 // A carton that has to be in the shipment.
@@ -130,7 +130,7 @@ fn without_needless(cartons: [Carton], opened: [Int], take spare: Pile) -> List<
 }
 
 // Puts each wanted carton in an opened box that was meant for the same line, or else for the same
-// assortment, or else in any. When the boxes run out, new ones are numbered after the last carton.
+// assortment, or else in any. When the boxes run out, it takes new ones.
 fn number_cartons(
   take wanted: List<Wanted>,
   cartons: [Carton],
@@ -142,9 +142,20 @@ fn number_cartons(
   repacked.append(fill_boxes(edit wanted, edit boxes, line => copy line.assortment))
   repacked.append(fill_boxes(edit wanted, edit boxes, _ => true))
 
-  last_number = cartons.map(carton => carton.number).max() else 0
-  for at, carton in wanted { repacked.push(carton.numbered(last_number + 1 + at)) }
+  for at, number in new_numbers(cartons, wanted.size) { repacked.push(wanted[at].numbered(number)) }
   repacked.sorted_by(carton => carton.number)
+}
+
+// New cartons follow the highest number. If a packing list couldn't hold such numbers, they take
+// the lowest that are free.
+fn new_numbers(cartons: [Carton], count: Size) -> List<Int> {
+  used = cartons.map(carton => carton.number)
+  highest = used.max() else 0
+  if highest + count <= max_carton_number { return List.filled_by(count, at => highest + 1 + at) }
+
+  taken = Set.of(used)
+  free = List.filled_by(used.size + count, at => at + 1).filter(number => not taken.has(number))
+  copy free[..count]
 }
 
 data EmptyBox { number: Int, line: Line }

@@ -31,6 +31,9 @@ pub fn advise(
       and Audit.of(order, outcome.shipped).is_acceptable()
   }
 
+  // The printed changes and the saved list tell cartons apart only by their numbers.
+  claim if succeeds and result is :change(proposal) { proposal.outcome.has_distinct_numbers() }
+
   if audit.is_acceptable() { return :ship_as_packed }
 
   too_few = shortfalls(order, garments_in(cartons))
@@ -49,6 +52,7 @@ pub fn advise(
   plan = repack.plan_for(order, cartons, audit.findings, targets)
   outcome = plan.carry_out(cartons) else panic("a plan opens enough cartons")
   if not Audit.of(order, outcome.shipped).is_acceptable() { panic("the search keeps every limit") }
+  if not outcome.has_distinct_numbers() { panic("a plan gives each carton its own number") }
   :change(Proposal { plan, outcome })
 }
 

@@ -21,12 +21,22 @@ spec fn Outcome.count(self, garment: Garment) -> Int {
   count_in(@shipped, garment) + count_in(@held, garment) + @loose.count(garment)
 }
 
+pub fn Outcome.has_distinct_numbers(self) -> Bool {
+  numbers = @shipped.map(carton => carton.number) + @held.map(carton => carton.number)
+  Set.of(numbers).size == numbers.size
+}
+
 pub fn garments_in(cartons: [Carton]) -> Pile {
   claim every garment: Garment { result.count(garment) == count_in(cartons, garment) }
 
   var pile = Pile()
   for carton in cartons { pile.add_all(carton.contents) }
   pile
+}
+
+spec fn Plan.count_given(self, action: Action, cartons: [Carton], garment: Garment) -> Int {
+  range_list(0, cartons.size)
+    .sum(at => if @actions.get(at) == action { cartons[at].contents.count(garment) } else { 0 })
 }
 
 // Returns none if the opened cartons don't hold all that the repacked ones need.
@@ -45,8 +55,31 @@ pub fn Plan.carry_out(self, cartons: [Carton]) -> Outcome? {
     }
   }
 
+  // Cartons are only filled from those that are opened, and nothing else stops a plan.
+  claim (result is not none) == every garment: Garment {
+    count_in(@repacked, garment) <= @count_given(:open, cartons, garment)
+  }
+
+  // No garment is written off as held or loose that the plan doesn't leave there.
+  claim if result is some(outcome) {
+    every garment: Garment {
+      count_in(outcome.held, garment) == @count_given(:hold, cartons, garment)
+        and outcome.loose.count(garment)
+          == @count_given(:open, cartons, garment) - count_in(@repacked, garment)
+    }
+  }
+
   var outcome = Outcome {}
-  for at, carton in cartons { outcome.receive(carton, @actions[at]) }
+  for at, carton in cartons {
+    invariant every garment: Garment { outcome.count(garment) == count_in(cartons[..at], garment) }
+
+    invariant every garment: Garment {
+      count_in(outcome.held, garment) == @count_given(:hold, cartons[..at], garment)
+        and outcome.loose.count(garment) == @count_given(:open, cartons[..at], garment)
+    }
+
+    outcome.receive(carton, @actions[at])
+  }
 
   needed = garments_in(@repacked)
   if not needed.beyond(outcome.loose).is_empty() { return none }

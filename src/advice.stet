@@ -16,13 +16,14 @@ pub type Advice = ship_as_packed | change(Proposal) | impossible(List<Shortfall>
 // The plan that was found has more cartons than a packing list may.
 pub data TooManyCartons {}
 
-// `audit` is the audit of these cartons.
+// `audit` is the audit of these cartons. With no clock or fresh seed to depend on, the same files
+// always get the same plan.
 pub fn advise(
   order: Order,
   cartons: [Carton],
   audit: Audit,
   effort: Int = search.usual_effort,
-) -> Advice {
+) -> Advice uses nothing {
   claim (succeeds and result is :ship_as_packed) == audit.is_acceptable()
   claim if succeeds and result is :change(proposal) {
     proposal.plan.actions.size == cartons.size

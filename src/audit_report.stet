@@ -120,6 +120,8 @@ fn breach_row(breach: Breach) -> Row {
 }
 
 fn verdict(audit: Audit) -> Text {
+  claim result.starts_with(if audit.is_acceptable() { "ACCEPTABLE" } else { "NOT ACCEPTABLE" })
+
   if audit.is_acceptable() {
     return "ACCEPTABLE: every carton may ship, and every limit holds.\n"
   }

@@ -23,6 +23,16 @@ data Options {
 
 Options is cli.Cli { order as "ORDER", packing_list as "PACKING_LIST" }
 
+// All that's ever saved is the packing list of a shipment that's acceptable for the order.
+claim before io.save(_, saved, _) {
+  last order_file.parse returned order
+    and last packing_list.format(shipped, _) returned list
+    and saved == list.bytes
+    and Audit.of(order, shipped).is_acceptable()
+}
+
+claim never uses files except [files.read, io.save]
+
 const failure_code: u8 = 2
 
 table exit_code(advice: Advice) -> u8 {
@@ -56,6 +66,13 @@ fn save_shipment(path: Path, order: Order, cartons: [Carton], advice: Advice) {
 }
 
 fn run(options: Options) -> Advice {
+  // The exit code is 0 exactly when the cartons that were read are acceptable.
+  claim if succeeds {
+    last order_file.parse returned order
+      and last packing_list.parse returned cartons
+      and (exit_code(result) == 0) == Audit.of(order, cartons).is_acceptable()
+  }
+
   check_output_is_no_input(options)
   order_text = io.read_text(options.order.path())
   order = order_file.parse(order_text) catch e { fail refuse("order", e) }

@@ -32,6 +32,32 @@ test "reads an order, with comments, quotes and names in any case" {
   ]
 }
 
+fn split_word(key: Str, split: Split) -> Text {
+  match split {
+    :together => ""
+    :apart => key
+    :only(name) => "{key}={name}"
+  }
+}
+
+test "reads a limit at every kind of level" {
+  level = Level {
+    destination: each(Split.together, Split.apart, Split.only("Leeds")),
+    assortment: each(Split.together, Split.apart, Split.only("MIX")),
+    color: each(Split.together, Split.apart, Split.only("Navy")),
+    size: each(Split.together, Split.apart, Split.only("M")),
+  }
+
+  words = [
+    split_word("size", level.size),
+    split_word("destination", level.destination),
+    split_word("color", level.color),
+    split_word("assortment", level.assortment),
+  ]
+  expect parse("{start}\nlimit {words.join(" ")} over=7").limits[1]
+    == Limit { level, side: :over, allowance: :garments(7) }
+}
+
 test "a mistake is refused with its line" {
   (line, message) = each(
     ("sizes s", "the size S is listed twice"),

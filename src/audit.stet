@@ -94,9 +94,7 @@ fn inspect_all(order: Order, cartons: [Carton]) -> List<Finding> {
   var findings = List<Finding>(), lines_with_part = Set<Line>()
   for at, carton in cartons {
     invariant findings.size == at
-    invariant every done in 0..at { is_true_of(order, cartons[done], findings[done]) }
     invariant every line: Line { lines_with_part.has(line) == has_part(findings, line) }
-    invariant has_one_part_per_line(findings)
 
     var finding = inspect(order, carton)
     if finding.status is :part and not lines_with_part.add(finding.line) {

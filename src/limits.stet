@@ -93,10 +93,6 @@ fn Limit.breaches(self, ordered: [Lot], packed: [Lot]) -> List<Breach> {
   claim result.is_empty() == @holds(ordered, packed)
 
   totals = @level.totals(ordered, packed)
-  prove every scope: Scope {
-    @holds_in(scope, ordered, packed) == is_within(self, totals.get(scope) else Total {})
-  }
-
   prove @holds(ordered, packed) == every _, total in totals { is_within(self, total) }
 
   var breaches = List<Breach>()

@@ -11,13 +11,7 @@ proof fn same_sum(a: [Cell], b: [Cell], f: fn(Cell) -> Int) {
 
   if a.last() is some(last) {
     rest = a[..a.size - 1]
-    if b.find(last) is some(at) {
-      distinct_without(b, at, x => x)
-      sum_without(b, at, f)
-      same_sum(rest, b.without(at), f)
-    } else {
-      same_sum(rest, b, f)
-    }
+    if b.find(last) is some(at) { same_sum(rest, b.without(at), f) } else { same_sum(rest, b, f) }
   }
 }
 

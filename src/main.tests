@@ -165,6 +165,11 @@ fn check_by_hand(world: World, report: Str, saved: Str) -> Floor {
 
   expect rows_under("Where the garments end up", report).sorted() == balance.sorted()
 
+  for row in rows_under("Garments to ship by destination, color, size", report) {
+    sent = floor.shipping.filter((_, parcel) => parcel.destination == row[0])
+    expect row[4] == "{count_in(sent, (row[1], row[2]))}"
+  }
+
   relabeled = floor.actions.count((_, action) => action == "relabel")
   opened = floor.actions.count((_, action) => action is "repack" | "empty")
   expect report.contains(

@@ -4,6 +4,7 @@
 - Is a limit "by size" about one size of one color at one destination, or that size across the whole order? The spec doesn't say, so each limit in the order names what it's counted by.
 - May a single-size carton ship part-filled? We assume that one may, for each assortment at each destination, unless the order says `full-cartons-only`. A fixed mix always has to be exact.
 - The spec only mentions limits on shortages. An order may limit surpluses too, and if it doesn't, any surplus of an ordered assortment may ship.
+- May an unlabeled carton that fits two of its destination's assortments count as whichever would make the shipment acceptable? We assume not. Each carton is identified by itself, and the plan then relabels those that belong on the other line.
 
 ## Rules that always hold
 1. Repacking never creates or loses a garment of any color or size.

@@ -59,15 +59,22 @@ A carton may ship if it holds exactly an assortment that its destination ordered
 
 ## What's proved, and what isn't
 
+The proofs start from the order and the cartons as they were read, and cover the runs that don't crash.
+
 Proved:
-- Carrying out a plan creates and loses nothing. For each color and size, what's shipped, held and left loose adds up to what was packed.
-- A total's shortage includes the whole shortage of every size that it covers, whatever else is over.
-- A shipment is called acceptable exactly when no carton is faulty and every total of every limit is within it. Each of its cartons is then of an assortment that its destination ordered, has no other label, and holds nothing beyond that mix. A fixed mix lacks nothing either.
+- What's ordered on each line is its assortment's mix times its number of cartons. An order is refused unless a limit on shortages covers all of that.
+- Every total is exact, at any level and for any one destination, assortment, color or size. Its ordered, packed, short and over are each the sum of those for every color and size that it covers at each destination. So a surplus never hides a shortage.
+- A shipment is called acceptable exactly when no carton is faulty and those sums are within every limit. That goes for the verdict's first words and exit code 0 too. Packing just what was ordered breaks no limit.
+- Each carton of an acceptable shipment is of an assortment that its destination ordered, and has no other label. It holds exactly that mix, or is the only part-filled carton of a single-size assortment at its destination, if the order allows one.
+- A carton that's packed as ordered is never called faulty, with its label or without, unless an earlier part-filled carton was counted on its line and it's part-filled too.
+- Carrying out a plan creates and loses nothing. For each color and size, what's shipped, held and left loose adds up to what was packed. A plan can be carried out exactly when the cartons that it opens hold enough for those that it fills, and what's loose is the rest of them.
 - No changes are proposed for an acceptable shipment.
 
-Checked on every run: a plan is carried out on the numbers, and its result is judged like any other shipment, before it's shown.
+Checked on every run: before a plan is shown, it's carried out on the numbers, its result is judged like any other shipment, and no two of its cartons may share a number. The program stops if one of those fails. It's proved that no plan skips these checks, and that the only file that's ever written is a packing list made from an acceptable shipment.
 
 Only tested:
-- Reading the files, working out the ordered quantities, which garments a limit covers, identifying a carton's assortment, allowing only one part-filled carton, and writing the report and the revised list.
-- That it says no changes can help only when that's true. This is compared with trying every packing, on 1,000 small shipments.
+- Reading the files, and the text of the revised list, which is read back with awkward names. Also that `--out` never names an input, and is left alone if there's no plan.
+- Which assortment a faulty carton was meant to be, and which of several that fit equally an unlabeled one is counted as.
+- The printed report. On 2,000 small shipments and 100 larger ones, a test follows any "Proposed changes" as packers would, and checks that they keep every garment and give the revised list. The printed totals, and which limits are listed as broken, are compared with a plain model.
+- That it says no changes can help only when that's true. This is compared with trying every packing on the small shipments, and tried on larger ones that are known to have a plan. Those also test that the search only gives up if a garment is missing.
 - That plans take little work. The search counts each carton that's changed, and three more for each that's filled by hand. It finds the least on the small shipments, but may not on a large one, and it may open more cartons than the fewest possible.

@@ -1,6 +1,5 @@
 // Generated shipments that are too large for the model, but are known to have a plan. Each starts
 // as a shipment that only just keeps its limits, and is then mixed up.
-import arrays
 import random
 import ./audit { Audit }
 import ./small_worlds { World }
@@ -57,10 +56,11 @@ pub fn mixed_up(seed: u64, is_short: Bool) -> World {
 
 // Leaves the last carton part-filled if it may be, and otherwise leaves it out.
 fn cut_last(edit rng: random.Rng, edit cartons: List<Packed>) {
-  last = cartons.pop() else panic("a line has a carton")
+  var last = cartons.pop() else panic("a line has a carton")
   if last.counts.count(count => count > 0) > 1 { return }
   left = 1 + rng.below(last.counts.sum() - 1)
-  cartons.push(Packed { ..last, counts: arrays.map(last.counts, count => min(count, left)) })
+  for edit count in last.counts { count = min(count, left) }
+  cartons.push(last)
 }
 
 fn tight_limits(edit rng: random.Rng, world: World) -> Text {

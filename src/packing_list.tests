@@ -1,4 +1,3 @@
-import arrays
 import shlex
 import ./order_file
 import ./samples { heading, navy, polos }
@@ -77,14 +76,15 @@ const awkward: List<Text> = [
 type Piece = Int where 0 <= it < 16
 type Name = List<Piece> where 1 <= it.size <= 4
 
-fn spelled(name: Name) -> Text { name.map(piece => awkward[piece]).join("") }
+fn quoted(name: Name) -> Text { shlex.quote(name.map(piece => awkward[piece]).join("")) }
 
 test "a written packing list reads back, with any names that an order accepts" (
   names: [Name; 4],
   number: u32,
   count: u16,
 ) {
-  [size, color, label, destination] = arrays.map(names, name => shlex.quote(spelled(name)))
+  (size, color, label, destination) =
+    (quoted(names[0]), quoted(names[1]), quoted(names[2]), quoted(names[3]))
   order = order_file.parse("""
     sizes {size}
     assortment {label} {color} {size}=1

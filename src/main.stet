@@ -88,6 +88,8 @@ fn run(options: Options) -> Advice {
 }
 
 fn main() -> u8 {
+  claim every run(_) returned answer { result == exit_code(answer) }
+
   options = cli.read<Options>("cartons") catch e { return cli.report(e) }
   advice = run(options) catch failure {
     message = match failure {

@@ -91,3 +91,15 @@ test "an order needs cartons, and a limit on every shortage" {
     ..,
   }
 }
+
+test "a line is refused if a part of it might be dropped by mistake" {
+  (line, message) = each(
+    (
+      "assortment DUO Navy M=3  #214 M=3",
+      "put a space after # to start a comment, or put the name \"#214\" in quotes",
+    ),
+    ("assortment DUO Black\\White M=3", "put a name that has a backslash in single quotes"),
+    ("# XL has to be complete\rlimit size=L short=0", "a CR isn't followed by an LF"),
+  )
+  expect parse("{start}\n{line}") fails InputError { message, line: 5 }
+}

@@ -103,3 +103,35 @@ test "a line is refused if a part of it might be dropped by mistake" {
   )
   expect parse("{start}\n{line}") fails InputError { message, line: 5 }
 }
+
+// Each place where an order has a name.
+const lines_with_a_name: List<Text> = [
+  "sizes XL NAME",
+  "assortment DUO Navy M=3 NAME M=3",
+  "assortment 'NAME' Navy M=3\nship Oslo MIX=1 NAME=2",
+  "ship NAME MIX=1",
+  "ship 'NAME' MIX=1\nlimit short=0 destination=NAME over=0",
+]
+
+test "a name without quotes is read as it was typed, or refused" {
+  sign = each("!#$%&()*+,-./:;<>?@[\\]^_`\{|}~é".char_list())
+  name = each("{sign}7", "7{sign}7", "7{sign}", "{sign}{sign}7")
+  line = each(lines_with_a_name)
+  quoted = parse("{start}\n{line.replace("'NAME'", "NAME").replace("NAME", "'{name}'")}")
+  expect [quoted.sizes, quoted.colors, quoted.assortments, quoted.destinations].any(
+    names => names.all.has(name)
+  )
+
+  bare = parse("{start}\n{line.replace("NAME", name)}") catch _ {
+    expect name.starts_with("#") or name.has('\\')
+    return
+  }
+
+  expect bare == quoted
+}
+
+test "a comment may hold anything" {
+  remark = each("", " it's", " \"", " #214", " a\\b\\", "\tnote", "# note")
+  line = "assortment DUO \"Navy #2\" M=3 '#214' M=3"
+  expect parse("{start}\n#ship{remark}\n{line} #{remark}") == parse("{start}\n{line}")
+}

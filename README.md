@@ -40,7 +40,7 @@ Without `--brief` you get [every carton and total](example/report.txt), and wher
     limit size=L                  short=0            # only this size
     limit                         over=3%            # the whole shipment
 
-Put a name in quotes if it has a space or an apostrophe, and define it before you use it. Case doesn't matter in names.
+Put a name in quotes if it starts with `#`, or has a space, an apostrophe, a quotation mark or a backslash. Define it before you use it. Case doesn't matter in names. A comment at the end of a line starts with `#` and a space.
 
 A limit is a number of garments, or a percentage of those ordered. Every limit applies, and none overrides another. Shortages are counted for each color and size at each destination, and then added up. Surpluses are added up separately, so 4 too few S and 4 too many M is 4 short and 4 over.
 

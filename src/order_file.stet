@@ -1,5 +1,4 @@
 // Reads an order. README.md describes the format.
-import shlex
 import unicode
 import ./garments { Garment, Pile, Quantity }
 import ./input { InputError, Names, check_garment_total, invalid, read_quantity }
@@ -7,6 +6,7 @@ import ./limits { Allowance, Limit, Side }
 import ./order { Line, Order }
 import ./packing_list { fixed_headings }
 import ./totals { Level, Lot, Split }
+import ./words { split_words }
 
 type Reader { order: Order = Order {}, garments: Quantity = 0 }
 
@@ -50,7 +50,7 @@ fn check_shortages_are_limited(order: Order) {
 }
 
 fn Reader.read_line(edit self, line: Str) {
-  words = shlex.split(line, skip_comments: true) else fail invalid("a quote isn't closed")
+  words = split_words(line)
   keyword = words.first() else return
   rest = words[1..]
   match keyword {

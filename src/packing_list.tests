@@ -99,3 +99,8 @@ test "a written packing list reads back, with any names that an order accepts" (
   carton = Carton { number, destination: lot.destination, label: lot.assortment, contents }
   expect parse(format([carton], order), order) == [carton]
 }
+
+test "a name of the order keeps the apostrophe that it starts with" {
+  order = polos("assortment RETRO \"'70s Brown\" M=6\nlimit short=0")
+  expect parse("{heading}\n1,Oslo,RETRO,'70s Brown,,6,", order)[0].contents == order.mixes["RETRO"]
+}

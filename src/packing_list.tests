@@ -104,3 +104,18 @@ test "a name of the order keeps the apostrophe that it starts with" {
   order = polos("assortment RETRO \"'70s Brown\" M=6\nlimit short=0")
   expect parse("{heading}\n1,Oslo,RETRO,'70s Brown,,6,", order)[0].contents == order.mixes["RETRO"]
 }
+
+test "a typed packing list may spell any name as the order does" {
+  name = copy (each("", "'", "''") + each(awkward) + each("", "70s", "07", "'")).trim()
+  word = shlex.quote(name)
+  is_reserved = name.is_empty() or name.has('=') or name is "color" | "Carton"
+  if is_reserved { return }
+
+  order = order_file.parse(
+    "sizes {word}\nassortment {word} {word} {word}=1\nship {word} {word}=1\nlimit short=0"
+  )
+  cell = "\"{name.replace("\"", "\"\"")}\""
+  contents = Pile.of(Garment { color: name, size: name }, 1)
+  expect parse("carton,destination,assortment,color,{cell}\n1,{cell},{cell},{cell},1", order)
+    == [Carton { number: 1, destination: name, label: name, contents }]
+}

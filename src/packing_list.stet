@@ -23,6 +23,7 @@ data Columns { carton: Int, destination: Int, assortment: Int?, color: Int, size
 // The names start as the order's, so that its spellings are used. Others are faults for the audit
 // to report, and not mistakes in the file.
 type Reader {
+  order: read Order,
   columns: Columns,
   destinations: Names,
   assortments: Names,
@@ -40,8 +41,9 @@ pub fn parse(text: Str, order: Order) -> List<Carton> {
 
 fn read_rows(text: Str, order: Order) -> List<Carton> {
   var rows = csv.named_reader(text, csv.guess_separator(text))
-  rows.rename_columns(name => unicode.name_key(csv.unescape_formula(name)))
+  rows.rename_columns(name => unicode.name_key(name_in(name, order.sizes)))
   var reader = Reader {
+    order,
     columns: find_columns(rows.names, order),
     destinations: order.destinations,
     assortments: order.assortments,
@@ -49,12 +51,19 @@ fn read_rows(text: Str, order: Order) -> List<Carton> {
   }
 
   while rows.next() {
-    cells = rows.row.map(cell => copy unicode.trim(csv.unescape_formula(cell)))
+    cells = rows.row.map(cell => copy unicode.trim(cell))
     if cells.all(cell => cell.is_empty()) { continue }
     reader.read_row(rows.names, cells) catch e { fail InputError { ..e, line: rows.line } }
   }
 
   reader.cartons.values().sorted_by(carton => carton.number)
+}
+
+// `format` puts a ' before a name that a spreadsheet would change. This takes it off, unless it's
+// how the order spells the name, as in '70s Brown.
+fn name_in(cell: Str, in_order: Names) -> Text {
+  unmarked = csv.unescape_formula(cell)
+  in_order.find(unmarked) else in_order.find(cell) else unmarked
 }
 
 fn find_columns(headings: [Text], order: Order) -> Columns {
@@ -90,16 +99,17 @@ fn check_headings(headings: [Text], cells: [Text]) {
 
 fn Reader.read_row(edit self, headings: [Text], cells: [Text]) {
   check_headings(headings, cells)
-  (first, last) = read_numbers(cells[@columns.carton])
-  destination = @destinations.add(cells[@columns.destination])
-  color = @colors.add(cells[@columns.color])
+  (first, last) = read_numbers(csv.unescape_formula(cells[@columns.carton]))
+  destination = @destinations.add(name_in(cells[@columns.destination], @order.destinations))
+  color = @colors.add(name_in(cells[@columns.color], @order.colors))
   var label: Text? = none, pile = Pile()
   if @columns.assortment is some(at) and not cells[at].is_empty() {
-    label = @assortments.add(cells[at])
+    label = @assortments.add(name_in(cells[at], @order.assortments))
   }
 
   for size, at in @columns.sizes {
-    if not cells[at].is_empty() { pile.add(Garment { color, size }, read_quantity(cells[at])) }
+    count = csv.unescape_formula(cells[at])
+    if not count.is_empty() { pile.add(Garment { color, size }, read_quantity(count)) }
   }
 
   for number in first..=last {

@@ -136,6 +136,14 @@ test "new cartons get numbers that a packing list may have" with scenarios {
   })
 }
 
+test "a shipping container code keeps the zeros that it starts with" with scenarios {
+  with_example(() => {
+    write_polos("short=100%", ["003401234500000017,Leeds,SOLID,Navy,1,2,1"])
+    expect run_command("order packing --out revised").stdout.contains("003401234500000017  relabel")
+    expect read_file("revised") is some(saved) and saved.contains("003401234500000017")
+  })
+}
+
 test "nothing is saved over an input, or without a plan" with scenarios {
   with_example(() => {
     for name in ["order", "./packing"] {

@@ -233,6 +233,33 @@ test "a large shipment's printed changes keep every garment, and give the saved 
   expect new_ranges > 10
 }
 
+// Returns each carton number that a run prints or saves, as it's written there.
+fn numbers_shown(packing_text: Str) -> List<Text> {
+  write_file("packing", packing_text)
+  write_file("revised", heading)
+  report = run_command("order packing --out revised").stdout
+  saved = read_file("revised") else panic("it was just written")
+  printed = rows_under("Cartons", report) + rows_under("Proposed changes", report)
+  printed.flat_map(row => row[0].split('-').map(number => copy number))
+    + saved.lines()[1..].map(row => copy row.cut(',').0.trim_chars(ascii_set("\"'")))
+}
+
+test "every carton number is printed and saved with the digits that it was given" with scenarios {
+  width = each(3, 18)
+  scenarios.run(
+    main,
+    autostart: false,
+    () => for seed in 0..200 {
+      world = World(u64(seed))
+      write_file("order", world.order_text)
+      padded_rows =
+        world.packing_text.lines()[1..].map(row => "0".repeat(width - row.find_or_end(',')) + row)
+      expect numbers_shown("{heading}\n{padded_rows.join("\n")}")
+        == numbers_shown(world.packing_text).map(number => number.pad_start(width, '0'))
+    },
+  )
+}
+
 // Changes one byte, or cuts the text off there.
 fn damaged(original: [u8], position: u16, new_byte: u8?) -> Text {
   var bytes = copy original

@@ -20,7 +20,7 @@
 - A carton's label names its intended assortment, unless the contents don't fit it and do fit another. With no usable label, it's the assortment that fits, preferring one that its destination ordered, or else the nearest.
 - Faulty cartons count in the totals of the shipment as it's packed, at the destination that they're marked for.
 - A destination, label or color that the order lacks makes a faulty carton. A size column that it lacks is refused, and so is an order with a size named carton, destination, assortment or color.
-- Carton numbers have at most 18 digits, and run across the whole shipment, not for each destination. New cartons are numbered after the highest, or take the lowest free numbers if that would need more digits.
+- Carton numbers have at most 18 digits, and run across the whole shipment, not for each destination. Leading zeros are kept, though 7 and 007 are one carton. New cartons are numbered after the highest, or take the lowest free numbers if that would need more digits.
 - Of two plans that take the same work, the one nearer to the order is preferred. So a faulty carton is held back, and not repacked, if the limits allow that.
 - The same files always get the same plan, on any machine. The search can only give up if some garment is missing.
 - Each file may have up to a billion garments, and a packing list or a plan up to a million cartons.

@@ -2,6 +2,7 @@
 import ./advice { Advice, Proposal }
 import ./audit { Audit }
 import ./audit_report { describe_scope, totals_section }
+import ./carton_number { CartonNumber }
 import ./garments { Pile }
 import ./layout { Row, cells, describe_piles, garments_of, in_ranges, section }
 import ./order { Order }
@@ -50,7 +51,7 @@ fn proposal_text(order: Order, cartons: [Carton], proposal: Proposal, is_brief: 
 
 fn change_section(order: Order, cartons: [Carton], plan: Plan) -> Text {
   var repacked = Map.of(plan.repacked, carton => (carton.number, carton))
-  var numbered = List<(Int, Row)>()
+  var numbered = List<(CartonNumber, Row)>()
   for at, carton in cartons {
     row: Row = match plan.actions[at] {
       :keep => continue

@@ -1,5 +1,6 @@
 // The report on a shipment as it's packed.
 import ./audit { Audit, Finding }
+import ./carton_number { CartonNumber }
 import ./layout { Row, cells, describe_piles, in_ranges, section }
 import ./limits { Breach }
 import ./order { Line, Order }
@@ -29,7 +30,7 @@ pub fn text(order: Order, cartons: [Carton], audit: Audit, is_brief: Bool) -> Te
 }
 
 fn carton_section(order: Order, cartons: [Carton], audit: Audit, is_brief: Bool) -> Text {
-  var numbered = List<(Int, Row)>()
+  var numbered = List<(CartonNumber, Row)>()
   for at, carton in cartons {
     finding = audit.findings[at]
     if is_brief and finding.status.may_ship { continue }

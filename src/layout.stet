@@ -1,5 +1,6 @@
 // How the reports show tables, garments and runs of cartons.
 import unicode { Align }
+import ./carton_number { CartonNumber }
 import ./garments { Garment, Pile }
 import ./order { Order }
 
@@ -20,10 +21,13 @@ pub fn section(title: Str, words: [Text], numbers: [Text], take rows: List<Row>)
 }
 
 // Makes one row, headed by a range such as 4-9, of consecutive cartons whose rows are the same.
-pub fn in_ranges(numbered: [(Int, Row)]) -> List<Row> {
+pub fn in_ranges(numbered: [(CartonNumber, Row)]) -> List<Row> {
   var rows = List<Row>(), start = 0
   for at, (number, row) in numbered {
-    if numbered.get(at + 1) is some(next) and next.0 == number + 1 and next.1 == row { continue }
+    if numbered.get(at + 1) is some(next) and next.0 == number.plus(1) and next.1 == row {
+      continue
+    }
+
     range = if start == at { "{number}" } else { "{numbered[start].0}-{number}" }
     rows.push([range] + row)
     start = at + 1

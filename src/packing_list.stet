@@ -1,6 +1,7 @@
 // The factory's packing list, which is a CSV file with a column for each size.
 import csv
 import unicode
+import ./carton_number { CartonNumber }
 import ./garments { Garment, Pile, Quantity }
 import ./input { InputError, Names, check_garment_total, invalid, read_quantity }
 import ./order { Order }
@@ -8,12 +9,8 @@ import ./order { Order }
 // This keeps a slip in a range, such as 1-2000000000, from using up the memory.
 pub const max_cartons = 1_000_000
 
-// A shipping container code (SSCC) has 18 digits.
-const max_number_digits = 18
-pub const max_carton_number = Int(10).pow(max_number_digits) - 1
-
 // `label` is the assortment that's marked on the carton, if the packing list gives it.
-pub data Carton { number: Int, destination: Text, label: Text?, contents: Pile }
+pub data Carton { number: CartonNumber, destination: Text, label: Text?, contents: Pile }
 
 // Every other column is a size.
 pub const fixed_headings: List<Text> = ["carton", "destination", "assortment", "color"]
@@ -112,15 +109,15 @@ fn Reader.read_row(edit self, headings: [Text], cells: [Text]) {
     if not count.is_empty() { pile.add(Garment { color, size }, read_quantity(count)) }
   }
 
-  for number in first..=last {
+  for offset in 0..=last.value - first.value {
     @garments = check_garment_total(@garments + pile.total())
-    @add(Carton { number, destination, label, contents: pile }, color)
+    @add(Carton { number: first.plus(offset), destination, label, contents: pile }, color)
   }
 }
 
 // A carton of several colors has a row for each.
 fn Reader.add(edit self, take row: Carton, color: Str) {
-  if edit @cartons.get(row.number) is some(carton) {
+  if edit @cartons.get(row.number.value) is some(carton) {
     if carton.destination != row.destination or carton.label != row.label {
       fail invalid("carton {row.number} already has another destination or assortment")
     }
@@ -136,24 +133,19 @@ fn Reader.add(edit self, take row: Carton, color: Str) {
     fail invalid("that makes more than {max_cartons.with_commas()} cartons")
   }
 
-  @cartons[row.number] = row
+  @cartons[row.number.value] = row
 }
 
 // Reads "7" or "7-12".
-fn read_numbers(cell: Str) -> (Int, Int) {
+fn read_numbers(cell: Str) -> (CartonNumber, CartonNumber) {
   (from, to) = cell.cut('-')
-  if parse_number(from) is some(first)
-      and parse_number(to else from) is some(last)
-      and first <= last {
+  if CartonNumber.parse(from) is some(first)
+      and CartonNumber.parse(to else from) is some(last)
+      and first.value <= last.value {
     return (first, last)
   }
 
   fail invalid("expected a carton's number or a range such as 7-12, but found \"{cell}\"")
-}
-
-fn parse_number(text: Str) -> Int? {
-  digits = text.trim()
-  if digits.size > max_number_digits { none } else { Int(try digits.parse_digits(10)) }
 }
 
 // Returns a packing list that `parse` reads back, for cartons that aren't empty.

@@ -11,16 +11,27 @@ test "reads ranges, and cartons of several colors, in the order of their numbers
     1-2, leeds ,mix,NAVY,1,2,1
     """
   cartons = parse(text, polos())
-  expect cartons.map(carton => carton.number) == [1, 2, 9]
-  expect cartons[1]
-    == Carton { number: 2, destination: "Leeds", label: "MIX", contents: navy([1, 2, 1]) }
+  expect cartons.map(carton => carton.number.value) == [1, 2, 9]
+  expect cartons[1] == Carton {
+    number: CartonNumber(2),
+    destination: "Leeds",
+    label: "MIX",
+    contents: navy([1, 2, 1]),
+  }
+
   expect cartons[2].label is none
   expect cartons[2].contents.beyond(navy([1])) == Pile.of(Garment { color: "Red", size: "M" }, 2)
 }
 
+test "a range keeps its leading zeros, but they don't make another carton" {
+  cartons = parse("{heading}\n098-100,Oslo,,Navy,1,,\n99,Oslo,,Red,1,,", polos())
+  expect cartons.map(carton => "{carton.number}") == ["098", "099", "100"]
+}
+
 test "reads a spreadsheet's export, with columns in any order and no assortments" {
-  expect parse("\u{feff}Color;m;Carton;Destination;\r\nNavy;6;3;Oslo;\r\n", polos())
-    == [Carton { number: 3, destination: "Oslo", label: none, contents: navy([0, 6]) }]
+  expect parse("\u{feff}Color;m;Carton;Destination;\r\nNavy;6;3;Oslo;\r\n", polos()) == [
+    Carton { number: CartonNumber(3), destination: "Oslo", label: none, contents: navy([0, 6]) },
+  ]
 }
 
 test "a mistake is refused with its line" {
@@ -62,8 +73,13 @@ test "a written packing list reads back, whatever its names" {
   var contents = navy([1, 0, 2])
   contents.add(Garment { color: name, size: "M" }, 3)
   cartons: List<Carton> = [
-    Carton { number: 0, destination: name, label: none, contents },
-    Carton { number: 340123451234567895, destination: "Leeds", label: name, contents },
+    Carton { number: CartonNumber(0), destination: name, label: none, contents },
+    Carton {
+      number: CartonNumber(340123451234567895),
+      destination: "Leeds",
+      label: name,
+      contents,
+    },
   ]
   expect parse(format(cartons, polos()), polos()) == cartons
 }
@@ -96,7 +112,13 @@ test "a written packing list reads back, with any names that an order accepts" (
 
   lot = order.lots()[0]
   contents = lot.pile.times(Int(count) + 1)
-  carton = Carton { number, destination: lot.destination, label: lot.assortment, contents }
+  carton = Carton {
+    number: CartonNumber(number),
+    destination: lot.destination,
+    label: lot.assortment,
+    contents,
+  }
+
   expect parse(format([carton], order), order) == [carton]
 }
 
@@ -117,5 +139,5 @@ test "a typed packing list may spell any name as the order does" {
   cell = "\"{name.replace("\"", "\"\"")}\""
   contents = Pile.of(Garment { color: name, size: name }, 1)
   expect parse("carton,destination,assortment,color,{cell}\n1,{cell},{cell},{cell},1", order)
-    == [Carton { number: 1, destination: name, label: name, contents }]
+    == [Carton { number: CartonNumber(1), destination: name, label: name, contents }]
 }

@@ -22,7 +22,7 @@ spec fn Outcome.count(self, garment: Garment) -> Int {
 }
 
 pub fn Outcome.has_distinct_numbers(self) -> Bool {
-  numbers = @shipped.map(carton => carton.number) + @held.map(carton => carton.number)
+  numbers = @shipped.map(carton => carton.number.value) + @held.map(carton => carton.number.value)
   Set.of(numbers).size == numbers.size
 }
 

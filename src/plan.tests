@@ -1,3 +1,4 @@
+import ./carton_number { CartonNumber }
 import ./samples { cartons_of, navy, polos }
 
 test "each action puts a carton's garments in the right place" {
@@ -25,6 +26,10 @@ test "a carton can't be filled with another size, or from one that stays shut" {
 test "a repacked carton may have an opened one's number, but not a kept or held one's" {
   (number, is_free) = each((1, false), (2, false), (3, true), (4, true))
   cartons = cartons_of(polos(), ["1-3,Leeds,MIX,Navy,1,2,1"])
-  plan = Plan { actions: [:keep, :hold, :open], repacked: [Carton { ..cartons[2], number }] }
+  plan = Plan {
+    actions: [:keep, :hold, :open],
+    repacked: [Carton { ..cartons[2], number: CartonNumber(number, each(0, 3)) }],
+  }
+
   expect plan.carry_out(cartons)?.has_distinct_numbers() == is_free
 }

@@ -1,8 +1,9 @@
 // Works out which cartons to change, once it's known how much of each line is to ship.
 import ./audit { Finding }
+import ./carton_number { CartonNumber, max_carton_number }
 import ./garments { Pile, PileKey }
 import ./order { Line, Order }
-import ./packing_list { Carton, max_carton_number }
+import ./packing_list { Carton }
 import ./plan { Action, Plan }
 
 // A carton that has to be in the shipment.
@@ -148,17 +149,19 @@ fn number_cartons(
 
 // New cartons follow the highest number. If a packing list couldn't hold such numbers, they take
 // the lowest that are free.
-fn new_numbers(cartons: [Carton], count: Size) -> List<Int> {
+fn new_numbers(cartons: [Carton], count: Size) -> List<CartonNumber> {
   used = cartons.map(carton => carton.number)
-  highest = used.max() else 0
-  if highest + count <= max_carton_number { return List.filled_by(count, at => highest + 1 + at) }
+  highest = used.max() else CartonNumber(0)
+  if highest.value + count <= max_carton_number {
+    return List.filled_by(count, at => highest.plus(at + 1))
+  }
 
-  taken = Set.of(used)
-  free = List.filled_by(used.size + count, at => at + 1).filter(number => not taken.has(number))
-  copy free[..count]
+  taken = Set.of(used.map(number => number.value))
+  free = List.filled_by(used.size + count, at => at + 1).filter(value => not taken.has(value))
+  free[..count].map(value => CartonNumber(value))
 }
 
-data EmptyBox { number: Int, line: Line }
+data EmptyBox { number: CartonNumber, line: Line }
 
 // Pairs wanted cartons with boxes whose lines have the same key, and leaves the rest in their
 // lists.
@@ -180,6 +183,6 @@ fn fill_boxes<K: Key + Copy + Owned>(
   filled
 }
 
-fn Wanted.numbered(self, number: Int) -> Carton {
+fn Wanted.numbered(self, number: CartonNumber) -> Carton {
   Carton { number, destination: @line.destination, label: @line.assortment, contents: @contents }
 }

@@ -27,5 +27,8 @@ write_files() {
   }'
 }
 
-write_files 20000 'destination=DN color size'
-expect_quick_plan 'a limit for each store'
+for limit in 'destination=DN color size' 'assortment=AN' 'destination color=CN' \
+  'destination=DN assortment=AN color=CN size'; do
+  write_files 20000 "$limit"
+  expect_quick_plan "a limit for each $limit"
+done

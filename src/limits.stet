@@ -1,6 +1,6 @@
 // The buyer's tolerances, and where a shipment breaks them.
-import ./garments { Quantity, parse_quantity }
-import ./totals { Cell, Figure, Level, Lot, Scope, Total, garments_in }
+import ./garments { Garment, Quantity, parse_quantity }
+import ./totals { Cell, Figure, Level, Lot, Scope, Total, garments_in, levels_agree }
 
 pub type Hundredths = Decimal(2)
 pub type Percent = Hundredths where 0 <= it <= 100
@@ -89,27 +89,122 @@ fn Limit.is_broken_by(self, total: Total) -> Bool {
   @side.amount(total) > @allowance.out_of(total.ordered)
 }
 
-fn Limit.breaches(self, ordered: [Lot], packed: [Lot]) -> List<Breach> {
-  claim result.is_empty() == @holds(ordered, packed)
-
-  totals = @level.totals(ordered, packed)
-  prove @holds(ordered, packed) == every _, total in totals { is_within(self, total) }
-
-  var breaches = List<Breach>()
-  for scope, total in totals {
-    invariant breaches.is_empty()
-      == every done, figures in totals { _rest.has(done) or is_within(self, figures) }
-
-    if @is_broken_by(total) { breaches.push(Breach { limit: self, scope, total }) }
+// An order may have a limit for each of thousands of stores. This lets a shipment be added up once
+// for each of `levels`, of which there are at most 16, and not once for each limit.
+pub type LimitIndex {
+  pub readonly limits: [Limit],
+  pub readonly levels: List<Level>,
+  by_level: Map<Level, List<Limit>>,
+}
+  claim every limit in @limits { @levels.has(limit.level.widened()) }
+  claim every limit in @limits {
+    @by_level.get(limit.level) is some(group) and group.has(limit)
+  }
+  claim every level, group in @by_level {
+    every limit in group { @limits.has(limit) and limit.level == level }
   }
 
-  breaches
+pub fn LimitIndex.new(limits: [Limit]) -> LimitIndex {
+  LimitIndex {
+    limits,
+    levels: Set.of(limits.map(limit => limit.level.widened())).keys(),
+    by_level: limits.group_by(limit => copy limit.level),
+  }
+}
+
+// Returns the limits that apply to one total.
+pub fn LimitIndex.on(self, scope: Scope) -> List<Limit> {
+  claim every limit in result { @limits.has(limit) and limit.level.has_total(scope) }
+  claim every limit in @limits {
+    if limit.level.has_total(scope) { result.has(limit) }
+  }
+
+  scope.levels().flat_map(level => @by_level.get(level) else [])
+}
+
+pub fn LimitIndex.covers(self, lot: Lot, garment: Garment) -> Bool {
+  claim if result {
+    any limit in @limits {
+      limit.level.scope_of(limit.level.cell(lot, garment)) is not none
+    }
+  }
+
+  for level in @levels {
+    scope = level.scope_of(level.cell(lot, garment)) else continue
+    if @on(scope).first() is some(limit) {
+      prove limit.level.covers(scope, limit.level.cell(lot, garment))
+      return true
+    }
+  }
+
+  false
+}
+
+fn LimitIndex.breaches_of(self, scope: Scope, total: Total) -> List<Breach> {
+  claim result.is_empty() == every limit in @limits {
+    if limit.level.has_total(scope) { is_within(limit, total) }
+  }
+
+  @on(scope).filter(limit => limit.is_broken_by(total)).map(limit => Breach { limit, scope, total })
+}
+
+spec fn all_hold_in(scope: Scope, limits: [Limit], ordered: [Lot], packed: [Lot]) -> Bool {
+  every limit in limits { limit.holds_in(scope, ordered, packed) }
+}
+
+fn LimitIndex.breaches_at(self, level: Level, ordered: [Lot], packed: [Lot]) -> List<Breach> {
+  claim result.is_empty() == every scope: Scope {
+    if level.has_total(scope) { all_hold_in(scope, @limits, ordered, packed) }
+  }
+
+  totals = level.totals(ordered, packed)
+  prove every scope: Scope {
+    every limit in @limits {
+      (not limit.level.has_total(scope) or is_within(limit, totals.get(scope) else Total {}))
+        == (not level.has_total(scope) or limit.holds_in(scope, ordered, packed))
+    }
+  } by {
+    levels_agree(level, limit.level, scope, ordered, packed)
+  }
+
+  var found = List<Breach>()
+  for scope, total in totals {
+    invariant found.is_empty() == every done: Scope {
+      if level.has_total(done) and not _rest.has(done) {
+        all_hold_in(done, @limits, ordered, packed)
+      }
+    }
+
+    found.append(@breaches_of(scope, total))
+  }
+
+  found
 }
 
 pub fn breaches(limits: [Limit], ordered: [Lot], packed: [Lot]) -> List<Breach> {
   claim result.is_empty() == every limit in limits { limit.holds(ordered, packed) }
 
+  prove every limit in limits {
+    every scope: Scope {
+      limit.level.widened().has_total(scope) or limit.holds_in(scope, ordered, packed)
+    }
+  } by {
+    levels_agree(limit.level, limit.level, scope, ordered, packed)
+  }
+
+  index = LimitIndex(limits)
   var found = List<Breach>()
-  for limit in limits { found.append(limit.breaches(ordered, packed)) }
+  for at, level in index.levels {
+    invariant if found.is_empty() {
+      every limit in limits {
+        if index.levels[..at].has(limit.level.widened()) { limit.holds(ordered, packed) }
+      }
+    } else {
+      any limit in limits { not limit.holds(ordered, packed) }
+    }
+
+    found.append(index.breaches_at(level, ordered, packed))
+  }
+
   found
 }

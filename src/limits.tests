@@ -3,7 +3,7 @@ import ./samples { navy }
 fn broken_scopes(level: Level, side: Side, allowance: Str, packed: [Int]) -> List<Scope> {
   limit = Limit { level, side, allowance: Allowance.parse(allowance) else panic("it's valid") }
   ordered = Lot { destination: "Leeds", assortment: "MIX", pile: navy([100, 99]) }
-  limit.breaches([ordered], [Lot { ..ordered, pile: navy(packed) }]).map(breach => breach.scope)
+  breaches([limit], [ordered], [Lot { ..ordered, pile: navy(packed) }]).map(breach => breach.scope)
 }
 
 test "a limit may be reached but not passed, and a percentage isn't rounded up" {

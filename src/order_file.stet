@@ -2,7 +2,7 @@
 import unicode
 import ./garments { Garment, Pile, Quantity }
 import ./input { InputError, Names, check_garment_total, invalid, read_quantity }
-import ./limits { Allowance, Limit, Side }
+import ./limits { Allowance, Limit, LimitIndex, Side }
 import ./order { Line, Order }
 import ./packing_list { fixed_headings }
 import ./totals { Level, Lot, Split }
@@ -37,10 +37,10 @@ spec fn are_shortages_limited(limits: [Limit], ordered: [Lot]) -> Bool {
 fn check_shortages_are_limited(order: Order) {
   claim if succeeds { are_shortages_limited(order.limits, order.lots()) }
 
-  levels = order.limits.filter(limit => limit.side is :short).map(limit => limit.level)
+  index = LimitIndex(order.limits.filter(limit => limit.side is :short))
   for lot in order.lots() {
     for garment, _ in lot.pile.counts {
-      if levels.all(level => level.scope_of(level.cell(lot, garment)) is none) {
+      if not index.covers(lot, garment) {
         fail invalid(
           "no limit on shortages covers {garment.color} {garment.size} for {lot.destination}"
         )

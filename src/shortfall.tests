@@ -14,3 +14,7 @@ test "a limit on one destination may have all the garments" {
   expect shortfalls(order, navy([1, 3, 9]))
     == [Shortfall { scope: Scope { destination: "Oslo" }, missing: 2, allowed: 0 }]
 }
+
+test "a limit that's given twice doesn't ask for twice the garments" {
+  expect shortfalls(polos("limit short=0\nlimit short=0"), navy([5, 22, 5])).is_empty()
+}

@@ -84,6 +84,71 @@ pub fn Level.scope_of(self, cell: Cell) -> Scope? {
   }
 }
 
+fn Split.widened(self) -> Split {
+  if self is :together { :together } else { :apart }
+}
+
+// Returns the level that has a total for every name, where this one looks at only one.
+pub fn Level.widened(self) -> Level {
+  Level {
+    destination: @destination.widened(),
+    assortment: @assortment.widened(),
+    color: @color.widened(),
+    size: @size.widened(),
+  }
+}
+
+spec fn Split.has_total(self, heading: Text?) -> Bool {
+  match self {
+    :together => heading is none
+    :apart => heading is not none
+    :only(wanted) => heading == wanted
+  }
+}
+
+pub spec fn Level.has_total(self, scope: Scope) -> Bool {
+  @destination.has_total(scope.destination)
+    and @assortment.has_total(scope.assortment)
+    and @color.has_total(scope.color)
+    and @size.has_total(scope.size)
+}
+
+fn splits_with(heading: Text?) -> List<Split> {
+  claim every split: Split { result.has(split) == split.has_total(heading) }
+
+  if heading is some(name) { [:apart, :only(name)] } else { [:together] }
+}
+
+fn split_pairs_with(first: Text?, second: Text?) -> List<(Split, Split)> {
+  claim every pair in result { pair.0.has_total(first) and pair.1.has_total(second) }
+  claim every pair: (Split, Split) {
+    if pair.0.has_total(first) and pair.1.has_total(second) { result.has(pair) }
+  }
+
+  splits_with(first).flat_map(a => splits_with(second).map(b => (a, b)))
+}
+
+// Returns every level that has this total.
+pub fn Scope.levels(self) -> List<Level> {
+  claim every level in result { level.has_total(self) }
+  claim every level: Level {
+    if level.has_total(self) { result.has(level) }
+  }
+
+  of_line = split_pairs_with(@destination, @assortment)
+  of_garment = split_pairs_with(@color, @size)
+  prove every level: Level {
+    if level.has_total(self) {
+      of_line.has((level.destination, level.assortment))
+        and of_garment.has((level.color, level.size))
+    }
+  }
+
+  of_line.flat_map(((destination, assortment)) => {
+    of_garment.map(((color, size)) => Level { destination, assortment, color, size })
+  })
+}
+
 // A garment counts only in the cell of its own color, size and destination.
 spec fn share_of(cell: Cell, level: Level, lot: Lot) -> Int {
   is_same_assortment = if level.assortment is :together {

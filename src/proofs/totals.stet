@@ -1,4 +1,4 @@
-// Why it doesn't matter in which order the cells are added up.
+// Why it doesn't matter in which order the cells are added up, or at which level.
 part of totals
 
 // Two lists without repeats have the same sum if they differ only in items that add nothing.
@@ -36,4 +36,53 @@ proof fn counts_add_up(
     cells_of(level, ordered + packed),
     cell => level.added_by(cell, figure, scope, ordered, packed),
   )
+}
+
+// A total is the same at every level that has it, and is 0 at any other.
+pub proof fn levels_agree(a: Level, b: Level, scope: Scope, ordered: [Lot], packed: [Lot]) {
+  claim every figure: Figure {
+    (at_a, at_b) =
+      (a.sum_of(figure, scope, ordered, packed), b.sum_of(figure, scope, ordered, packed))
+    (a.has_total(scope) or at_a == 0)
+      and (b.has_total(scope) or at_b == 0)
+      and (not a.has_total(scope) or not b.has_total(scope) or at_a == at_b)
+  } by {
+    figure_agrees(a, b, figure, scope, ordered, packed)
+  }
+}
+
+proof fn figure_agrees(
+  a: Level,
+  b: Level,
+  figure: Figure,
+  scope: Scope,
+  ordered: [Lot],
+  packed: [Lot],
+) {
+  claim a.has_total(scope) or a.sum_of(figure, scope, ordered, packed) == 0
+  claim b.has_total(scope) or b.sum_of(figure, scope, ordered, packed) == 0
+  claim if a.has_total(scope) and b.has_total(scope) {
+    a.sum_of(figure, scope, ordered, packed) == b.sum_of(figure, scope, ordered, packed)
+  }
+
+  prove every cell: Cell {
+    a.has_total(scope) or a.added_by(cell, figure, scope, ordered, packed) == 0
+  }
+
+  prove every cell: Cell {
+    b.has_total(scope) or b.added_by(cell, figure, scope, ordered, packed) == 0
+  }
+
+  if a.has_total(scope) and b.has_total(scope) {
+    prove every cell: Cell {
+      a.added_by(cell, figure, scope, ordered, packed)
+        == b.added_by(cell, figure, scope, ordered, packed)
+    }
+
+    same_sum(
+      cells_of(a, ordered + packed),
+      cells_of(b, ordered + packed),
+      cell => a.added_by(cell, figure, scope, ordered, packed),
+    )
+  }
 }

@@ -5,11 +5,11 @@
 // opened, it can be made whenever the packed garments are enough.
 import /src/audit { Finding }
 import /src/garments { Garment, Pile, PileKey }
-import /src/limits { Limit, Side }
+import /src/limits { LimitIndex, Side }
 import /src/order { Line, Order }
 import /src/packing_list { Carton }
 import /src/plan { garments_in }
-import /src/totals { Cell, Scope }
+import /src/totals { Cell, Level, Lot, Scope }
 
 // One line's amount. It counts garments if the line may have a part-filled carton, and otherwise
 // cartons. Either way, `unit` is what 1 stands for.
@@ -60,7 +60,8 @@ pub fn Problem.new(order: Order, cartons: [Carton], findings: [Finding]) -> Prob
 
   problem.add_stock_rules(stock.garments)
   var sum_of_cell = Map<Cell, Int>()
-  for limit in order.limits { problem.add_limit(order, limit, edit sum_of_cell) }
+  (index, lots) = (LimitIndex(order.limits), order.lots())
+  for level in index.levels { problem.add_limits(index, level, lots, edit sum_of_cell) }
   problem
 }
 
@@ -87,26 +88,34 @@ fn Problem.add_stock_rules(edit self, packed: Pile) {
   }
 }
 
-fn Problem.add_limit(edit self, order: Order, limit: Limit, edit sum_of: Map<Cell, Int>) {
-  lots = order.lots()
-  ordered = limit.level.by_cell(lots)
-  var rule_of = Map<Scope, Int>()
-  for scope, total in limit.level.totals(lots, []) {
-    rule_of[scope] = @rules.size
-    @rules.push(Rule { side: limit.side, allowed: limit.allowance.out_of(total.ordered) })
+fn Problem.add_limits(
+  edit self,
+  index: LimitIndex,
+  level: Level,
+  lots: [Lot],
+  edit sum_of: Map<Cell, Int>,
+) {
+  ordered = level.by_cell(lots)
+  var rules_of = Map<Scope, List<Int>>()
+  for scope, total in level.totals(lots, []) {
+    for limit in index.on(scope) {
+      rules_of.get_or_insert(scope, []).push(@rules.size)
+      @rules.push(Rule { side: limit.side, allowed: limit.allowance.out_of(total.ordered) })
+    }
   }
 
   // The lots and the variables are both in the order of the lines.
   for at, lot in lots {
     for (garment, count) in @variables[at].unit.key() {
-      cell = limit.level.cell(lot, garment)
-      scope = limit.level.scope_of(cell) else continue
+      cell = level.cell(lot, garment)
+      scope = level.scope_of(cell) else continue
+      rules = rules_of.get(scope) else continue
       if not sum_of.has(cell) {
         sum_of[cell] = @sums.size
         @sums.push(Sum { target: ordered[cell] })
       }
 
-      @connect(at, count, sum_of[cell], rule_of[scope])
+      for rule in rules { @connect(at, count, sum_of[cell], rule) }
     }
   }
 }

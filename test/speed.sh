@@ -47,3 +47,9 @@ write_many_assortments() {
 
 write_many_assortments '' C
 expect_quickly 'cartons with no label' 'ACCEPTABLE: every carton may ship'
+write_many_assortments OTHER C
+expect_quickly 'cartons with an unknown label' 'PLAN: hold back 0, relabel 1,000,000 and open 0.'
+write_many_assortments '' Other
+expect_quickly 'unlabeled cartons that fit nothing' 'NO PLAN'
+write_many_assortments A1 Other
+expect_quickly 'labeled cartons that fit nothing' 'NO PLAN'

@@ -1,4 +1,5 @@
 // Judges a shipment against its order. Nothing else decides whether one is acceptable.
+import ./garments { Pile, PileKey }
 import ./limits { Breach }
 import ./order { Line, Order, is_full, is_part_filled }
 import ./packing_list { Carton }
@@ -91,12 +92,12 @@ fn inspect_all(order: Order, cartons: [Carton]) -> List<Finding> {
   claim every at, carton in cartons { is_true_of(order, carton, result[at]) }
   claim has_one_part_per_line(result)
 
-  var findings = List<Finding>(), lines_with_part = Set<Line>()
+  var findings = List<Finding>(), lines_with_part = Set<Line>(), known: Candidates = Map()
   for at, carton in cartons {
-    invariant findings.size == at
+    invariant findings.size == at and are_right(order, known)
     invariant every line: Line { lines_with_part.has(line) == has_part(findings, line) }
 
-    var finding = inspect(order, carton)
+    var finding = inspect(order, carton, edit known)
     if finding.status is :part and not lines_with_part.add(finding.line) {
       finding.status = :extra_part
     }
@@ -135,10 +136,16 @@ spec fn is_fair_choice(order: Order, carton: Carton, chosen: Text) -> Bool {
   }
 }
 
-fn inspect(order: Order, carton: Carton) -> Finding {
+fn inspect(order: Order, carton: Carton, edit known: Candidates) -> Finding {
+  proved require are_right(order, known)
+  claim are_right(order, known)
   claim is_true_of(order, carton, result) and result.status is not :extra_part
 
-  line = Line { destination: carton.destination, assortment: intended_assortment(order, carton) }
+  line = Line {
+    destination: carton.destination,
+    assortment: intended_assortment(order, carton, edit known),
+  }
+
   status: Status = match order.fit(carton.contents, line.assortment) {
     :wrong => :wrong_contents
     _ if not order.cartons.has(line) => :not_ordered
@@ -150,22 +157,82 @@ fn inspect(order: Order, carton: Carton) -> Finding {
   Finding { line, status }
 }
 
+// The answers of `candidates` so far, since many cartons have the same contents.
+type Candidates = Map<PileKey, List<Text>>
+
+spec fn are_right(order: Order, known: Candidates) -> Bool {
+  every key, names in known {
+    every contents: Pile {
+      if contents.has_key(key) { are_best_first(order, contents, names) }
+    }
+  }
+}
+
+// Makes sure that the candidates for these contents are known, and returns their key.
+fn remember(order: Order, contents: Pile, edit known: Candidates) -> PileKey {
+  proved require are_right(order, known)
+  claim are_right(order, known)
+  claim known.get(result) is some(names) and are_best_first(order, contents, names)
+
+  key = contents.key()
+  prove every other: Pile {
+    if other.has_key(key) {
+      every name: Text {
+        fit_rank(order, other, name) == fit_rank(order, contents, name)
+      }
+    }
+  } by {
+    prove is_full(other, contents)
+  }
+
+  if not known.has(key) { known[key] = candidates(order, contents) }
+  key
+}
+
 // The label is believed unless the contents don't fit it and do fit another assortment.
-fn intended_assortment(order: Order, carton: Carton) -> Text {
+fn intended_assortment(order: Order, carton: Carton, edit known: Candidates) -> Text {
+  proved require are_right(order, known)
+  claim are_right(order, known)
   claim is_fair_choice(order, carton, result)
 
+  contents = carton.contents
   label = if carton.label is some(name) and order.mixes.has(name) { carton.label } else { none }
-  if label is some(name) and order.fit(carton.contents, name) is not :wrong { return name }
+  if label is some(name) and order.fit(contents, name) is not :wrong { return name }
+
+  key = remember(order, contents, edit known)
+  names = known[key]
+  best = names.first_where(name => is_ordered(order, carton, name)) else names[0]
+  if label is some(name) and order.fit(contents, best) is :wrong { name } else { best }
+}
+
+// Every assortment that fits is listed, and none comes after one that fits worse.
+spec fn are_best_first(order: Order, contents: Pile, names: [Text]) -> Bool {
+  (every name in order.assortments.all { fit_rank(order, contents, name) == 2 or names.has(name) })
+    and every at, name in names {
+      every earlier in names[..at] {
+        fit_rank(order, contents, earlier) <= fit_rank(order, contents, name)
+      }
+    }
+}
+
+spec fn fit_rank(order: Order, contents: Pile, assortment: Text) -> Int {
+  mix = order.mixes.get(assortment) else return 2
+  if is_full(contents, mix) { return 0 }
+  if is_part_filled(contents, mix) and not order.is_full_cartons_only { 1 } else { 2 }
+}
+
+// Returns the assortments that the contents fit, nearest first, or else those that are nearest.
+fn candidates(order: Order, contents: Pile) -> List<Text> {
+  claim are_best_first(order, contents, result)
 
   names = order.assortments.all
-  fitting = names.filter(name => order.fit(carton.contents, name) is not :wrong)
-  best_fit =
-    fitting.min_by(name => (not is_ordered(order, carton, name), distance(order, carton, name)))
-  if best_fit is some(name) { return name }
-  if label is some(name) { return name }
+  fitting = names.filter(name => order.fit(contents, name) is not :wrong)
+  if not fitting.is_empty() {
+    return fitting.sorted_by(name => distance(order, contents, name))
+  }
 
-  names.min_by(name => (distance(order, carton, name), not is_ordered(order, carton, name)))
-    else panic("an order has an assortment")
+  least = names.map(name => distance(order, contents, name)).min()
+  names.filter(name => distance(order, contents, name) == least)
 }
 
 fn is_ordered(order: Order, carton: Carton, assortment: Str) -> Bool {
@@ -173,16 +240,16 @@ fn is_ordered(order: Order, carton: Carton, assortment: Str) -> Bool {
 }
 
 // Counts the garments to take out and put in to make the carton a full one of this assortment.
-fn distance(order: Order, carton: Carton, assortment: Str) -> Int {
-  claim if is_full(carton.contents, order.mixes[assortment]) { result == 0 }
-  claim if is_part_filled(carton.contents, order.mixes[assortment]) { result > 0 }
+fn distance(order: Order, contents: Pile, assortment: Str) -> Int {
+  claim if is_full(contents, order.mixes[assortment]) { result == 0 }
+  claim if is_part_filled(contents, order.mixes[assortment]) { result > 0 }
 
   mix = order.mixes[assortment]
-  prove if is_full(carton.contents, mix) {
-    carton.contents.counts.values().sum() == mix.counts.values().sum()
+  prove if is_full(contents, mix) {
+    contents.counts.values().sum() == mix.counts.values().sum()
   } by {
-    permutation_of_equal_maps(carton.contents.counts, mix.counts)
+    permutation_of_equal_maps(contents.counts, mix.counts)
   }
 
-  carton.contents.total() + mix.total() - 2 * carton.contents.overlap(mix)
+  contents.total() + mix.total() - 2 * contents.overlap(mix)
 }

@@ -38,7 +38,17 @@ pub fn Pile.total(self) -> Int {
 
 pub fn Pile.is_empty(self) -> Bool { @counts.is_empty() }
 
-pub fn Pile.key(self) -> PileKey { @counts.map((garment, count) => (garment, count)).sorted() }
+pub spec fn Pile.has_key(self, key: PileKey) -> Bool {
+  key.size == @counts.size
+    and (every entry in key { @counts.get(entry.0) == entry.1 })
+    and every garment, count in @counts { key.has((garment, count)) }
+}
+
+pub fn Pile.key(self) -> PileKey {
+  claim @has_key(result)
+
+  @counts.map((garment, count) => (garment, count)).sorted()
+}
 
 // Returns none unless the whole pile is of one color and size.
 pub fn Pile.only_garment(self) -> Garment? {

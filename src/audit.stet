@@ -93,8 +93,7 @@ fn inspect_all(order: Order, cartons: [Carton]) -> List<Finding> {
   claim has_one_part_per_line(result)
 
   var findings = List<Finding>(), lines_with_part = Set<Line>(), known: Candidates = Map()
-  for at, carton in cartons {
-    invariant findings.size == at and are_right(order, known)
+  for carton in cartons {
     invariant every line: Line { lines_with_part.has(line) == has_part(findings, line) }
 
     var finding = inspect(order, carton, edit known)

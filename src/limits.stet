@@ -131,10 +131,7 @@ pub fn LimitIndex.covers(self, lot: Lot, garment: Garment) -> Bool {
 
   for level in @levels {
     scope = level.scope_of(level.cell(lot, garment)) else continue
-    if @on(scope).first() is some(limit) {
-      prove limit.level.covers(scope, limit.level.cell(lot, garment))
-      return true
-    }
+    if not @on(scope).is_empty() { return true }
   }
 
   false

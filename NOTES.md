@@ -4,7 +4,10 @@
 - Is a limit "by size" about one size of one color at one destination, or that size across the whole order? The spec doesn't say, so each limit in the order names what it's counted by.
 - May a single-size carton ship part-filled? We assume that one may, for each assortment at each destination, unless the order says `full-cartons-only`. A fixed mix always has to be exact.
 - The spec only mentions limits on shortages. An order may limit surpluses too, and if it doesn't, any surplus of an ordered assortment may ship.
-- May an unlabeled carton that fits two of its destination's assortments count as whichever would make the shipment acceptable? We assume not. Each carton is identified by itself, and the plan then relabels those that belong on the other line.
+- May an unlabeled carton that fits two of its destination's assortments count as whichever would make the shipment acceptable? We assume not. Each carton is identified by itself, and the plan then relabels some for the other line. So if A and B have the same mix, and Leeds orders two of each under `limit assortment short=0`, four right but unlabeled cartons are NOT ACCEPTABLE. And an unlabeled part-filled carton can take the place of a later one that's rightly labeled, which is then called faulty.
+- Is UNDECIDED good enough when a size is too short to complete the fixed mixes? Say that eight destinations order 200 cartons each under `limit color short=3%`, and 4% of the S are missing. No plan exists, but the search gives up with exit code 4, and lists the missing garments. Answering NO PLAN would take a stronger solver.
+- Should a plan refill a carton that's listed with nothing in it? We assume not, since the box may not exist. It's held back, even if the plan takes a new carton.
+- If carton numbers are shipping container codes, who numbers the new cartons? We just count on from the highest, so a new number's check digit is usually wrong.
 
 ## Rules that always hold
 1. Repacking never creates or loses a garment of any color or size.

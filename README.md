@@ -64,7 +64,8 @@ The proofs start from the order and the cartons as they were read, and cover the
 Proved:
 - What's ordered on each line is its assortment's mix times its number of cartons. An order is refused unless a limit on shortages covers all of that.
 - Every total is exact, at any level and for any one destination, assortment, color or size. Its ordered, packed, short and over are each the sum of those for every color and size that it covers at each destination. So a surplus never hides a shortage.
-- A shipment is called acceptable exactly when no carton is faulty and those sums are within every limit. That goes for the verdict's first words and exit code 0 too. Packing just what was ordered breaks no limit.
+- A shipment is called acceptable exactly when no carton is faulty and those sums are within every limit. That goes for the verdict's first words and exit code 0 too.
+- Packing just what was ordered breaks no limit, if each carton is counted as the assortment that it was meant to be. That takes labels where one destination orders two assortments with the same mix.
 - Each carton of an acceptable shipment is of an assortment that its destination ordered, and has no other label. It holds exactly that mix, or is the only part-filled carton of a single-size assortment at its destination, if the order allows one.
 - A carton that's packed as ordered is never called faulty, with its label or without, unless an earlier part-filled carton was counted on its line and it's part-filled too.
 - Carrying out a plan creates and loses nothing. For each color and size, what's shipped, held and left loose adds up to what was packed. A plan can be carried out exactly when the cartons that it opens hold enough for those that it fills, and what's loose is the rest of them.
@@ -74,7 +75,8 @@ Checked on every run: before a plan is shown, it's carried out on the numbers, i
 
 Only tested:
 - Reading the files, and the text of the revised list, which is read back with awkward names. Also that `--out` never names an input, and is left alone if there's no plan.
+- That the saved list is the plan's own shipment, and that a plan changes only the cartons that it says it does.
 - Which assortment a faulty carton was meant to be, and which of several that fit equally an unlabeled one is counted as.
 - The printed report. On 2,000 small shipments and 100 larger ones, a test follows any "Proposed changes" as packers would, and checks that they keep every garment and give the revised list. The printed totals, and which limits are listed as broken, are compared with a plain model.
-- That it says no changes can help only when that's true. This is compared with trying every packing on the small shipments, and tried on larger ones that are known to have a plan. Those also test that the search only gives up if a garment is missing.
+- That it says no changes can help only when that's true. This is compared with trying every packing on the small shipments, and tried on larger ones that are known to have a plan. Those also test that the search only gives up if a garment is missing. It can give up on an order of just a few lines, if one limit spans many destinations.
 - That plans take little work. The search counts each carton that's changed, and three more for each that's filled by hand. It finds the least on the small shipments, but may not on a large one, and it may open more cartons than the fewest possible.

@@ -1,13 +1,7 @@
 # Notes
 
 ## Open questions
-- Is a limit "by size" about one size of one color at one destination, or that size across the whole order? The spec doesn't say, so each limit in the order names what it's counted by.
-- May a single-size carton ship part-filled? We assume that one may, for each assortment at each destination, unless the order says `full-cartons-only`. A fixed mix always has to be exact.
-- The spec only mentions limits on shortages. An order may limit surpluses too, and if it doesn't, any surplus of an ordered assortment may ship.
-- May an unlabeled carton that fits two of its destination's assortments count as whichever would make the shipment acceptable? We assume not. Each carton is identified by itself, and the plan then relabels some for the other line. So if A and B have the same mix, and Leeds orders two of each under `limit assortment short=0`, four right but unlabeled cartons are NOT ACCEPTABLE. And an unlabeled part-filled carton can take the place of a later one that's rightly labeled, which is then called faulty.
 - Is UNDECIDED good enough when a size is too short to complete the fixed mixes? Say that eight destinations order 200 cartons each under `limit color short=3%`, and 4% of the S are missing. No plan exists, but the search gives up with exit code 4, and lists the missing garments. Answering NO PLAN would take a stronger solver.
-- Should a plan refill a carton that's listed with nothing in it? We assume not, since the box may not exist. It's held back, even if the plan takes a new carton.
-- If carton numbers are shipping container codes, who numbers the new cartons? We just count on from the highest, so a new number's check digit is usually wrong.
 
 ## Rules that always hold
 1. Repacking never creates or loses a garment of any color or size.
@@ -18,12 +12,17 @@
 6. I'm never asked to change a shipment that's already acceptable.
 
 ## Other rules
+- A limit names what it's counted by, so one "by size" is about that size across the whole order, unless it names destination or color too.
+- One single-size carton for each line of the order may ship part-filled, unless the order says `full-cartons-only`. A fixed mix always has to be exact.
+- Surpluses are limited only if the order says so. Otherwise any surplus of an ordered assortment may ship.
+- Each unlabeled carton is identified by itself, and not as whichever assortment would make the shipment acceptable. So if A and B have the same mix, and Leeds orders two of each under `limit assortment short=0`, four right but unlabeled cartons are NOT ACCEPTABLE until the plan relabels two. And an unlabeled part-filled carton can take the place of a later one that's rightly labeled, which is then called faulty.
+- A carton that's listed with nothing in it is held back, even if the plan takes a new carton.
 - An order is refused unless some limit on shortages covers every garment in it.
 - A percentage is rounded down to whole garments, so it allows nothing in a total where nothing was ordered.
 - A carton's label names its intended assortment, unless the contents don't fit it and do fit another. With no usable label, it's the assortment that fits, preferring one that its destination ordered, or else the nearest.
 - Faulty cartons count in the totals of the shipment as it's packed, at the destination that they're marked for.
 - A destination, label or color that the order lacks makes a faulty carton. A size column that it lacks is refused, and so is an order with a size named carton, destination, assortment or color.
-- Carton numbers have at most 18 digits, and run across the whole shipment, not for each destination. Leading zeros are kept, though 7 and 007 are one carton. New cartons are numbered after the highest, or take the lowest free numbers if that would need more digits.
+- Carton numbers have at most 18 digits, and run across the whole shipment, not for each destination. Leading zeros are kept, though 7 and 007 are one carton. New cartons count on from the highest, with no regard to a check digit, or take the lowest free numbers if that would need more digits.
 - Of two plans that take the same work, the one nearer to the order is preferred. So a faulty carton is held back, and not repacked, if the limits allow that.
 - The same files always get the same plan, on any machine. The search can only give up if some garment is missing.
 - Each file may have up to a billion garments, and a packing list or a plan up to a million cartons.

@@ -19,6 +19,8 @@ The report ends with:
 
 Without `--brief` you get [every carton and total](example/report.txt), and where each garment ends up. `--out` saves the packing list of the cartons that ship.
 
+A plan's new cartons count on from the highest carton number. Such a number isn't a valid shipping container code, so if you use those, give each new carton a real one.
+
 | Exit code | Meaning |
 |-|-|
 | 0 | The shipment is acceptable as it's packed. |

@@ -144,6 +144,58 @@ test "a shipping container code keeps the zeros that it starts with" with scenar
   })
 }
 
+const coded_order = """
+  sizes 08 10
+  assortment A1 001 08=2 10=4
+  assortment PACK-12 "'70s Brown" 10=12
+  assortment RED @Red 08=6
+  ship 0042 A1=1 PACK-12=1 RED=1
+  limit short=0
+  """
+
+const accepted = CommandResult {
+  stdout: "ACCEPTABLE: every carton may ship, and every limit holds.\n",
+}
+
+test "codes are saved as they are" with scenarios {
+  with_example(() => {
+    write_file("order", coded_order)
+    write_file(
+      "packing",
+      """
+        carton,destination,assortment,color,08,10
+        007,0042,A1,001,2,4
+        008,0042,RED,@Red,6,
+        003401234500000017,0042,PACK-12,'70s Brown,,12
+        """,
+    )
+    expect run_command("order packing --brief --out revised") == accepted
+    expect read_file("revised")
+      == "\u{feff}carton,destination,assortment,color,08,10\r\n"
+        + "007,0042,A1,001,2,4\r\n"
+        + "008,0042,RED,'@Red,6,0\r\n"
+        + "003401234500000017,0042,PACK-12,'70s Brown,0,12\r\n"
+    expect run_command("order revised --brief") == accepted
+  })
+}
+
+test "a list that was saved with an apostrophe before every code still opens" with scenarios {
+  with_example(() => {
+    write_file("order", coded_order)
+    write_file(
+      "earlier",
+      [
+        "\u{feff}carton,destination,assortment,color,08,10",
+        `"'007","'0042","'A1","'001","2","4"`,
+        `"'008","'0042","RED","'@Red","6","0"`,
+        `"'003401234500000017","'0042","'PACK-12","''70s Brown","0","12"`,
+        "",
+      ].join("\r\n"),
+    )
+    expect run_command("order earlier --brief") == accepted
+  })
+}
+
 test "nothing is saved over an input, or without a plan" with scenarios {
   with_example(() => {
     for name in ["order", "./packing"] {

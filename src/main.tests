@@ -293,7 +293,7 @@ fn numbers_shown(packing_text: Str) -> List<Text> {
   saved = read_file("revised") else panic("it was just written")
   printed = rows_under("Cartons", report) + rows_under("Proposed changes", report)
   printed.flat_map(row => row[0].split('-').map(number => copy number))
-    + saved.lines()[1..].map(row => copy row.cut(',').0.trim_chars(ascii_set("\"'")))
+    + saved.lines()[1..].map(row => copy row.cut(',').0)
 }
 
 test "every carton number is printed and saved with the digits that it was given" with scenarios {

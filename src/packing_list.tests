@@ -141,3 +141,80 @@ test "a typed packing list may spell any name as the order does" {
   expect parse("carton,destination,assortment,color,{cell}\n1,{cell},{cell},{cell},1", order)
     == [Carton { number: CartonNumber(1), destination: name, label: name, contents }]
 }
+
+// An order that has each of the names as a size, a color, an assortment and a destination, and the
+// cartons that fill it.
+fn shipment_named(names: [Text]) -> (Order, List<Carton>) {
+  var text = "limit short=0\n", cartons = List<Carton>()
+  for at, name in names {
+    word = shlex.quote(name)
+    color = if name.has('=') { "Navy" } else { name }  // No color can have an =.
+    text.add("sizes {word}\nassortment {word} {shlex.quote(color)} {word}=1\n")
+    text.add("ship {word} {word}=1\n")
+    contents = Pile.of(Garment { color, size: name }, 1)
+    cartons.push(Carton { number: CartonNumber(at, 3), destination: name, label: name, contents })
+  }
+
+  (order_file.parse(text), cartons)
+}
+
+const codes: List<Text> = [
+  "Red", "A1", "0042", "1E5", "3-4", "MAR12", "TRUE", "400638133393", "-5", "+2", "São 2", "a@b",
+  "a,=b", "a;@b", "a, -b", "\"=a", "'a", "'70s", "''7", "'=a", "'true",
+]
+
+const formulas: List<Text> = ["=1+1", "@Red", "-A1", "+Tall", "-1-1", "＝1", "@a,=b", "-5;=a"]
+
+test "any CSV reader gets each name as it's spelled, with a ' before it only if it's a formula" {
+  name = each(codes + formulas)
+  cell = if formulas.has(name) { "'{name}" } else { name }
+  (order, cartons) = shipment_named([name])
+  saved = format(cartons, order)
+  expect csv.rows(saved, ',') == [
+    fixed_headings + [cell],
+    ["000", cell, cell, if name.has('=') { "Navy" } else { cell }, "1"],
+  ]
+
+  expect parse(saved, order) == cartons
+}
+
+test "of two names that differ by an apostrophe, one gets another only if it would be misread" {
+  (name, twin, cells) = each(
+    ("A1", "'A1", "A1 ''A1"),
+    ("@Red", "'@Red", "'@Red ''@Red"),
+    ("Red", "'Red", "Red 'Red"),
+    ("'70s", "''70s", "'70s '''70s"),
+  )
+  (order, cartons) = shipment_named([name, twin])
+  expect csv.rows(format(cartons, order), ',')[1..].map(row => copy row[1]).join(" ") == cells
+}
+
+// Lists were once saved with a ' wherever a spreadsheet might change a cell.
+fn saved_for_a_spreadsheet(names: [Text], cartons: [Carton]) -> Text {
+  var sheet = csv.Writer.for_people(',', [:codes, :words, :codes, :words])
+  sheet.write_row(fixed_headings + names)
+  for carton in cartons {
+    garment = carton.contents.only_garment() else panic("these cartons hold one garment")
+    counts = names.map(size => "{carton.contents.count(Garment { ..garment, size })}")
+    start: List<Text> = ["{carton.number}", garment.size, garment.size, garment.color]
+    sheet.write_row(start + counts)
+  }
+
+  "\u{feff}" + sheet.take_text()
+}
+
+test "a list of today's or of the earlier kind reads back, wherever its names have apostrophes" {
+  (start, end) = (each("", "@", "7", "a,", "7;", "@a,", "\""), each("a", "7", "=a", "@a", "true"))
+  spellings = ["", "'", "''"].flat_map(first => {
+    ["", "'", "''"].map(second => "{first}{start}{second}{end}")
+  })
+
+  for first in spellings {
+    for second in spellings {
+      names = Set.of([first, second]).keys()
+      (order, cartons) = shipment_named(names)
+      expect parse(format(cartons, order), order) == cartons
+      expect parse(saved_for_a_spreadsheet(names, cartons), order) == cartons
+    }
+  }
+}

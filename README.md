@@ -59,6 +59,8 @@ It's a UTF-8 CSV file, with a column for each size and no others but these four.
 
 A carton may ship if it holds exactly an assortment that its destination ordered, and isn't labeled as another. Each single-size assortment may also have one part-filled carton at each destination, unless the order has the line `full-cartons-only`.
 
+The list that `--out` saves has each name as the order spells it, and each carton number with just its digits. **A spreadsheet must import those columns as text,** or it drops the zeros of 0042 and rounds an 18-digit number. An apostrophe is added only before a name that a spreadsheet would run as a formula, such as `@Red`, or where the list wouldn't otherwise read back the same, as for `'A1` in an order that has `A1` too. A list that an earlier version saved, with an apostrophe before each code, still opens.
+
 ## What's proved, and what isn't
 
 The proofs start from the order and the cartons as they were read, and cover the runs that don't crash.
@@ -76,7 +78,7 @@ Proved:
 Checked on every run: before a plan is shown, it's carried out on the numbers, its result is judged like any other shipment, and no two of its cartons may share a number. The program stops if one of those fails. It's proved that no plan skips these checks, and that the only file that's ever written is a packing list made from an acceptable shipment.
 
 Only tested:
-- Reading the files, and the text of the revised list, which is read back with awkward names. Also that `--out` never names an input, and is left alone if there's no plan.
+- Reading the files, and the text of the revised list, which is read back with awkward names, both by the program and by an ordinary CSV reader. Also that `--out` never names an input, and is left alone if there's no plan.
 - That the saved list is the plan's own shipment, and that a plan changes only the cartons that it says it does.
 - Which assortment a faulty carton was meant to be, and which of several that fit equally an unlabeled one is counted as.
 - The printed report. On 2,000 small shipments and 100 larger ones, a test follows any "Proposed changes" as packers would, and checks that they keep every garment and give the revised list. The printed totals, and which limits are listed as broken, are compared with a plain model.

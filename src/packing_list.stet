@@ -56,8 +56,8 @@ fn read_rows(text: Str, order: Order) -> List<Carton> {
   reader.cartons.values().sorted_by(carton => carton.number)
 }
 
-// `format` puts a ' before a name that a spreadsheet would change. This takes it off, unless it's
-// how the order spells the name, as in '70s Brown.
+// A saved list has a ' before a formula, and an earlier one has it before any code too. This takes
+// it off, unless it's how the order spells the name, as in '70s Brown.
 fn name_in(cell: Str, in_order: Names) -> Text {
   unmarked = csv.unescape_formula(cell)
   in_order.find(unmarked) else in_order.find(cell) else unmarked
@@ -150,16 +150,47 @@ fn read_numbers(cell: Str) -> (CartonNumber, CartonNumber) {
 
 // Returns a packing list that `parse` reads back, for cartons that aren't empty.
 pub fn format(cartons: [Carton], order: Order) -> Text {
-  var sheet = csv.Writer.for_people(',', [:codes, :words, :codes, :words])
-  sheet.write_row(fixed_headings + order.sizes.all)
+  var sheet = csv.Writer.for_programs(',')
+  sheet.write_row(fixed_headings + order.sizes.all.map(size => cell_for(size, order.sizes)))
+
+  var destinations = Cells { names: order.destinations }
+  var labels = Cells { names: order.assortments }
+  var colors = Cells { names: order.colors }
 
   // There are no ranges, since a spreadsheet would turn 1-9 into a date.
   for carton in cartons.sorted_by(carton => carton.number) {
     for color in Set.of(carton.contents.key().map(((garment, _)) => garment.color)) {
       counts = order.sizes.all.map(size => "{carton.contents.count(Garment { color, size })}")
-      sheet.write_row(["{carton.number}", carton.destination, carton.label else "", color] + counts)
+      label = labels.of(carton.label else "")
+      sheet.write_row(
+        ["{carton.number}", destinations.of(carton.destination), label, colors.of(color)] + counts
+      )
     }
   }
 
   "\u{feff}" + sheet.take_text()  // Without this mark, Excel garbles accented letters.
+}
+
+// Remembers the cell for each of a column's names, since a long list repeats them.
+type Cells { names: read Names, known: Map<Text, Text> = Map() }
+
+fn Cells.of(edit self, name: Str) -> Text {
+  @known.get_or_insert_by(name, () => cell_for(name, @names))
+}
+
+// The list goes to the buyer's system, so a name is left as it is, unless a spreadsheet would run
+// it or `name_in` would take it for another.
+fn cell_for(name: Str, in_order: Names) -> Text {
+  escaped = escape_formula(name)
+  is_formula = escaped.starts_with("'") and not name.starts_with("'")
+  plain = if is_formula { "'{name}" } else { copy name }
+  if name_in(plain, in_order) == name { plain } else { escaped }
+}
+
+// This is the reverse of `csv.unescape_formula`. It may put a ' inside a name too.
+fn escape_formula(name: Str) -> Text {
+  var sheet = csv.Writer.for_people(',')
+  sheet.write_row([name])
+  rows = csv.rows(sheet.take_text(), ',') catch _ { panic("a written row can be read") }
+  rows[0][0]
 }

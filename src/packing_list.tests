@@ -218,3 +218,16 @@ test "a list of today's or of the earlier kind reads back, wherever its names ha
     }
   }
 }
+
+fn reads_back_with(size: Str, destination: Str) -> Bool {
+  order = order_file.parse(
+    "sizes {size}\nassortment A Navy {size}=1\nship {destination} A=1\nlimit short=0"
+  )
+  contents = order.mixes["A"]
+  cartons: List<Carton> = [Carton { number: CartonNumber(1), destination, label: "A", contents }]
+  parse(format(cartons, order), order) == cartons
+}
+
+test "a saved list reads back, though a size is full of semicolons" {
+  expect reads_back_with("S;M;L;XL;XXL;3XL", "Leeds;North")
+}

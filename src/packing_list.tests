@@ -231,3 +231,8 @@ fn reads_back_with(size: Str, destination: Str) -> Bool {
 test "a saved list reads back, though a size is full of semicolons" {
   expect reads_back_with("S;M;L;XL;XXL;3XL", "Leeds;North")
 }
+
+test "a saved list reads back, however many separators of any kind its names have" {
+  (mark, in_size, in_row) = (each(",", ";", "|"), each(0..10), each(0..10))
+  expect reads_back_with("S" + "{mark}M".repeat(in_size), "Leeds" + "{mark}N".repeat(in_row))
+}

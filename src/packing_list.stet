@@ -37,7 +37,7 @@ pub fn parse(text: Str, order: Order) -> List<Carton> {
 }
 
 fn read_rows(text: Str, order: Order) -> List<Carton> {
-  var rows = csv.named_reader(text, csv.guess_separator(text))
+  var rows = csv.named_reader(text, separator_of(text))
   rows.rename_columns(name => unicode.name_key(name_in(name, order.sizes)))
   var reader = Reader {
     order,
@@ -54,6 +54,12 @@ fn read_rows(text: Str, order: Order) -> List<Carton> {
   }
 
   reader.cartons.values().sorted_by(carton => carton.number)
+}
+
+// A list that starts as a saved one does needs no guess, which its names could mislead.
+fn separator_of(text: Str) -> csv.Separator {
+  is_like_saved = text.trim_prefix("\u{feff}").starts_with(fixed_headings.join(","))
+  if is_like_saved { ',' } else { csv.guess_separator(text) }
 }
 
 // A saved list has a ' before a formula, and an earlier one has it before any code too. This takes

@@ -339,3 +339,104 @@ test "a damaged file is refused or reported on, with no panic" (
   advice = advise(order, cartons, audit)
   expect advice_report.text(order, cartons, advice, false).is_empty() == audit.is_acceptable()
 }
+
+const towns: List<Text> = ["Bergen", "Cork", "Ghent", "Leeds", "Lyon", "Oslo", "Porto", "Turin"]
+
+// Runs an order of the same `lines` for eight towns. `packed` returns a town's runs of like
+// cartons, as how many there are and their row from the label on.
+fn run_for_towns(start: Str, lines: Str, packed: fn(Str) -> List<(Int, Text)>) -> CommandResult {
+  var order = "sizes S M L\n{start}\n", list = "{heading}\n", last = 0
+  for town in towns {
+    order.add("ship {town} {lines}\n")
+    for (count, row) in packed(town) {
+      list.add("{last + 1}-{last + count},{town},{row}\n")
+      last += count
+    }
+  }
+
+  write_file("order", order)
+  write_file("packing", list)
+  run_command("order packing --brief")
+}
+
+fn is_no_plan(result: CommandResult, faulty: Int, missing_rows: [Str]) -> Bool {
+  result.exit_code == 3 and result.stdout.ends_with("""
+    NOT ACCEPTABLE: {faulty} faulty cartons and 0 broken limits.
+
+    Garments that would complete the order
+      color  size  ordered  packed  missing
+      {missing_rows.join("\n  ")}
+
+    NO PLAN: no way of packing these garments keeps every limit.
+
+    """)
+}
+
+fn is_holding_48(result: CommandResult, shipped: Str) -> Bool {
+  result.exit_code == 1
+    and result.stdout.ends_with(
+      "PLAN: hold back 48, relabel 0 and open 0. Then {shipped} cartons ship, and every limit holds.\n"
+    )
+}
+
+fn run_with_navy_short(lacking: Int) -> CommandResult {
+  run_for_towns("assortment MIX Navy S=2 M=4 L=4\nlimit color short=3%", "MIX=200", _ => {
+    [(200 - lacking, "MIX,Navy,2,4,4"), (lacking, "MIX,Navy,,4,4")]
+  })
+}
+
+test "a size that's too short for the mixed cartons gets NO PLAN" with scenarios {
+  with_example(() => {
+    expect is_no_plan(run_with_navy_short(8), 64, ["Navy   S        3200    3072      128"])
+    expect is_holding_48(run_with_navy_short(6), "1,552")
+  })
+}
+
+// Each town lacks the S of three cartons in each color, except for Bergen's Navy.
+fn run_with_two_colors_short(in_bergen: Int) -> CommandResult {
+  start = """
+    assortment Navy-MIX Navy S=3 M=5 L=4
+    assortment White-MIX White S=3 M=5 L=4
+    limit destination short=3%
+    """
+  run_for_towns(start, "Navy-MIX=110 White-MIX=110", town => {
+    lacking = if town == "Bergen" { in_bergen } else { 3 }
+    [
+      (110 - lacking, "Navy-MIX,Navy,3,5,4"),
+      (lacking, "Navy-MIX,Navy,,5,4"),
+      (107, "White-MIX,White,3,5,4"),
+      (3, "White-MIX,White,,5,4"),
+    ]
+  })
+}
+
+test "a destination that may be 79 short can do without only six cartons of 12" with scenarios {
+  with_example(() => {
+    expect is_no_plan(run_with_two_colors_short(4), 49, [
+      "Navy   S        2640    2565       75",
+      "White  S        2640    2568       72",
+    ])
+    expect is_holding_48(run_with_two_colors_short(3), "1,712")
+  })
+}
+
+test "a size that's too short for any choice among several mixes gets NO PLAN" with scenarios {
+  start = """
+    assortment MIX Navy S=2 M=4 L=4
+    assortment BIG Navy S=3 M=7 L=6
+    assortment SOLID Navy M=24
+    limit short=3%
+    """
+  with_example(() => {
+    result = run_for_towns(start, "MIX=120 BIG=50 SOLID=5", _ => {
+      [
+        (109, "MIX,Navy,2,4,4"),
+        (11, "MIX,Navy,,4,4"),
+        (50, "BIG,Navy,3,7,6"),
+        (5, "SOLID,Navy,,24,"),
+      ]
+    })
+
+    expect is_no_plan(result, 88, ["Navy   S        3120    2944      176"])
+  })
+}

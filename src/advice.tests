@@ -1,6 +1,10 @@
+import random
+import ./fraction_model { fractions_would_do }
+import ./garments { Garment, Pile }
 import ./large_worlds { mixed_up }
 import ./model { Boxed }
 import ./samples { cartons_of, navy, polos }
+import ./short_worlds { ordered_garments, packed_from }
 import ./small_worlds { World, world_count }
 
 fn advice_on(limit_lines: Str, rows: [Str], effort: Int = search.usual_effort) -> Advice {
@@ -91,4 +95,41 @@ test "a search that runs out of effort doesn't say that there's no plan" {
 test "a plan of millions of cartons is refused before it's built" {
   singles = "assortment ONE Navy S=1\nship Rome ONE=900000000\nlimit short=1%"
   expect advice_on(singles, ["1,Rome,ONE,Navy,900000000,,"]) fails TooManyCartons {}
+}
+
+// This is a hundredth of the usual effort, which keeps the tests quick.
+fn advice_with(order: Order, made: Pile) -> Advice {
+  cartons = packed_from(order, made)
+  advise(order, cartons, Audit.of(order, cartons), effort: 2_000_000)
+}
+
+test "a plain order gets a plan with just enough garments, and NO PLAN with one fewer" {
+  var rng = random.new(u64(each(0..150)))
+  order = short_worlds.plain_order(edit rng)
+  (enough, too_few) = short_worlds.either_side_of_enough(edit rng, order)
+  expect advice_with(order, enough) is :change(_)
+  expect advice_with(order, too_few) is :impossible(_)
+}
+
+test "with the fewest S that don't get NO PLAN, fractions of cartons would keep the limits" {
+  var rng = random.new(u64(each(0..40)))
+  order = short_worlds.varied_order(edit rng)
+  ordered = ordered_garments(order)
+  small = Garment { color: "Navy", size: "S" }
+  var may_lack = 0, too_many = ordered.count(small) + 1
+  while may_lack + 1 < too_many {
+    middle = (may_lack + too_many) / 2
+    is_ruled_out = advice_with(order, ordered.beyond(Pile.of(small, middle))) is :impossible(_)
+    if is_ruled_out { too_many = middle } else { may_lack = middle }
+  }
+
+  expect fractions_would_do(order, ordered.beyond(Pile.of(small, may_lack)))
+}
+
+test "the model of fractions agrees with a case that was worked by hand" {
+  // Each missing S costs Leeds a MIX, and so an L too. SOLID cartons can carry the M.
+  order = polos("limit short=2")
+  expect fractions_would_do(order, navy([4, 22, 5]))
+  expect not fractions_would_do(order, navy([3, 22, 5]))
+  expect not fractions_would_do(order, navy([4, 20, 5]))
 }

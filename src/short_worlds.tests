@@ -1,0 +1,173 @@
+// Generated orders of hundreds of cartons, for which some sizes were made short, and models that
+// say whether there's a plan.
+import random
+import ./carton_number { CartonNumber }
+import ./garments { Garment, Pile }
+import ./order { Line, Order }
+import ./order_file
+import ./packing_list { Carton }
+import ./samples { sizes }
+import ./totals { Level }
+
+const colors: List<Text> = ["Navy", "White", "Red", "Olive"]
+
+// Fills the lines in turn while the garments last, and puts the rest in one carton.
+pub fn packed_from(order: Order, take made: Pile) -> List<Carton> {
+  var cartons = List<Carton>()
+  for line, count in order.cartons {
+    mix = order.mixes[line.assortment]
+    for _ in 0..count {
+      if not mix.beyond(made).is_empty() { break }
+      made.take_up_to(mix)
+      number = CartonNumber(cartons.size + 1)
+      cartons.push(
+        Carton { number, destination: line.destination, label: line.assortment, contents: mix }
+      )
+    }
+  }
+
+  cartons + [Carton { number: CartonNumber(0), destination: "D0", label: none, contents: made }]
+}
+
+pub fn ordered_garments(order: Order) -> Pile {
+  var ordered = Pile()
+  for lot in order.lots() { ordered.add_all(lot.pile) }
+  ordered
+}
+
+// Any destination but the first may go without an assortment.
+fn ship_lines(edit rng: random.Rng, destinations: Int, assortments: Int) -> Text {
+  var text = ""
+  for destination in 0..destinations {
+    for assortment in 0..assortments {
+      if destination > 0 and rng.below(8) == 0 { continue }
+      text.add("ship D{destination} A{assortment}={40 + rng.below(80)}\n")
+    }
+  }
+
+  text
+}
+
+const plain_levels: List<Text> =
+  ["", "color", "destination", "destination color", "destination color size"]
+
+// Each color has one mix of 12.
+pub fn plain_order(edit rng: random.Rng) -> Order {
+  var text = "sizes S M L\n"
+  color_count = 1 + rng.below(colors.size)
+  for at, color in colors[..color_count] {
+    (small, medium) = (1 + rng.below(4), 1 + rng.below(6))
+    text.add("assortment A{at} {color} S={small} M={medium} L={12 - small - medium}\n")
+  }
+
+  destinations = 1 + rng.below(20)
+  text.add(ship_lines(edit rng, destinations, color_count))
+  chosen = 1 + rng.below(31)
+  for at, level in plain_levels {
+    if (chosen >> at) % 2 == 0 { continue }
+    short = if rng.below(4) == 0 { "{rng.below(200)}" } else { "{2 + rng.below(2 + at)}%" }
+    text.add("limit {level} short={short}{if rng.below(3) == 0 { " over=0" } else { "" }}\n")
+  }
+
+  order_file.parse(text)
+}
+
+// Returns how many whole cartons of these lines can be left out, under the limits at one level.
+fn spare_cartons(order: Order, level: Level, lines: [Line], per_carton: Int = 12) -> Int {
+  cartons = lines.sum(line => order.cartons[line])
+  limits = order.limits.filter(limit => limit.level == level and limit.side is :short)
+  limits.map(limit => limit.allowance.out_of(cartons * per_carton) / per_carton).min() else cartons
+}
+
+fn spare_on_line(order: Order, line: Line) -> Int {
+  by_size = Level { destination: :apart, color: :apart, size: :apart }
+  var spare = spare_cartons(order, Level { ..by_size, size: :together }, [line])
+  for _, count in order.mixes[line.assortment].counts {
+    spare = min(spare, spare_cartons(order, by_size, [line], count))
+  }
+
+  min(spare, order.cartons[line])
+}
+
+// Returns whether a plain order can do without `lacking` cartons of each assortment. By Gale's
+// theorem, the destinations can share them out unless some set of assortments lacks too many.
+pub fn can_do_without(order: Order, lacking: [Int]) -> Bool {
+  lines = order.cartons.keys()
+  for set in 1..1 << lacking.size {
+    members = List.filled_by(lacking.size, at => at).filter(at => (set >> at) % 2 == 1)
+    of_set = lines.filter(line => members.any(at => line.assortment == "A{at}"))
+    var spare = order.destinations.all.sum(destination => {
+      min(
+        spare_cartons(
+          order,
+          Level { destination: :apart },
+          lines.filter(line => line.destination == destination),
+        ),
+        of_set.filter(line => line.destination == destination).sum(line => {
+          spare_on_line(order, line)
+        }),
+      )
+    })
+
+    if members.size == 1 {
+      spare = min(spare, spare_cartons(order, Level { color: :apart }, of_set))
+    }
+
+    if members.sum(at => lacking[at]) > spare { return false }
+  }
+
+  lacking.sum() <= spare_cartons(order, Level {}, lines)
+}
+
+// Returns garments that are only just enough for a plain order, and then one garment fewer, which
+// aren't.
+pub fn either_side_of_enough(edit rng: random.Rng, order: Order) -> (Pile, Pile) {
+  var lacking = List.filled(order.mixes.size, 0), last = 0
+  while can_do_without(order, lacking) {
+    last = rng.below(lacking.size)
+    lacking[last] += 1
+  }
+
+  lacking[last] -= 1
+  var enough = ordered_garments(order)
+  for at, count in lacking {
+    small = Garment { color: colors[at], size: "S" }
+    enough.take_up_to(Pile.of(small, count * order.mixes["A{at}"].count(small)))
+  }
+
+  (enough, enough.beyond(Pile.of(Garment { color: colors[last], size: "S" }, 1)))
+}
+
+// Mixes of one or two colors and single sizes, under limits of any kind.
+pub fn varied_order(edit rng: random.Rng) -> Order {
+  var text = "sizes S M L\n"
+  assortments = 2 + rng.below(3)
+  for at in 0..assortments {
+    text.add("assortment A{at}")
+    if at > 0 and rng.below(4) == 0 {
+      text.add(" Navy {sizes[rng.below(3)]}=24\n")
+      continue
+    }
+
+    for color in colors[..if at == 0 or rng.below(2) == 0 { 2 } else { 1 }] {
+      text.add(" {color} S={1 + rng.below(3)} M={1 + rng.below(7)} L={rng.below(6)}")
+    }
+
+    text.add("\n")
+  }
+
+  destinations = 2 + rng.below(3)
+  text.add(ship_lines(edit rng, destinations, assortments))
+  for at in 0..1 + rng.below(3) {
+    text.add("limit")
+    for word in ["destination=D0", "assortment=A0", "color=Navy", "size=M"] {
+      if rng.below(3) == 0 {
+        text.add(" {if at > 0 and rng.below(3) == 0 { word } else { word.cut('=').0 }}")
+      }
+    }
+
+    text.add(" short={2 + rng.below(6)}%\n")
+  }
+
+  order_file.parse(text)
+}

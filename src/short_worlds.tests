@@ -20,9 +20,12 @@ pub fn packed_from(order: Order, take made: Pile) -> List<Carton> {
       if not mix.beyond(made).is_empty() { break }
       made.take_up_to(mix)
       number = CartonNumber(cartons.size + 1)
-      cartons.push(
-        Carton { number, destination: line.destination, label: line.assortment, contents: mix }
-      )
+      cartons.push(Carton {
+        number,
+        destination: line.destination,
+        label: line.assortment,
+        contents: mix,
+      })
     }
   }
 
@@ -48,8 +51,13 @@ fn ship_lines(edit rng: random.Rng, destinations: Int, assortments: Int) -> Text
   text
 }
 
-const plain_levels: List<Text> =
-  ["", "color", "destination", "destination color", "destination color size"]
+const plain_levels: List<Text> = [
+  "",
+  "color",
+  "destination",
+  "destination color",
+  "destination color size",
+]
 
 // Each color has one mix of 12.
 pub fn plain_order(edit rng: random.Rng) -> Order {
@@ -103,9 +111,9 @@ pub fn can_do_without(order: Order, lacking: [Int]) -> Bool {
           Level { destination: :apart },
           lines.filter(line => line.destination == destination),
         ),
-        of_set.filter(line => line.destination == destination).sum(line => {
-          spare_on_line(order, line)
-        }),
+        of_set
+          .filter(line => line.destination == destination)
+          .sum(line => { spare_on_line(order, line) }),
       )
     })
 

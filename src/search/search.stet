@@ -2,6 +2,7 @@
 import random
 import ./board { Board, Cost }
 import ./branch
+import ./fractions
 import ./problem { Problem }
 import ./repair { repair }
 
@@ -18,12 +19,14 @@ pub type Answer = amounts(List<Int>) | impossible | undecided
 data Solution { amounts: List<Int>, cost: Cost }
 
 // A short full search settles a small order. A large one needs the local search, and if that finds
-// nothing, a longer full search may still show that there's nothing to find.
+// nothing, fractions of cartons or a longer full search may still show that there's nothing to
+// find.
 pub fn solve(problem: Problem, effort: Int) -> Answer {
   var solutions = List<Solution>()
   var is_complete = search_fully(problem, effort / 100, edit solutions)
   if not is_complete { search_locally(problem, effort, edit solutions) }
   if not is_complete and solutions.is_empty() {
+    if fractions.is_impossible(problem, effort) { return :impossible }
     is_complete = search_fully(problem, effort / 4, edit solutions)
   }
 

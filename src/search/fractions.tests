@@ -1,0 +1,27 @@
+import /src/audit { Audit }
+import /src/large_worlds { mixed_up }
+import /src/model
+import /src/small_worlds { World, world_count }
+import ./search { usual_effort }
+
+fn is_ruled_out(world: World) -> Bool {
+  World { order, cartons, .. } = world
+  is_impossible(Problem(order, cartons, Audit.of(order, cartons).findings), usual_effort)
+}
+
+test "a small shipment is only ruled out if no packing keeps its limits" {
+  var ruled_out = 0
+  for seed in 0..world_count {
+    world = World(u64(seed))
+    if not is_ruled_out(world) { continue }
+    possible = model.possible_shipments(world.order, world.cartons)
+    expect not possible.any(shipment => model.keeps_limits(world.order, shipment))
+    ruled_out += 1
+  }
+
+  expect ruled_out > 400
+}
+
+test "a large shipment that only just has a plan is never ruled out" {
+  expect not is_ruled_out(mixed_up(u64(each(0..300)), is_short: true))
+}

@@ -1,0 +1,181 @@
+// The dual simplex method, which solves inequalities in fractions. It works in floats, so its
+// answers are only proposals, which have to be checked exactly.
+//
+// It stands at a corner, where as many inequalities are tight as there are unknowns, and keeps
+// swapping one of them for an inequality that's broken.
+import random
+import ./inequalities { Inequality, System }
+
+// Anything smaller is taken for a rounding error. Unknowns and rows are scaled to about 1.
+const least_excess = 1e-12
+const least_rate = 1e-9
+const negligible = 1e-13
+
+const largest_weight = 1 << 60
+
+// Going through this many floats takes about as long as one of a Board's units of effort.
+const floats_per_effort = 32
+
+// `weights` has an item for each inequality, and should rule the system out.
+pub type Outcome = corner(List<F64>) | weights(List<u64>) | gave_up
+
+pub fn solve(system: System, effort: Int) -> Outcome {
+  // It takes about a swap for each unknown, and a swap goes through a square table of them.
+  size = system.highs.size
+  most_floats = effort * floats_per_effort
+  if size * size > most_floats / max(size, 1) { return :gave_up }
+
+  var corner = Corner(system)
+  while corner.floats < most_floats {
+    broken = corner.most_broken() else return :corner(corner.unscaled_values())
+    rates = corner.rates_of(broken)
+    loosened = corner.cheapest_to_loosen(rates) else return :weights(corner.weights(broken, rates))
+    corner.update_steepness(loosened, rates)
+    corner.swap(loosened, broken, rates)
+  }
+
+  :gave_up
+}
+
+// Some factors of a list's items, by their positions.
+type Terms = List<(Int, F64)>
+
+fn sum_at(terms: Terms, values: [F64]) -> F64 {
+  var sum = 0.0
+  for (at, factor) in terms { sum += factor * values[at] }
+  sum
+}
+
+// An inequality on the scaled unknowns, divided by its `length`.
+data Row { terms: Terms, most: F64, length: F64 }
+
+fn Row.new(inequality: Inequality, scales: [F64]) -> Row {
+  scaled = inequality.terms.map(((unknown, factor)) => (unknown, F64(factor) * scales[unknown]))
+  length = scaled.sum(term => term.1 * term.1).sqrt()
+  terms = scaled.map(((unknown, factor)) => (unknown, factor / length))
+  Row { terms, most: F64(inequality.most) / length, length }
+}
+
+type Corner {
+  rows: List<Row>,    // Each unknown's lower bound, then each upper bound, then the system's.
+  scales: List<F64>,  // These make each unknown run from 0 to 1, whatever a carton holds.
+  values: List<F64>,
+  tight: List<Int>,        // The positions of the tight rows.
+  rates: List<List<F64>>,  // How each unknown changes as each tight row is loosened.
+  costs: List<F64>,        // How a cost does. It never falls, so no corner is visited twice.
+  steepness: List<F64>,    // For each row, the sum of the squares of its rates.
+  floats: Int = 0,         // How many it has gone through so far.
+}
+
+// Every unknown starts at 0. Their costs are arbitrary, but ties could lead round in circles.
+fn Corner.new(system: System) -> Corner {
+  size = system.highs.size
+  lower = List.filled_by(size, at => Inequality { terms: [(at, -1)], most: 0 })
+  upper = List.filled_by(size, at => Inequality { terms: [(at, 1)], most: system.highs[at] })
+  scales = system.highs.map(high => F64(max(high, 1)))
+  rows = (lower + upper + system.inequalities).map(inequality => Row(inequality, scales))
+
+  var rng = random.new(1), rates = List.filled(size, List.filled(size, 0.0))
+  for at in 0..size { rates[at][at] = 1.0 }
+  Corner {
+    steepness: List.filled(rows.size, 1.0),
+    rows,
+    scales,
+    values: List.filled(size, 0.0),
+    tight: List.filled_by(size, at => at),
+    rates,
+    costs: List.filled_by(size, _ => 1.0 + rng.float()),
+  }
+}
+
+fn Corner.unscaled_values(self) -> List<F64> {
+  List.filled_by(@values.size, at => @values[at] * @scales[at])
+}
+
+fn Corner.excess(self, row: Int) -> F64 { sum_at(@rows[row].terms, @values) - @rows[row].most }
+
+// Going by the steepest edge takes far fewer swaps than going by the excess alone.
+fn Corner.most_broken(self) -> Int? {
+  var worst: Int? = none, farthest = 0.0
+  for at in 0..@rows.size {
+    excess = @excess(at)
+    distance = excess * excess / @steepness[at]
+    if excess > least_excess and distance > farthest { (worst, farthest) = (at, distance) }
+  }
+
+  worst
+}
+
+// Returns how a row's sum changes as each tight row is loosened.
+fn Corner.rates_of(edit self, row: Int) -> List<F64> {
+  var rates = List.filled(@values.size, 0.0)
+  for (unknown, factor) in @rows[row].terms { add_times(edit rates, factor, @rates[unknown]) }
+  @floats += @rows[row].terms.size * rates.size
+  rates.map(rate => if rate.abs() < negligible { 0.0 } else { rate })
+}
+
+// Of rows that cost about nothing, the one that helps fastest makes the smallest rounding errors.
+fn Corner.cheapest_to_loosen(self, rates: [F64]) -> Int? {
+  least = least_rate * rates.sum(rate => rate * rate).sqrt()
+  helpful = List.filled_by(rates.size, at => at).filter(at => rates[at] < -least)
+  helpful.min_by(at => (max(@costs[at], 0.0) + least_rate) / -rates[at])
+}
+
+// This is Forrest and Goldfarb's update, which has to come before the swap.
+fn Corner.update_steepness(edit self, loosened: Int, rates: [F64]) {
+  nonzero = List.filled_by(rates.size, at => (at, rates[at])).filter(term => term.1 != 0.0)
+  own = sum_at(nonzero, rates)
+  ratios = @rates.map(of_unknown => of_unknown[loosened] / rates[loosened])
+  overlaps = @rates.map(of_unknown => sum_at(nonzero, of_unknown))
+  @floats += 2 * nonzero.size * rates.size
+
+  for at, row in @rows {
+    @floats += 8 * row.terms.size
+    ratio = sum_at(row.terms, ratios)
+    if ratio == 0.0 { continue }
+    change = ratio * (ratio * (own + 1.0) - 2.0 * sum_at(row.terms, overlaps))
+    @steepness[at] = max(@steepness[at] + change, max(ratio * ratio, negligible))
+  }
+}
+
+// Loosens a tight row until the broken one, whose `rates` these are, is tight in its place.
+fn Corner.swap(edit self, loosened: Int, broken: Int, rates: [F64]) {
+  distance = @excess(broken) / -rates[loosened]
+  for unknown, edit of_unknown in @rates {
+    if of_unknown[loosened].abs() < negligible {
+      of_unknown[loosened] = 0.0
+      continue
+    }
+
+    @values[unknown] += distance * of_unknown[loosened]
+    restate(edit of_unknown, loosened, rates)
+    @floats += rates.size
+  }
+
+  restate(edit @costs, loosened, rates)
+  @tight[loosened] = broken
+}
+
+// Turns something's rates before a swap into its rates after.
+fn restate(edit changing: [F64], loosened: Int, rates: [F64]) {
+  factor = changing[loosened] / -rates[loosened]
+  add_times(edit changing, factor, rates)
+  changing[loosened] = factor
+}
+
+fn add_times(edit sums: [F64], factor: F64, items: [F64]) {
+  require sums.size == items.size
+
+  for at in 0..sums.size { sums[at] += factor * items[at] }
+}
+
+// If no loosening helps a broken row, it contradicts the tight ones, each times its rate. The
+// bounds need no weights, since the check allows for them.
+fn Corner.weights(self, broken: Int, rates: [F64]) -> List<u64> {
+  var weights = List.filled(@rows.size, 0.0)
+  weights[broken] = 1.0 / @rows[broken].length
+  for at, row in @tight { weights[row] += rates[at] / @rows[row].length }
+  of_system = weights[2 * @tight.size..]
+  scale = F64(largest_weight) / (of_system.max() else panic("the bounds alone can hold"))
+  of_system.map(weight => u64((weight * scale).to_int_clamped(0, largest_weight)))
+}

@@ -2,13 +2,26 @@
 //
 // Surpluses only count here where none is allowed, as with the stock. An inequality whose factors
 // share a divisor is rounded, so a total that may be 79 short can lack only six cartons of 12.
+//
+// That settles a plain order, as README.md defines it. Its inequalities then have factors of 1, and
+// each is about one line, one color, one destination or everything. That's a flow through a
+// network, so every corner is in whole cartons.
 import ./inequalities { Inequality, System }
 import ./problem { Problem }
 import ./simplex
 
-pub fn is_impossible(problem: Problem, effort: Int) -> Bool {
+// `near` has amounts in fractions, rounded to whole ones. They may then break some rules.
+pub type Verdict = impossible | near(List<Int>) | unknown
+
+pub fn solve(problem: Problem, effort: Int) -> Verdict {
   system = system_of(problem)
-  simplex.solve(system, effort) is :weights(weights) and system.is_ruled_out_by(weights)
+  match simplex.solve(system, effort) {
+    :weights(weights) if system.is_ruled_out_by(weights) => :impossible
+    :corner(cuts) => :near(List.filled_by(problem.variables.size, at => {
+      system.highs[at] - cuts[at].round().to_int_clamped(0, system.highs[at])
+    }))
+    :weights(_) | :gave_up => :unknown
+  }
 }
 
 // Some terms, as an Inequality has, and a number that's added to them.

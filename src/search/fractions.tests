@@ -1,12 +1,15 @@
+import random
 import /src/audit { Audit }
 import /src/large_worlds { mixed_up }
 import /src/model
+import /src/short_worlds { either_side_of_enough, packed_from, plain_order }
 import /src/small_worlds { World, world_count }
+import ./board { Board }
 import ./search { usual_effort }
 
 fn is_ruled_out(world: World) -> Bool {
   World { order, cartons, .. } = world
-  is_impossible(Problem(order, cartons, Audit.of(order, cartons).findings), usual_effort)
+  solve(Problem(order, cartons, Audit.of(order, cartons).findings), usual_effort) is :impossible
 }
 
 test "a small shipment is only ruled out if no packing keeps its limits" {
@@ -24,4 +27,15 @@ test "a small shipment is only ruled out if no packing keeps its limits" {
 
 test "a large shipment that only just has a plan is never ruled out" {
   expect not is_ruled_out(mixed_up(u64(each(0..300)), is_short: true))
+}
+
+test "a plain order's corner is in whole cartons, and so breaks no rule" {
+  var rng = random.new(u64(each(150..300)))
+  order = plain_order(edit rng)
+  cartons = packed_from(order, either_side_of_enough(edit rng, order).0)
+  problem = Problem(order, cartons, Audit.of(order, cartons).findings)
+  :near(amounts) = solve(problem, usual_effort) else panic("this order has a plan")
+  var board = Board(problem)
+  board.set_all(amounts)
+  expect board.broken_rules == 0
 }

@@ -19,15 +19,21 @@ pub type Answer = amounts(List<Int>) | impossible | undecided
 data Solution { amounts: List<Int>, cost: Cost }
 
 // A short full search settles a small order. A large one needs the local search, and if that finds
-// nothing, fractions of cartons or a longer full search may still show that there's nothing to
-// find.
+// nothing, fractions of cartons or a longer full search may show that there's nothing to find. The
+// last resort is to start from the fractions, which take no account of how the cartons are packed.
 pub fn solve(problem: Problem, effort: Int) -> Answer {
   var solutions = List<Solution>()
   var is_complete = search_fully(problem, effort / 100, edit solutions)
-  if not is_complete { search_locally(problem, effort, edit solutions) }
+  if not is_complete {
+    search_locally(problem, usual_starts(problem), effort, edit solutions)
+  }
+
   if not is_complete and solutions.is_empty() {
-    if fractions.is_impossible(problem, effort) { return :impossible }
-    is_complete = search_fully(problem, effort / 4, edit solutions)
+    verdict = fractions.solve(problem, effort)
+    is_complete = verdict is :impossible or search_fully(problem, effort / 4, edit solutions)
+    if not is_complete and solutions.is_empty() and verdict is :near(amounts) {
+      search_locally(problem, [amounts], effort, edit solutions)
+    }
   }
 
   if solutions.min_by(solution => solution.cost) is some(best) { return :amounts(best.amounts) }
@@ -46,14 +52,23 @@ fn search_fully(problem: Problem, effort: Int, edit solutions: List<Solution>) -
   searched.is_complete
 }
 
-// The start from the order itself needs no repair if no garment is missing, so then this can't
-// fail.
-fn search_locally(problem: Problem, effort: Int, edit solutions: List<Solution>) {
-  var board = Board(problem)
-  var rng = random.new(1)  // The seed is fixed so that the same files always get the same plan.
+// The start from the order itself needs no repair if no garment is missing, so then the local
+// search can't fail.
+fn usual_starts(problem: Problem) -> List<List<Int>> {
   as_packed = problem.variables.map(variable => variable.in_place())
   as_ordered = problem.variables.map(variable => variable.ordered)
-  for start in [as_packed, as_ordered] {
+  [as_packed, as_ordered]
+}
+
+fn search_locally(
+  problem: Problem,
+  starts: [List<Int>],
+  effort: Int,
+  edit solutions: List<Solution>,
+) {
+  var board = Board(problem)
+  var rng = random.new(1)  // The seed is fixed so that the same files always get the same plan.
+  for start in starts {
     board.set_all(start)
     if not repair(edit board, edit rng, effort / 8) { continue }
     improve(edit board, edit rng, effort / 4)

@@ -1,4 +1,6 @@
+import random
 import /src/audit { Audit }
+import /src/short_worlds { either_side_of_enough, packed_from, plain_order }
 import /src/small_worlds { World, world_count }
 import ./board { Cost, exactly }
 
@@ -36,11 +38,31 @@ test "the local search alone finds amounts whenever there are some" {
     World { order, cartons, .. } = World(u64(seed))
     problem = Problem(order, cartons, Audit.of(order, cartons).findings)
     var board = Board(problem), solutions = List<Solution>()
-    search_locally(problem, 200_000, edit solutions)
+    search_locally(problem, usual_starts(problem), 200_000, edit solutions)
     expect solutions.is_empty() == (cheapest(edit board, 0) is none)
     for solution in solutions {
       board.set_all(solution.amounts)
       expect board.broken_rules == 0 and board.cost == solution.cost
     }
   }
+}
+
+test "a plain order that the local search can't mend still gets amounts" {
+  effort = 40_000
+  var rescued = 0
+  for seed in 0..150 {
+    var rng = random.new(u64(seed)), solutions = List<Solution>()
+    order = plain_order(edit rng)
+    cartons = packed_from(order, either_side_of_enough(edit rng, order).0)
+    problem = Problem(order, cartons, Audit.of(order, cartons).findings)
+    search_locally(problem, usual_starts(problem), effort, edit solutions)
+    if solutions.is_empty() { rescued += 1 }
+
+    :amounts(amounts) = solve(problem, effort) else panic("this order has a plan")
+    var board = Board(problem)
+    board.set_all(amounts)
+    expect board.broken_rules == 0
+  }
+
+  expect rescued > 20
 }

@@ -11,17 +11,16 @@ import ./problem { Problem }
 import ./simplex
 
 // `near` has amounts in fractions, rounded to whole ones. They may then break some rules.
-pub type Verdict = impossible | near(List<Int>) | unknown
+pub type Verdict = impossible | near(List<Int>) | too_large
 
 pub fn solve(problem: Problem, effort: Int) -> Verdict {
   system = system_of(problem)
-  match simplex.solve(system, effort) {
-    :weights(weights) if system.is_ruled_out_by(weights) => :impossible
-    :corner(cuts) => :near(List.filled_by(problem.variables.size, at => {
-      system.highs[at] - cuts[at].round().to_int_clamped(0, system.highs[at])
-    }))
-    :weights(_) | :gave_up => :unknown
-  }
+  outcome = simplex.solve(system, effort) else return :too_large
+  if outcome.weights is some(weights) and system.is_ruled_out_by(weights) { return :impossible }
+
+  :near(List.filled_by(problem.variables.size, at => {
+    system.highs[at] - outcome.values[at].round().to_int_clamped(0, system.highs[at])
+  }))
 }
 
 // Some terms, as an Inequality has, and a number that's added to them.

@@ -16,25 +16,30 @@ const largest_weight = 1 << 60
 // Going through this many floats takes about as long as one of a Board's units of effort.
 const floats_per_effort = 32
 
-// `weights` has an item for each inequality, and should rule the system out.
-pub type Outcome = corner(List<F64>) | weights(List<u64>) | gave_up
+// `values` is the corner that it stopped at. If an inequality seemed beyond mending there, then
+// `weights` has an item for each, and should rule the system out.
+pub data Outcome { values: List<F64>, weights: List<u64>? }
 
-pub fn solve(system: System, effort: Int) -> Outcome {
+// Returns none if the system is too large to try with this effort.
+pub fn solve(system: System, effort: Int) -> Outcome? {
   // It takes about a swap for each unknown, and a swap goes through a square table of them.
   size = system.highs.size
   most_floats = effort * floats_per_effort
-  if size * size > most_floats / max(size, 1) { return :gave_up }
+  if size * size > most_floats / max(size, 1) { return none }
 
-  var corner = Corner(system)
-  while corner.floats < most_floats {
-    broken = corner.most_broken() else return :corner(corner.unscaled_values())
+  var corner = Corner(system), weights: List<u64>? = none
+  while corner.floats < most_floats and corner.most_broken() is some(broken) {
     rates = corner.rates_of(broken)
-    loosened = corner.cheapest_to_loosen(rates) else return :weights(corner.weights(broken, rates))
+    loosened = corner.cheapest_to_loosen(rates) else {
+      weights = corner.weights(broken, rates)
+      break
+    }
+
     corner.update_steepness(loosened, rates)
     corner.swap(loosened, broken, rates)
   }
 
-  :gave_up
+  Outcome { values: List.filled_by(size, at => corner.values[at] * corner.scales[at]), weights }
 }
 
 // Some factors of a list's items, by their positions.
@@ -86,10 +91,6 @@ fn Corner.new(system: System) -> Corner {
     rates,
     costs: List.filled_by(size, _ => 1.0 + rng.float()),
   }
-}
-
-fn Corner.unscaled_values(self) -> List<F64> {
-  List.filled_by(@values.size, at => @values[at] * @scales[at])
 }
 
 fn Corner.excess(self, row: Int) -> F64 { sum_at(@rows[row].terms, @values) - @rows[row].most }

@@ -29,6 +29,16 @@ A plan's new cartons count on from the highest carton number. Such a number isn'
 | 3 | No carton changes can help. The report lists the garments that are missing. |
 | 4 | The search gave up, without finding a plan or ruling one out. |
 
+## When a size is short
+
+For an order of up to 20 destinations, 10 assortments, 4 colors and 6 sizes, with up to 50,000 cartons, these come within 10 seconds:
+- If the limits on shortages couldn't be kept even by shipping fractions of cartons, the answer is NO PLAN, for any assortments and limits.
+- A *plain* order is acceptable, gets a plan or gets NO PLAN. In a plain order, each assortment is a fixed mix of one color, no color has two, and all hold the same number of garments. Its limits are counted by nothing, `color`, `destination`, `destination color` or `destination color size`, in any combination.
+
+So an order can only end UNDECIDED if some garment is missing, and then only if:
+- it's larger than that, or
+- it isn't plain, and fractions of cartons could keep its limits on shortages, though whole cartons or its limits on surpluses may not allow that. This includes fractions that miss by no more than a rounding error, such as a millionth of a garment in 40 million.
+
 ## The order
 
     sizes S M L XL
@@ -74,6 +84,7 @@ Proved:
 - A carton that's packed as ordered is never called faulty, with its label or without, unless an earlier part-filled carton was counted on its line and it's part-filled too.
 - Carrying out a plan creates and loses nothing. For each color and size, what's shipped, held and left loose adds up to what was packed. A plan can be carried out exactly when the cartons that it opens hold enough for those that it fills, and what's loose is the rest of them.
 - No changes are proposed for an acceptable shipment.
+- The check that confirms a NO PLAN from fractions of cartons is exact. It never rules out inequalities that have a solution in whole numbers. That those inequalities say what the order does is only tested.
 
 Checked on every run: before a plan is shown, it's carried out on the numbers, its result is judged like any other shipment, and no two of its cartons may share a number. The program stops if one of those fails. It's proved that no plan skips these checks, and that the only file that's ever written is a packing list made from an acceptable shipment.
 
@@ -82,5 +93,6 @@ Only tested:
 - That the saved list is the plan's own shipment, and that a plan changes only the cartons that it says it does.
 - Which assortment a faulty carton was meant to be, and which of several that fit equally an unlabeled one is counted as.
 - The printed report. On 2,000 small shipments and 100 larger ones, a test follows any "Proposed changes" as packers would, and checks that they keep every garment and give the revised list. The printed totals, and which limits are listed as broken, are compared with a plain model.
-- That it says no changes can help only when that's true. This is compared with trying every packing on the small shipments, and tried on larger ones that are known to have a plan. Those also test that the search only gives up if a garment is missing. It can give up on an order of just a few lines, if one limit spans many destinations.
+- That it says no changes can help only when that's true. This is compared with trying every packing on the small shipments, and tried on larger ones that are known to have a plan. Those also test that the search only gives up if a garment is missing.
+- That a short size gets a clear answer. Drawn plain orders get a plan with just enough garments, and NO PLAN with one fewer. Other drawn orders are compared with an exact model of fractions of cartons. A script runs orders of the largest size above, though it allows them 30 seconds.
 - That plans take little work. The search counts each carton that's changed, and three more for each that's filled by hand. It finds the least on the small shipments, but may not on a large one, and it may open more cartons than the fewest possible.

@@ -29,7 +29,6 @@ pub fn System.is_ruled_out_by(self, weights: [u64]) -> Bool {
 
   var factors = List.filled(@highs.size, i128(0)), most = i128(0)
   for at, inequality in @inequalities {
-    invariant factors.size == @highs.size
     invariant every values: List<Int> {
       if @is_solved_by(values) { weighed(factors, values) <= most }
     }
@@ -46,14 +45,7 @@ fn add_terms(edit factors: [i128], terms: [(Int, Int)], weight: u64) {
     weighed(factors, values) == weighed(old factors, values) + weight * sum_of(terms, values)
   }
 
-  for at, term in terms {
-    invariant every values: List<Int> {
-      weighed(factors, values)
-        == weighed(old factors, values) + weight * sum_of(terms[..at], values)
-    }
-
-    add_term(edit factors, term.0, i128(weight) * term.1)
-  }
+  for term in terms { add_term(edit factors, term.0, i128(weight) * term.1) }
 }
 
 fn add_term(edit factors: [i128], unknown: Int, factor: i128) {
@@ -79,13 +71,7 @@ fn System.least(self, factors: [i128]) -> i128 {
   }
 
   var least = i128(0)
-  for at, factor in factors {
-    invariant every values: List<Int> {
-      if @is_solved_by(values) { least <= weighed(factors[..at], values) }
-    }
-
-    least += min(factor, 0) * @highs[at]
-  }
+  for at, factor in factors { least += min(factor, 0) * @highs[at] }
 
   least
 }

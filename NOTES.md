@@ -1,17 +1,19 @@
 # Notes
 
 ## Open questions
-- Is it enough to see that fractions of cartons fail, down to a rounding error? That search works in floats, and only an exact check may say NO PLAN. So an order that fractions miss by a millionth of a garment in 40 million can still end UNDECIDED. We've only seen that in orders built for it.
-- Should a name such as `Navy;=A1` get an apostrophe inside it? We assume not, since the buyer's system must get it as it's spelled. But a spreadsheet that splits the saved list at semicolons, and not at commas, would take its end for a formula.
+- What if the garments to make would take the stock past a billion? We list them anyway, though the next run then refuses the stock file until some of it is left out.
 
 ## Rules that always hold
-1. Repacking never creates or loses a garment of any color or size.
+1. Repacking never creates or loses a garment. For each color and size, what's packed, in stock and made adds up to what's shipped, held and loose.
 2. A surplus in one size never hides a shortage in another, at any level of the totals.
 3. A shipment is called acceptable only when every limit holds at the same time, and every carton holds what its label says and what its destination ordered.
 4. If I carry out a proposal, the shipment is acceptable.
 5. I'm never told NO PLAN when some packing keeps every limit, however narrowly.
 6. I'm never asked to change a shipment that's already acceptable.
 7. The saved list reads back as the same shipment.
+8. If I make what's listed and add it to my stock, the next run gets a plan without `--make`.
+9. No list works that's shorter than the least that the MAKE line gives.
+10. Nothing is made while a garment of the same color and size ends up held or loose, and the total is never more than would complete the order.
 
 ## Other rules
 - A limit names what it's counted by, so one "by size" is about that size across the whole order, unless it names destination or color too.
@@ -26,7 +28,9 @@
 - A destination, label or color that the order lacks makes a faulty carton. A size column that it lacks is refused, and so is an order with a size named carton, destination, assortment or color.
 - Carton numbers have at most 18 digits, and run across the whole shipment, not for each destination. Leading zeros are kept, though 7 and 007 are one carton. New cartons count on from the highest, with no regard to a check digit, or take the lowest free numbers if that would need more digits.
 - Of two plans that take the same work, the one nearer to the order is preferred. So a faulty carton is held back, and not repacked, if the limits allow that.
-- The same files always get the same plan, on any machine.
-- Each file may have up to a billion garments, and a packing list or a plan up to a million cartons.
-- `--out` can't name an input, and is left untouched if there's no plan.
-- A saved name counts as a formula if it starts with = or @, or with + or - and isn't written like a number. So -A1 gets an apostrophe, and -5 doesn't.
+- Stock is used before a carton is opened for its garments. So if the stock can fill a whole carton, a faulty one may be held back and a new one packed.
+- The same files always get the same plan and the same garments to make, on any machine.
+- The search with fractions of cartons works in floats, and only an exact check may say NO PLAN. So an order that fractions miss by a rounding error may end UNDECIDED.
+- Each file or plan may have up to a billion garments, and a packing list or a plan up to a million cartons.
+- `--out` can't name an input, and is left untouched if there's no plan, or if garments have to be made first.
+- A saved name counts as a formula if it starts with = or @, or with + or - and isn't written like a number. So -A1 gets an apostrophe, and -5 doesn't. Nor does `Navy;=A1`, though a spreadsheet that splits the list at semicolons would take its end for a formula.

@@ -1,10 +1,10 @@
 // The factory's packing list, which is a CSV file with a column for each size.
 import csv
-import unicode
 import ./carton_number { CartonNumber }
 import ./garments { Garment, Pile, Quantity }
-import ./input { InputError, Names, check_garment_total, invalid, read_quantity }
+import ./input { Names, check_garment_total, invalid }
 import ./order { Order }
+import ./sheet { Sheet, name_in, separator_of }
 
 // This keeps a slip in a range, such as 1-2000000000, from using up the memory.
 pub const max_cartons = 1_000_000
@@ -15,7 +15,7 @@ pub data Carton { number: CartonNumber, destination: Text, label: Text?, content
 // Every other column is a size.
 pub const fixed_headings: List<Text> = ["carton", "destination", "assortment", "color"]
 
-data Columns { carton: Int, destination: Int, assortment: Int?, color: Int, sizes: Map<Text, Int> }
+data Columns { carton: Int, destination: Int, assortment: Int?, color: Int }
 
 // The names start as the order's, so that its spellings are used. Others are faults for the audit
 // to report, and not mistakes in the file.
@@ -31,90 +31,38 @@ type Reader {
 
 // Returns the cartons in the order of their numbers.
 pub fn parse(text: Str, order: Order) -> List<Carton> {
-  read_rows(text, order) catch csv.ParseError(e) {
-    fail InputError { message: "{e.kind.message()}", line: e.line }
-  }
-}
-
-fn read_rows(text: Str, order: Order) -> List<Carton> {
-  var rows = csv.named_reader(text, separator_of(text))
-  rows.rename_columns(name => unicode.name_key(name_in(name, order.sizes)))
+  var sheet = Sheet(text, separator_of(text, fixed_headings.join(",")), order, fixed_headings)
   var reader = Reader {
     order,
-    columns: find_columns(rows.names, order),
+    columns: find_columns(sheet),
     destinations: order.destinations,
     assortments: order.assortments,
     colors: order.colors,
   }
 
-  while rows.next() {
-    cells = rows.row.map(cell => copy unicode.trim(cell))
-    if cells.all(cell => cell.is_empty()) { continue }
-    reader.read_row(rows.names, cells) catch e { fail InputError { ..e, line: rows.line } }
-  }
-
+  sheet.each_row((rows, cells) => reader.read_row(rows, cells))
   reader.cartons.values().sorted_by(carton => carton.number)
 }
 
-// A list that starts as a saved one does needs no guess, which its names could mislead.
-fn separator_of(text: Str) -> csv.Separator {
-  is_like_saved = text.trim_prefix("\u{feff}").starts_with(fixed_headings.join(","))
-  if is_like_saved { ',' } else { csv.guess_separator(text) }
-}
-
-// A saved list has a ' before a formula, and an earlier one has it before any code too. This takes
-// it off, unless it's how the order spells the name, as in '70s Brown.
-fn name_in(cell: Str, in_order: Names) -> Text {
-  unmarked = csv.unescape_formula(cell)
-  in_order.find(unmarked) else in_order.find(cell) else unmarked
-}
-
-fn find_columns(headings: [Text], order: Order) -> Columns {
-  var sizes = Map<Text, Int>()
-  for at, heading in headings {
-    if fixed_headings.has(heading) or heading.is_empty() { continue }
-    size = order.sizes.find(heading)
-      else fail invalid("the column \"{heading}\" isn't one of the order's sizes")
-    sizes[size] = at
-  }
-
+fn find_columns(sheet: Sheet) -> Columns {
   Columns {
-    carton: required_column(headings, "carton"),
-    destination: required_column(headings, "destination"),
-    assortment: headings.find("assortment"),
-    color: required_column(headings, "color"),
-    sizes,
+    carton: sheet.required_column("carton"),
+    destination: sheet.required_column("destination"),
+    assortment: sheet.column("assortment"),
+    color: sheet.required_column("color"),
   }
 }
 
-fn required_column(headings: [Text], name: Str) -> Int {
-  headings.find(name) else fail invalid("there's no {name} column")
-}
-
-// Spreadsheets add empty columns, but garments in one would go uncounted.
-fn check_headings(headings: [Text], cells: [Text]) {
-  for at, cell in cells {
-    if headings[at].is_empty() and not cell.is_empty() {
-      fail invalid("\"{cell}\" is in a column with no heading")
-    }
-  }
-}
-
-fn Reader.read_row(edit self, headings: [Text], cells: [Text]) {
-  check_headings(headings, cells)
+fn Reader.read_row(edit self, sheet: Sheet, cells: [Text]) {
   (first, last) = read_numbers(csv.unescape_formula(cells[@columns.carton]))
   destination = @destinations.add(name_in(cells[@columns.destination], @order.destinations))
   color = @colors.add(name_in(cells[@columns.color], @order.colors))
-  var label: Text? = none, pile = Pile()
+  var label: Text? = none
   if @columns.assortment is some(at) and not cells[at].is_empty() {
     label = @assortments.add(name_in(cells[at], @order.assortments))
   }
 
-  for size, at in @columns.sizes {
-    count = csv.unescape_formula(cells[at])
-    if not count.is_empty() { pile.add(Garment { color, size }, read_quantity(count)) }
-  }
-
+  pile = sheet.pile_in(cells, color)
   for offset in 0..=last.value - first.value {
     @garments = check_garment_total(@garments + pile.total())
     @add(Carton { number: first.plus(offset), destination, label, contents: pile }, color)

@@ -1,4 +1,5 @@
 import shlex
+import ./input { InputError }
 import ./order_file
 import ./samples { heading, navy, polos }
 

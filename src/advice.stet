@@ -1,8 +1,9 @@
 // What to do about a shipment. The search proposes a plan, and the audit has to accept its outcome.
 import ./audit { Audit }
+import ./garments { Pile, max_garments }
 import ./order { Line, Order }
 import ./packing_list { Carton, max_cartons }
-import ./plan { Outcome, Plan, garments_in }
+import ./plan { Outcome, Plan, on_hand }
 import ./repack
 import ./search/problem { Problem }
 import ./search/search
@@ -16,18 +17,22 @@ pub type Advice = ship_as_packed | change(Proposal) | impossible(List<Shortfall>
 // The plan that was found has more cartons than a packing list may.
 pub data TooManyCartons {}
 
+// With the stock, it has more garments than one may.
+pub data TooManyGarments {}
+
 // `audit` is the audit of these cartons. With no clock or fresh seed to depend on, the same files
 // always get the same plan.
 pub fn advise(
   order: Order,
   cartons: [Carton],
   audit: Audit,
+  stock: Pile = Pile(),
   effort: Int = search.usual_effort,
 ) -> Advice uses nothing {
   claim (succeeds and result is :ship_as_packed) == audit.is_acceptable()
   claim if succeeds and result is :change(proposal) {
     proposal.plan.actions.size == cartons.size
-      and proposal.plan.carry_out(cartons) is some(outcome)
+      and proposal.plan.carry_out(cartons, stock) is some(outcome)
       and identical(outcome, proposal.outcome)
       and Audit.of(order, outcome.shipped).is_acceptable()
   }
@@ -37,10 +42,10 @@ pub fn advise(
 
   if audit.is_acceptable() { return :ship_as_packed }
 
-  too_few = shortfalls(order, garments_in(cartons))
+  too_few = shortfalls(order, on_hand(cartons, stock))
   if not too_few.is_empty() { return :impossible(too_few) }
 
-  problem = Problem(order, cartons, audit.findings)
+  problem = Problem(order, cartons, audit.findings, stock)
   amounts = match search.solve(problem, effort) {
     :amounts(found) => found
     :impossible => return :impossible([])
@@ -49,9 +54,10 @@ pub fn advise(
 
   targets = problem.targets(amounts)
   if carton_count(order, targets) > max_cartons { fail TooManyCartons {} }
+  if targets.values().sum() > max_garments { fail TooManyGarments {} }
 
-  plan = repack.plan_for(order, cartons, audit.findings, targets)
-  outcome = plan.carry_out(cartons) else panic("a plan opens enough cartons")
+  plan = repack.plan_for(order, cartons, audit.findings, targets, stock)
+  outcome = plan.carry_out(cartons, stock) else panic("a plan opens enough cartons")
   if not Audit.of(order, outcome.shipped).is_acceptable() { panic("the search keeps every limit") }
   if not outcome.has_distinct_numbers() { panic("a plan gives each carton its own number") }
   :change(Proposal { plan, outcome })

@@ -5,12 +5,12 @@ import ./large_worlds { mixed_up }
 import ./model { Boxed }
 import ./samples { cartons_of, navy, polos }
 import ./short_worlds { ordered_garments, packed_from }
-import ./small_worlds { World, world_count }
+import ./small_worlds { World, small_stock, world_count }
 
 fn advice_on(limit_lines: Str, rows: [Str], effort: Int = search.usual_effort) -> Advice {
   order = polos(limit_lines)
   cartons = cartons_of(order, rows)
-  advise(order, cartons, Audit.of(order, cartons), effort)
+  advise(order, cartons, Audit.of(order, cartons), effort: effort)
 }
 
 const leeds = "1-3,Leeds,MIX,Navy,1,2,1\n4-5,Leeds,SOLID,Navy,,6,"
@@ -49,7 +49,7 @@ test "a large shipment that has a plan is never called impossible, however soon 
   for seed in 0..100 {
     World { order, cartons, .. } = mixed_up(u64(seed), is_short: true)
     for effort in [0, 2_000, 200_000] {
-      advice = advise(order, cartons, Audit.of(order, cartons), effort)
+      advice = advise(order, cartons, Audit.of(order, cartons), effort: effort)
       expect advice is not :impossible(_)
       if advice is :change(_) { changed += 1 }
       if advice is :undecided { undecided += 1 }
@@ -132,4 +132,34 @@ test "the model of fractions agrees with a case that was worked by hand" {
   expect fractions_would_do(order, navy([4, 22, 5]))
   expect not fractions_would_do(order, navy([3, 22, 5]))
   expect not fractions_would_do(order, navy([4, 20, 5]))
+}
+
+test "changes are proposed exactly when some packing of the cartons and the stock is acceptable" {
+  var rescued = 0, impossible = 0
+  for seed in 0..world_count {
+    World { order, cartons, .. } = World(u64(seed))
+    (audit, stock) = (Audit.of(order, cartons), small_stock(u64(seed)))
+    all = model.with_loose(cartons, stock)
+    match advise(order, cartons, audit, stock) {
+      :ship_as_packed => expect model.is_acceptable(order, cartons, boxes_of(order, cartons))
+      :change(proposal) => {
+        expect model.is_acceptable(order, all, boxes_of(order, proposal.outcome.shipped))
+        if advise(order, cartons, audit) is :impossible(_) { rescued += 1 }
+      }
+      :impossible(_) => {
+        possible = model.possible_shipments(order, all)
+        expect not possible.any(shipment => model.keeps_limits(order, shipment))
+        impossible += 1
+      }
+      :undecided => panic("a small world is searched to the end")
+    }
+  }
+
+  expect rescued > 100 and impossible > 200
+}
+
+test "a plan that the stock would take past a billion garments is refused" {
+  order = polos("assortment BIG Navy L=500000000\nship Rome BIG=1\nlimit short=0")
+  cartons = cartons_of(order, ["1-2,Rome,BIG,Navy,,,500000000"])
+  expect advise(order, cartons, Audit.of(order, cartons), navy([5, 22, 5])) fails TooManyGarments {}
 }

@@ -4,10 +4,11 @@
 import cli
 import io
 import system
-import ./advice { Advice, TooManyCartons, advise }
+import ./advice { Advice, TooManyCartons, TooManyGarments, advise }
 import ./advice_report
 import ./audit { Audit }
 import ./audit_report
+import ./garments { max_garments }
 import ./input { InputError }
 import ./order { Order }
 import ./order_file
@@ -95,6 +96,7 @@ fn main() -> u8 {
     message = match failure {
       Refusal(refusal) => refusal.message
       TooManyCartons(_) => "the plan would ship more than {max_cartons.with_commas()} cartons"
+      TooManyGarments(_) => "the plan would ship more than {max_garments.with_commas()} garments"
       io.Error(e) => "{e}"
     }
 

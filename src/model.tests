@@ -1,5 +1,6 @@
 // A slow and plain version of the rules in README.md, for small worlds. It calls nothing of the
 // program's but to count a pile.
+import ./carton_number { CartonNumber }
 import ./garments { Garment, Pile }
 import ./limits { Breach, Limit }
 import ./order { Line, Order }
@@ -18,6 +19,11 @@ pub Boxed is Ordered
 
 pub fn Boxed.new(line: Line, contents: Pile) -> Boxed {
   Boxed { line, counts: all_garments.map(garment => contents.count(garment)) }
+}
+
+// Any carton can be opened, so loose garments are as good as one more.
+pub fn with_loose(cartons: [Carton], loose: Pile) -> List<Carton> {
+  cartons + [Carton { number: CartonNumber(0), destination: "", label: none, contents: loose }]
 }
 
 // Returns every shipment with no faulty carton that could be packed from the cartons' garments.

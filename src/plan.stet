@@ -7,7 +7,7 @@ import ./packing_list { Carton }
 pub type Action = keep | hold | relabel(Line) | open
 
 // `actions` has an item for each packed carton. The `repacked` cartons are filled from the table,
-// and may reuse the numbers of opened ones.
+// which starts with the stock on it, and may reuse the numbers of opened ones.
 pub data Plan { actions: List<Action>, repacked: List<Carton> }
 
 // `loose` is what's left on the table.
@@ -34,30 +34,40 @@ pub fn garments_in(cartons: [Carton]) -> Pile {
   pile
 }
 
+// Returns all that a plan can draw on.
+pub fn on_hand(cartons: [Carton], stock: Pile) -> Pile {
+  var pile = garments_in(cartons)
+  pile.add_all(stock)
+  pile
+}
+
 spec fn Plan.count_given(self, action: Action, cartons: [Carton], garment: Garment) -> Int {
   range_list(0, cartons.size)
     .sum(at => if @actions.get(at) == action { cartons[at].contents.count(garment) } else { 0 })
 }
 
-// Returns none if the opened cartons don't hold all that the repacked ones need.
-pub fn Plan.carry_out(self, cartons: [Carton]) -> Outcome? {
+// Returns none if the stock and the opened cartons don't hold all that the repacked ones need.
+pub fn Plan.carry_out(self, cartons: [Carton], stock: Pile = Pile()) -> Outcome? {
   require @actions.size == cartons.size
 
   // No garment of any color or size is created or lost.
   claim if result is some(outcome) {
-    every garment: Garment { outcome.count(garment) == count_in(cartons, garment) }
-  }
-
-  // The buyer is never promised a garment that the factory hasn't packed.
-  claim if result is some(outcome) {
     every garment: Garment {
-      count_in(outcome.shipped, garment) <= count_in(cartons, garment)
+      outcome.count(garment) == count_in(cartons, garment) + stock.count(garment)
     }
   }
 
-  // Cartons are only filled from those that are opened, and nothing else stops a plan.
+  // The buyer is never promised a garment that the factory doesn't have.
+  claim if result is some(outcome) {
+    every garment: Garment {
+      count_in(outcome.shipped, garment) <= count_in(cartons, garment) + stock.count(garment)
+    }
+  }
+
+  // Cartons are only filled from the stock and from those that are opened, and nothing else stops a
+  // plan.
   claim (result is not none) == every garment: Garment {
-    count_in(@repacked, garment) <= @count_given(:open, cartons, garment)
+    count_in(@repacked, garment) <= @count_given(:open, cartons, garment) + stock.count(garment)
   }
 
   // No garment is written off as held or loose that the plan doesn't leave there.
@@ -65,17 +75,22 @@ pub fn Plan.carry_out(self, cartons: [Carton]) -> Outcome? {
     every garment: Garment {
       count_in(outcome.held, garment) == @count_given(:hold, cartons, garment)
         and outcome.loose.count(garment)
-          == @count_given(:open, cartons, garment) - count_in(@repacked, garment)
+          == @count_given(:open, cartons, garment)
+            + stock.count(garment)
+            - count_in(@repacked, garment)
     }
   }
 
-  var outcome = Outcome {}
+  var outcome = Outcome { loose: stock }
   for at, carton in cartons {
-    invariant every garment: Garment { outcome.count(garment) == count_in(cartons[..at], garment) }
+    invariant every garment: Garment {
+      outcome.count(garment) == count_in(cartons[..at], garment) + stock.count(garment)
+    }
 
     invariant every garment: Garment {
       count_in(outcome.held, garment) == @count_given(:hold, cartons[..at], garment)
-        and outcome.loose.count(garment) == @count_given(:open, cartons[..at], garment)
+        and outcome.loose.count(garment)
+          == @count_given(:open, cartons[..at], garment) + stock.count(garment)
     }
 
     outcome.receive(carton, @actions[at])

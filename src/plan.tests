@@ -33,3 +33,10 @@ test "a repacked carton may have an opened one's number, but not a kept or held 
 
   expect plan.carry_out(cartons)?.has_distinct_numbers() == is_free
 }
+
+test "the stock can fill a carton, and the rest of it is loose" {
+  cartons = cartons_of(polos(), ["1,Leeds,MIX,Navy,,2,1"])
+  plan = Plan { actions: [:open], repacked: cartons_of(polos(), ["1,Leeds,MIX,Navy,1,2,1"]) }
+  expect plan.carry_out(cartons, navy([3, 1]))?.loose == navy([2, 1])
+  expect plan.carry_out(cartons, navy([0, 9, 9])) is none
+}

@@ -13,12 +13,14 @@ data Wanted { line: Line, contents: Pile }
 type Vacancies = Map<PileKey, Vacancy>
 data Vacancy { contents: Pile, by_line: Map<Line, Int> = Map() }
 
-// `targets` has the number of garments to ship on each line. The cartons have to hold enough.
+// `targets` has the number of garments to ship on each line. The cartons and the stock have to
+// hold enough.
 pub fn plan_for(
   order: Order,
   cartons: [Carton],
   findings: [Finding],
   targets: Map<Line, Int>,
+  stock: Pile = Pile(),
 ) -> Plan {
   var vacancies = vacancies_for(order, targets), actions = List.filled(cartons.size, Action.hold)
   for at, carton in cartons {
@@ -39,7 +41,7 @@ pub fn plan_for(
   }
 
   wanted = still_wanted(vacancies)
-  opened = choose_to_open(cartons, findings, actions, wanted)
+  opened = choose_to_open(cartons, findings, actions, wanted, stock)
   for at in opened { actions[at] = :open }
   Plan { actions, repacked: number_cartons(wanted, cartons, findings, opened) }
 }
@@ -88,15 +90,19 @@ fn is_better(a: Donor, b: Donor) -> Bool {
   (-a.gives, a.is_intact, a.at) < (-b.gives, b.is_intact, b.at)
 }
 
-// Keeps opening the held carton that gives the most of what's still needed.
+// Uses the stock, and then keeps opening the held carton that gives the most of what's still
+// needed.
 fn choose_to_open(
   cartons: [Carton],
   findings: [Finding],
   actions: [Action],
   wanted: [Wanted],
+  stock: Pile,
 ) -> List<Int> {
-  var needed = Pile(), donors = Heap<Donor>(), opened = List<Int>(), spare = Pile()
+  var needed = Pile(), donors = Heap<Donor>(), opened = List<Int>()
   for carton in wanted { needed.add_all(carton.contents) }
+  var spare = stock.beyond(needed)
+  needed.take_up_to(stock)
   for at, carton in cartons {
     if actions[at] is not :hold { continue }
     is_intact = findings[at].status is not :wrong_contents

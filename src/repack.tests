@@ -1,13 +1,13 @@
 import ./audit { Audit }
-import ./samples { cartons_of, polos }
+import ./samples { cartons_of, navy, polos }
 
 const leeds_mix = Line { destination: "Leeds", assortment: "MIX" }
 const leeds_solid = Line { destination: "Leeds", assortment: "SOLID" }
 const oslo_mix = Line { destination: "Oslo", assortment: "MIX" }
 
-fn planned(rows: [Str], targets: [(Line, Int)]) -> Plan {
+fn planned(rows: [Str], targets: [(Line, Int)], stock: Pile = Pile()) -> Plan {
   cartons = cartons_of(polos(), rows)
-  plan_for(polos(), cartons, Audit.of(polos(), cartons).findings, Map.of_pairs(targets))
+  plan_for(polos(), cartons, Audit.of(polos(), cartons).findings, Map.of_pairs(targets), stock)
 }
 
 test "a spare carton is relabeled if another line wants it, and otherwise held" {
@@ -43,4 +43,10 @@ test "no carton is opened that the others make needless" {
 test "a faulty carton is opened before an intact one" {
   rows = ["1,Leeds,SOLID,Navy,,6,", "2,Leeds,SOLID,Navy,,7,"]
   expect planned(rows, [(leeds_solid, 3)]).actions == [:hold, :open]
+}
+
+test "no carton is opened for garments that are in stock" {
+  rows = ["1,Leeds,MIX,Navy,,2,1", "2,Leeds,MIX,Navy,1,,"]
+  expect planned(rows, [(leeds_mix, 4)]).actions == [:open, :open]
+  expect planned(rows, [(leeds_mix, 4)], navy([1])).actions == [:open, :hold]
 }

@@ -8,10 +8,10 @@ import ./totals { Lot, Scope }
 // `allowed` is what one limit allows at all its destinations and assortments together.
 pub data Shortfall { scope: Scope, missing: Int, allowed: Int }
 
-pub fn shortfalls(order: Order, packed: Pile) -> List<Shortfall> {
+pub fn shortfalls(order: Order, on_hand: Pile) -> List<Shortfall> {
   on_shortages = Set.of(order.limits.filter(limit => limit.side is :short))
   pools_of(on_shortages, order.lots()).filter_map(((limit, scope), pool) => {
-    missing = pool.ordered.beyond(packed).total()
+    missing = pool.ordered.beyond(on_hand).total()
     allowed = pool.by_total.values().sum(ordered => limit.allowance.out_of(ordered))
     if missing > allowed { Shortfall { scope, missing, allowed } } else { none }
   })

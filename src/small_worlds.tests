@@ -1,5 +1,6 @@
 // Generated shipments that are small enough to try every way of packing them.
 import random
+import ./garments { Garment, Pile }
 import ./order { Order }
 import ./order_file
 import ./packing_list { Carton }
@@ -71,6 +72,17 @@ pub fn World.new(seed: u64) -> World {
 
   if rng.below(4) == 0 { text.add("full-cartons-only") }
   World.of(text, rows)
+}
+
+// Returns a few loose garments to go with a world.
+pub fn small_stock(seed: u64) -> Pile {
+  var rng = random.new(seed + world_count), stock = Pile()
+  for _ in 0..rng.below(5) {
+    color = pick(edit rng, ["Navy", "Navy", "Navy", "White", "White", "Red"])
+    stock.add(Garment { color, size: pick(edit rng, ["S", "M"]) }, 1 + rng.below(2))
+  }
+
+  stock
 }
 
 fn limit_line(edit rng: random.Rng, side: Str, may_narrow: Bool) -> Text {

@@ -1,6 +1,6 @@
 // What could ship if cartons could be split. If even that breaks a limit, then there's no plan.
 //
-// Surpluses only count here where none is allowed, as with the stock. An inequality whose factors
+// Surpluses only count here where none is allowed, as with the supply. An inequality whose factors
 // share a divisor is rounded, so a total that may be 79 short can lack only six cartons of 12.
 //
 // That settles a plain order, as README.md defines it. Its inequalities then have factors of 1, and

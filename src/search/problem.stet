@@ -2,13 +2,13 @@
 //
 // Any acceptable shipment has some full cartons on each line of the order, and perhaps one
 // part-filled carton. So it's described by one amount for each line, and since any carton can be
-// opened, it can be made whenever the packed garments are enough.
+// opened, it can be made whenever the garments on hand are enough.
 import /src/audit { Finding }
 import /src/garments { Garment, Pile, PileKey }
 import /src/limits { LimitIndex, Side }
 import /src/order { Line, Order }
 import /src/packing_list { Carton }
-import /src/plan { garments_in }
+import /src/plan { on_hand }
 import /src/totals { Cell, Level, Lot, Scope }
 
 // One line's amount. It counts garments if the line may have a part-filled carton, and otherwise
@@ -41,7 +41,7 @@ pub const unpacked_kind = 0
 // A number of shipped garments. How far it's below or above its target counts against these rules.
 pub data Sum { target: Int, short_rules: List<Int> = [], over_rules: List<Int> = [] }
 
-// One total of one of the buyer's limits, or that no more of a garment ships than was packed.
+// One total of one of the buyer's limits, or that no more of a garment ships than is on hand.
 pub data Rule { side: Side, allowed: Int, variables: List<Int> = [] }
 
 pub type Problem {
@@ -51,14 +51,19 @@ pub type Problem {
   pub readonly rules: List<Rule> = [],
 }
 
-pub fn Problem.new(order: Order, cartons: [Carton], findings: [Finding]) -> Problem {
-  stock = Stock(cartons, findings)
+pub fn Problem.new(
+  order: Order,
+  cartons: [Carton],
+  findings: [Finding],
+  stock: Pile = Pile(),
+) -> Problem {
+  inventory = Inventory(cartons, findings, stock)
   var problem = Problem {
-    variables: order.cartons.keys().map(line => stock.variable(order, line)),
-    packed_of_kind: stock.packed_of_kind,
+    variables: order.cartons.keys().map(line => inventory.variable(order, line)),
+    packed_of_kind: inventory.packed_of_kind,
   }
 
-  problem.add_stock_rules(stock.garments)
+  problem.add_supply_rules(inventory.garments)
   var sum_of_cell = Map<Cell, Int>()
   (index, lots) = (LimitIndex(order.limits), order.lots())
   for level in index.levels { problem.add_limits(index, level, lots, edit sum_of_cell) }
@@ -72,13 +77,13 @@ pub fn Problem.targets(self, amounts: [Int]) -> Map<Line, Int> {
   targets
 }
 
-fn Problem.add_stock_rules(edit self, packed: Pile) {
+fn Problem.add_supply_rules(edit self, garments: Pile) {
   var sum_of = Map<Garment, Int>()
   for at in 0..@variables.size {
     for (garment, count) in @variables[at].unit.key() {
       if not sum_of.has(garment) {
         sum_of[garment] = @sums.size
-        @sums.push(Sum { target: packed.count(garment), over_rules: [@rules.size] })
+        @sums.push(Sum { target: garments.count(garment), over_rules: [@rules.size] })
         @rules.push(Rule { side: :over, allowed: 0 })
       }
 
@@ -133,8 +138,8 @@ fn Problem.connect(edit self, variable: Int, count: Int, sum: Int, rule: Int) {
   }
 }
 
-// What's packed, indexed for making the variables.
-type Stock {
+// What's on hand, indexed for making the variables.
+type Inventory {
   garments: Pile,
   kinds: Map<PileKey, Int> = Map(),
   packed_of_kind: List<Int> = [0],
@@ -142,22 +147,25 @@ type Stock {
   single_size_counts: Map<Garment, Set<Int>> = Map(),
 }
 
-fn Stock.new(cartons: [Carton], findings: [Finding]) -> Stock {
-  var stock = Stock { garments: garments_in(cartons) }
+fn Inventory.new(cartons: [Carton], findings: [Finding], stock: Pile) -> Inventory {
+  var inventory = Inventory { garments: on_hand(cartons, stock) }
   for at, carton in cartons {
-    kind = stock.kinds.get_or_insert(carton.contents.key(), stock.packed_of_kind.size)
-    stock.packed_of_kind.grow_to(kind + 1, 0)
-    stock.packed_of_kind[kind] += 1
-    if findings[at].status.is_true_to_line { stock.in_place.increment((findings[at].line, kind)) }
+    kind = inventory.kinds.get_or_insert(carton.contents.key(), inventory.packed_of_kind.size)
+    inventory.packed_of_kind.grow_to(kind + 1, 0)
+    inventory.packed_of_kind[kind] += 1
+    if findings[at].status.is_true_to_line {
+      inventory.in_place.increment((findings[at].line, kind))
+    }
+
     if carton.contents.only_garment() is some(garment) {
-      stock.single_size_counts.get_or_insert(garment, Set()).add(carton.contents.total())
+      inventory.single_size_counts.get_or_insert(garment, Set()).add(carton.contents.total())
     }
   }
 
-  stock
+  inventory
 }
 
-fn Stock.variable(self, order: Order, line: Line) -> Variable {
+fn Inventory.variable(self, order: Order, line: Line) -> Variable {
   mix = order.mixes[line.assortment]
   var unit = copy mix, parts = List<Supply>()
   if order.part_garment(line.assortment) is some(garment) {
@@ -181,7 +189,7 @@ fn Stock.variable(self, order: Order, line: Line) -> Variable {
   }
 }
 
-fn Stock.supply(self, line: Line, contents: Pile, amount: Int) -> Supply {
+fn Inventory.supply(self, line: Line, contents: Pile, amount: Int) -> Supply {
   kind = @kinds.get(contents.key()) else unpacked_kind
   Supply { amount, kind, in_place: @in_place.get((line, kind)) else 0 }
 }

@@ -16,25 +16,32 @@ const levels_after_changes = [
   Level { destination: :apart, color: :apart, size: :apart },
 ]
 
-pub fn text(order: Order, cartons: [Carton], advice: Advice, is_brief: Bool) -> Text {
+// `stock` is none if no list of it was given, and then it gets no column.
+pub fn text(order: Order, cartons: [Carton], stock: Pile?, advice: Advice, is_brief: Bool) -> Text {
   match advice {
     :ship_as_packed => ""
-    :change(proposal) => "\n" + proposal_text(order, cartons, proposal, is_brief)
+    :change(proposal) => "\n" + proposal_text(order, cartons, stock, proposal, is_brief)
     :impossible(shortfalls) => "\n"
       + shortfall_section(shortfalls)
-      + missing_section(order, cartons)
+      + missing_section(order, cartons, stock)
       + "NO PLAN: no way of packing these garments keeps every limit.\n"
     :undecided => "\n"
-      + missing_section(order, cartons)
+      + missing_section(order, cartons, stock)
       + "UNDECIDED: the search found no plan, but it couldn't rule one out.\n"
   }
 }
 
-fn proposal_text(order: Order, cartons: [Carton], proposal: Proposal, is_brief: Bool) -> Text {
+fn proposal_text(
+  order: Order,
+  cartons: [Carton],
+  stock: Pile?,
+  proposal: Proposal,
+  is_brief: Bool,
+) -> Text {
   Proposal { plan, outcome } = proposal
   var report = change_section(order, cartons, plan)
   if not is_brief {
-    report.add(balance_section(order, cartons, outcome))
+    report.add(balance_section(order, sources(cartons, stock), outcome))
     audit = Audit.of(order, outcome.shipped)
     for level in levels_after_changes {
       report.add(totals_section("Garments to ship", order, audit, level))
@@ -81,16 +88,29 @@ fn fill_row(order: Order, action: Str, before: Pile, after: Carton) -> Row {
   [action, after.destination, label, describe_piles(order, moves)]
 }
 
-fn balance_section(order: Order, cartons: [Carton], outcome: Outcome) -> Text {
-  packed = garments_in(cartons)
-  piles = [packed, garments_in(outcome.shipped), garments_in(outcome.held), outcome.loose]
-  rows = pile_rows(order, packed, piles)
-  section(
-    "Where the garments end up",
-    ["color", "size"],
-    ["packed", "shipped", "held", "loose"],
-    rows,
-  )
+// A heading, and the garments that are counted under it.
+type Column = (Text, Pile)
+
+// Returns a column for each place that garments come from.
+fn sources(cartons: [Carton], stock: Pile?) -> List<Column> {
+  var columns: List<Column> = [("packed", garments_in(cartons))]
+  if stock is some(pile) { columns.push(("stock", pile)) }
+  columns
+}
+
+fn total_of(columns: [Column]) -> Pile {
+  var total = Pile()
+  for (_, pile) in columns { total.add_all(pile) }
+  total
+}
+
+fn balance_section(order: Order, from: [Column], outcome: Outcome) -> Text {
+  to: List<Column> = [
+    ("shipped", garments_in(outcome.shipped)),
+    ("held", garments_in(outcome.held)),
+    ("loose", outcome.loose),
+  ]
+  pile_section("Where the garments end up", order, total_of(from), from + to)
 }
 
 fn shortfall_section(shortfalls: [Shortfall]) -> Text {
@@ -100,23 +120,21 @@ fn shortfall_section(shortfalls: [Shortfall]) -> Text {
   section("Shortages that no repacking can mend", ["where"], ["missing", "allowed"], rows)
 }
 
-fn missing_section(order: Order, cartons: [Carton]) -> Text {
+fn missing_section(order: Order, cartons: [Carton], stock: Pile?) -> Text {
   var ordered = Pile()
   for lot in order.lots() { ordered.add_all(lot.pile) }
-  packed = garments_in(cartons)
-  missing = ordered.beyond(packed)
-  rows = pile_rows(order, missing, [ordered, packed, missing])
-  section(
-    "Garments that would complete the order",
-    ["color", "size"],
-    ["ordered", "packed", "missing"],
-    rows,
-  )
+  var columns = sources(cartons, stock)
+  missing = ordered.beyond(total_of(columns))
+  columns.insert(0, ("ordered", ordered))
+  columns.push(("missing", missing))
+  pile_section("Garments that would complete the order", order, missing, columns)
 }
 
-// Returns a row for each garment in `listed`, with its count in each of the piles.
-fn pile_rows(order: Order, listed: Pile, piles: [Pile]) -> List<Row> {
-  garments_of(order, listed).map(garment => {
-    [garment.color, garment.size] + cells(piles.map(pile => pile.count(garment)))
+// Returns a table with a row for each garment in `listed`.
+fn pile_section(title: Str, order: Order, listed: Pile, columns: [Column]) -> Text {
+  rows = garments_of(order, listed).map(garment => {
+    [garment.color, garment.size] + cells(columns.map(((_, pile)) => pile.count(garment)))
   })
+
+  section(title, ["color", "size"], columns.map(((heading, _)) => copy heading), rows)
 }

@@ -8,16 +8,19 @@ import ./advice { Advice, TooManyCartons, TooManyGarments, advise }
 import ./advice_report
 import ./audit { Audit }
 import ./audit_report
-import ./garments { max_garments }
+import ./garments { Pile, max_garments }
 import ./input { InputError }
 import ./order { Order }
 import ./order_file
 import ./packing_list { Carton, max_cartons }
+import ./plan
+import ./stock_list
 
 // Checks a garment packing list against the buyer's order, and proposes carton changes.
 data Options {
   order: cli.File,         // the order: its sizes, assortments, cartons and limits
   packing_list: cli.File,  // the packed cartons, as CSV
+  stock: cli.File?,        // finished garments that aren't in a carton yet, as CSV
   out: cli.File?,          // save the packing list of the cartons that ship
   brief: Bool,             // leave out the totals and the cartons that are right
 }
@@ -53,9 +56,15 @@ fn refuse(file: Str, e: InputError) -> Refusal {
 fn check_output_is_no_input(options: Options) {
   out = options.out else return
   if io.is_same_file(out.path(), options.order.path())
-      or io.is_same_file(out.path(), options.packing_list.path()) {
+      or io.is_same_file(out.path(), options.packing_list.path())
+      or (options.stock is some(stock) and io.is_same_file(out.path(), stock.path())) {
     fail Refusal { message: "--out would overwrite an input" }
   }
+}
+
+fn read_stock(path: Path, order: Order, cartons: [Carton]) -> Pile {
+  text = io.read_text(path) catch e { fail Refusal { message: "stock: {e}" } }
+  stock_list.parse(text, order, plan.garments_in(cartons)) catch e { fail refuse("stock", e) }
 }
 
 fn save_shipment(path: Path, order: Order, cartons: [Carton], advice: Advice) {
@@ -79,11 +88,13 @@ fn run(options: Options) -> Advice {
   order = order_file.parse(order_text) catch e { fail refuse("order", e) }
   packing_text = io.read_text(options.packing_list.path())
   cartons = packing_list.parse(packing_text, order) catch e { fail refuse("packing list", e) }
+  var stock: Pile? = none
+  if options.stock is some(file) { stock = read_stock(file.path(), order, cartons) }
 
   audit = Audit.of(order, cartons)
   io.write_stdout(audit_report.text(order, cartons, audit, options.brief))
-  advice = advise(order, cartons, audit)
-  io.write_stdout(advice_report.text(order, cartons, advice, options.brief))
+  advice = advise(order, cartons, audit, stock else Pile())
+  io.write_stdout(advice_report.text(order, cartons, stock, advice, options.brief))
   if options.out is some(out) { save_shipment(out.path(), order, cartons, advice) }
   advice
 }

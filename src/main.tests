@@ -1,9 +1,9 @@
 // These tests run the real main on a simulated machine.
 import server/scenarios { CommandResult, read_file, run_command, write_file }
 import ./large_worlds { mixed_up }
-import ./packers { Floor, count_in, garments_in, read_list, rows_under }
+import ./packers { Contents, Floor, count_in, garments_in, read_list, rows_under }
 import ./samples { heading, polo_lines }
-import ./small_worlds { World, world_count }
+import ./small_worlds { World, small_stock, world_count }
 
 const example_order: [u8] = embed "../example/order.txt"
 const example_packing: [u8] = embed "../example/packing.csv"
@@ -209,18 +209,20 @@ test "nothing is saved over an input, or without a plan" with scenarios {
 }
 
 // Has the packers follow a report, and checks what they end up with against the saved list and the
-// rest of the report.
-fn check_by_hand(world: World, report: Str, saved: Str) -> Floor {
-  floor = packers.follow(report, world.packing_text)
+// rest of the report. `unpacked` has the garments of each column between packed and shipped.
+fn check_by_hand(world: World, report: Str, saved: Str, unpacked: [Contents] = []) -> Floor {
+  floor = packers.follow(report, world.packing_text, packers.together(unpacked))
   expect floor.shipping == read_list(saved)
   expect floor.loose.all((_, count) => count > 0)
 
   var balance = List<List<Text>>()
-  for garment, packed in garments_in(read_list(world.packing_text)) {
+  sources = [garments_in(read_list(world.packing_text))] + unpacked
+  for garment, total in packers.together(sources) {
     (shipped, held) = (count_in(floor.shipping, garment), count_in(floor.held, garment))
     loose = floor.loose.get(garment) else 0
-    expect shipped + held + loose == packed
-    balance.push([garment.0, garment.1, "{packed}", "{shipped}", "{held}", "{loose}"])
+    expect shipped + held + loose == total
+    counts = sources.map(source => source.get(garment) else 0) + [shipped, held, loose]
+    balance.push([garment.0, garment.1] + counts.map(count => "{count}"))
   }
 
   expect rows_under("Where the garments end up", report).sorted() == balance.sorted()
@@ -276,7 +278,7 @@ test "a large shipment's printed changes keep every garment, and give the saved 
     World { order, cartons, .. } = world
     advice = advise(order, cartons, Audit.of(order, cartons), effort: 200_000)
     :change(proposal) = advice else continue
-    report = advice_report.text(order, cartons, advice, false)
+    report = advice_report.text(order, cartons, none, advice, false)
     _ = check_by_hand(world, report, packing_list.format(proposal.outcome.shipped, order))
     new_ranges += rows_under("Proposed changes", report)
       .count(row => row[0].has('-') and row[1] == "new carton")
@@ -337,7 +339,7 @@ test "a damaged file is refused or reported on, with no panic" (
   audit = Audit.of(order, cartons)
   expect audit_report.text(order, cartons, audit, false).contains("ACCEPTABLE")
   advice = advise(order, cartons, audit)
-  expect advice_report.text(order, cartons, advice, false).is_empty() == audit.is_acceptable()
+  expect advice_report.text(order, cartons, none, advice, false).is_empty() == audit.is_acceptable()
 }
 
 const towns: List<Text> = ["Bergen", "Cork", "Ghent", "Leeds", "Lyon", "Oslo", "Porto", "Turin"]
@@ -439,4 +441,131 @@ test "a size that's too short for any choice among several mixes gets NO PLAN" w
 
     expect is_no_plan(result, 88, ["Navy   S        3120    2944      176"])
   })
+}
+
+// Leeds orders `count` cartons of a mix of 2 S, 4 M and 4 L.
+fn write_mixes(count: Int, short: Str, rows: Str, stock: Str) {
+  write_file(
+    "order",
+    "sizes S M L\nassortment MIX Navy S=2 M=4 L=4\nship Leeds MIX={count}\nlimit short={short}\n",
+  )
+  write_file("packing", "{heading}\n{rows}\n")
+  write_file("stock", stock)
+}
+
+fn write_nine_of_ten(stock: Str) {
+  write_mixes(10, "10%", "1-8,Leeds,MIX,Navy,2,4,4\n9,Leeds,MIX,Navy,,4,4", stock)
+}
+
+// Returns what comes before the verdict when no option is given.
+fn usual_totals() -> Text {
+  copy run_command("order packing").stdout.cut_text("NOT ACCEPTABLE").0
+}
+
+test "stock goes into a carton, and changes no total" with scenarios {
+  with_example(() => {
+    write_nine_of_ten("color,S,M\nNavy,1,\nRed,,5\nnavy,2,\n")
+    stdout = usual_totals() + """
+      NOT ACCEPTABLE: 1 faulty carton and 1 broken limit.
+
+      Proposed changes
+        carton  action  ship to  as   garments
+        9       repack  Leeds    MIX  put in Navy S=2
+
+      Where the garments end up
+        color  size  packed  stock  shipped  held  loose
+        Navy   S         16      3       18     0      1
+        Navy   M         36      0       36     0      0
+        Navy   L         36      0       36     0      0
+        Red    M          0      5        0     0      5
+
+      Garments to ship by destination, assortment
+        destination  assortment  ordered  packed  short  over
+        Leeds        MIX             100      90     10     0
+
+      Garments to ship by destination, color, size
+        destination  color  size  ordered  packed  short  over
+        Leeds        Navy   S          20      18      2     0
+        Leeds        Navy   M          40      36      4     0
+        Leeds        Navy   L          40      36      4     0
+
+      PLAN: hold back 0, relabel 0 and open 1. Then 9 cartons ship, and every limit holds.
+
+      """
+    expect run_command("order packing --stock stock") == CommandResult { exit_code: 1, stdout }
+  })
+}
+
+test "stock counts toward what's missing" with scenarios {
+  with_example(() => {
+    write_nine_of_ten("color,S\nNavy,1\n")
+    stdout = """
+      Faulty cartons
+        carton  destination  assortment  status
+        9       Leeds        MIX         lacks Navy S=2
+
+      Broken limits
+        where           ordered     found   allowed
+        whole shipment      100  12 short  10 (10%)
+
+      NOT ACCEPTABLE: 1 faulty carton and 1 broken limit.
+
+      Shortages that no repacking can mend
+        where           missing  allowed
+        whole shipment       11       10
+
+      Garments that would complete the order
+        color  size  ordered  packed  stock  missing
+        Navy   S          20      16      1        3
+        Navy   M          40      36      0        4
+        Navy   L          40      36      0        4
+
+      NO PLAN: no way of packing these garments keeps every limit.
+
+      """
+    expect run_command("order packing --stock stock --brief")
+      == CommandResult { exit_code: 3, stdout }
+  })
+}
+
+test "a wrong stock file is refused with no report, and is never saved over" with scenarios {
+  with_example(() => {
+    write_nine_of_ten("color,S,XL\nNavy,2,1\n")
+    expect run_command("order packing --stock stock --brief")
+      == refused("stock: the column \"xl\" isn't one of the order's sizes")
+    expect run_command("order packing --stock x") == refused("stock: \"x\": no such file or folder")
+    expect run_command("order packing --stock stock --out ./stock")
+      == refused("--out would overwrite an input")
+  })
+}
+
+// Writes a small world's files and its stock, and returns the stock as the packers count it.
+fn write_stocked(world: World, stock: Pile) -> Contents {
+  var text = "color,S,M\n"
+  for garment, count in stock.counts {
+    text.add("{garment.color},{if garment.size == "S" { "{count}," } else { ",{count}" }}\n")
+  }
+
+  write_file("order", world.order_text)
+  write_file("packing", world.packing_text)
+  write_file("stock", text)
+  Map.of_pairs(stock.counts.map((garment, count) => ((garment.color, garment.size), count)))
+}
+
+test "with stock, the printed changes keep every garment, and give the saved list" with scenarios {
+  var plans = 0
+  with_example(
+    () => for seed in 0..600 {
+      world = World(u64(seed))
+      stock = write_stocked(world, small_stock(u64(seed)))
+      result = run_command("order packing --stock stock --out revised")
+      if result.exit_code != 1 { continue }
+      saved = read_file("revised") else panic("a plan is saved")
+      _ = check_by_hand(world, result.stdout, saved, [stock])
+      expect run_command("order revised --brief") == accepted
+      plans += 1
+    }
+  )
+
+  expect plans > 200
 }

@@ -58,8 +58,8 @@ pub fn numbers_in(range: Str) -> List<Int> {
 }
 
 // Garments are all taken out before any are put in, so only the final count on the table matters.
-pub fn follow(report: Str, packing_list: Str) -> Floor {
-  var floor = Floor { shipping: read_list(packing_list) }
+pub fn follow(report: Str, packing_list: Str, loose: Contents) -> Floor {
+  var floor = Floor { shipping: read_list(packing_list), loose }
   for row in rows_under("Proposed changes", report) {
     for carton in numbers_in(row[0]) { floor.follow_row(carton, row[1..]) }
   }
@@ -115,9 +115,13 @@ pub fn count_in(parcels: Map<Int, Parcel>, garment: (Text, Text)) -> Int {
 }
 
 pub fn garments_in(parcels: Map<Int, Parcel>) -> Contents {
+  together(parcels.values().map(parcel => parcel.contents))
+}
+
+pub fn together(piles: [Contents]) -> Contents {
   var all: Contents = Map()
-  for _, parcel in parcels {
-    for garment, count in parcel.contents { change(edit all, garment, count) }
+  for pile in piles {
+    for garment, count in pile { change(edit all, garment, count) }
   }
 
   all

@@ -4,7 +4,7 @@
 // It stands at a corner, where as many inequalities are tight as there are unknowns, and keeps
 // swapping one of them for an inequality that's broken.
 import random
-import ./inequalities { Inequality, System }
+import ./inequalities { Bounds, Inequality, System, Weights }
 
 // Anything smaller is taken for a rounding error. Unknowns and rows are scaled to about 1.
 const least_excess = 1e-12
@@ -16,30 +16,26 @@ const largest_weight = 1 << 60
 // Going through this many floats takes about as long as one of a Board's units of effort.
 const floats_per_effort = 32
 
+// The arbitrary costs that break ties add up to about this, against a real cost of at least 1.
+const tie_breaking = 0.02
+
 // `values` is the corner that it stopped at. If an inequality seemed beyond mending there, then
 // `weights` has an item for each, and should rule the system out.
 pub data Outcome { values: List<F64>, weights: List<u64>? }
 
 // Returns none if the system is too large to try with this effort.
 pub fn solve(system: System, effort: Int) -> Outcome? {
-  // It takes about a swap for each unknown, and a swap goes through a square table of them.
+  if is_too_large(system, effort) { return none }
+
+  var corner = Corner.start(system, least_excess, 1.0)
+  weights = corner.settle(effort)?.of_inequalities
+  Outcome { values: corner.unknowns(), weights }
+}
+
+// It takes about a swap for each unknown, and a swap goes through a square table of them.
+pub fn is_too_large(system: System, effort: Int) -> Bool {
   size = system.highs.size
-  most_floats = effort * floats_per_effort
-  if size * size > most_floats / max(size, 1) { return none }
-
-  var corner = Corner(system), weights: List<u64>? = none
-  while corner.floats < most_floats and corner.most_broken() is some(broken) {
-    rates = corner.rates_of(broken)
-    loosened = corner.cheapest_to_loosen(rates) else {
-      weights = corner.weights(broken, rates)
-      break
-    }
-
-    corner.update_steepness(loosened, rates)
-    corner.swap(loosened, broken, rates)
-  }
-
-  Outcome { values: List.filled_by(size, at => corner.values[at] * corner.scales[at]), weights }
+  size * size > effort * floats_per_effort / max(size, 1)
 }
 
 // Some factors of a list's items, by their positions.
@@ -61,7 +57,8 @@ fn Row.new(inequality: Inequality, scales: [F64]) -> Row {
   Row { terms, most: F64(inequality.most) / length, length }
 }
 
-type Corner {
+pub type Corner {
+  tolerance: F64,
   rows: List<Row>,    // Each unknown's lower bound, then each upper bound, then the system's.
   scales: List<F64>,  // These make each unknown run from 0 to 1, whatever a carton holds.
   values: List<F64>,
@@ -73,7 +70,7 @@ type Corner {
 }
 
 // Every unknown starts at 0. Their costs are arbitrary, but ties could lead round in circles.
-fn Corner.new(system: System) -> Corner {
+fn Corner.start(system: System, tolerance: F64, arbitrary_cost: F64) -> Corner {
   size = system.highs.size
   lower = List.filled_by(size, at => Inequality { terms: [(at, -1)], most: 0 })
   upper = List.filled_by(size, at => Inequality { terms: [(at, 1)], most: system.highs[at] })
@@ -84,12 +81,58 @@ fn Corner.new(system: System) -> Corner {
   for at in 0..size { rates[at][at] = 1.0 }
   Corner {
     steepness: List.filled(rows.size, 1.0),
+    tolerance,
     rows,
     scales,
     values: List.filled(size, 0.0),
     tight: List.filled_by(size, at => at),
     rates,
-    costs: List.filled_by(size, _ => 1.0 + rng.float()),
+    costs: List.filled_by(size, _ => arbitrary_cost * (1.0 + rng.float())),
+  }
+}
+
+// Returns a corner that will settle where the `costs`, none of which is negative, are least. It's
+// to make many swaps, so it puts up with as much rounding error as whole numbers allow.
+pub fn Corner.new(system: System, costs: [(Int, Int)]) -> Corner {
+  var corner = Corner.start(system, least_excess, tie_breaking / F64(2 * system.highs.size + 1))
+  for (unknown, cost) in costs { corner.costs[unknown] += F64(cost) * corner.scales[unknown] }
+  longest = corner.rows.map(row => row.length).max() else 1.0
+  corner.tolerance = (1e-4 / longest).clamp(least_excess, 1e-8)
+  corner
+}
+
+pub fn Corner.effort(self) -> Int { @floats / floats_per_effort }
+
+pub fn Corner.unknowns(self) -> List<F64> {
+  List.filled_by(@values.size, at => @values[at] * @scales[at])
+}
+
+// Swaps until no row is broken, or its effort reaches the deadline. If a row is beyond mending, it
+// returns weights that should show that.
+pub fn Corner.settle(edit self, deadline: Int) -> Weights? {
+  while @effort() < deadline and @most_broken() is some(broken) {
+    rates = @rates_of(broken)
+    loosened = @cheapest_to_loosen(rates) else return @contradiction(broken, rates)
+    @update_steepness(loosened, rates)
+    @swap(loosened, broken, rates)
+  }
+
+  none
+}
+
+// The tight rows stay tight, so the corner moves with them, and is soon settled again.
+pub fn Corner.set_bounds(edit self, bounds: Bounds) {
+  size = @values.size
+  for at in 0..size {
+    @rows[at].most = F64(-bounds.lows[at]) / @scales[at]
+    @rows[size + at].most = F64(bounds.highs[at]) / @scales[at]
+  }
+
+  for at, row in @tight {
+    excess = @excess(row)
+    if excess.abs() < negligible { continue }
+    for unknown in 0..size { @values[unknown] += excess * @rates[unknown][at] }
+    @floats += 8 * size
   }
 }
 
@@ -101,7 +144,7 @@ fn Corner.most_broken(self) -> Int? {
   for at in 0..@rows.size {
     excess = @excess(at)
     distance = excess * excess / @steepness[at]
-    if excess > least_excess and distance > farthest { (worst, farthest) = (at, distance) }
+    if excess > @tolerance and distance > farthest { (worst, farthest) = (at, distance) }
   }
 
   worst
@@ -170,13 +213,30 @@ fn add_times(edit sums: [F64], factor: F64, items: [F64]) {
   for at in 0..sums.size { sums[at] += factor * items[at] }
 }
 
-// If no loosening helps a broken row, it contradicts the tight ones, each times its rate. The
-// bounds need no weights, since the check allows for them.
-fn Corner.weights(self, broken: Int, rates: [F64]) -> List<u64> {
-  var weights = List.filled(@rows.size, 0.0)
-  weights[broken] = 1.0 / @rows[broken].length
-  for at, row in @tight { weights[row] += rates[at] / @rows[row].length }
-  of_system = weights[2 * @tight.size..]
-  scale = F64(largest_weight) / (of_system.max() else panic("the bounds alone can hold"))
-  of_system.map(weight => u64((weight * scale).to_int_clamped(0, largest_weight)))
+// If no loosening helps a broken row, it contradicts the tight ones, each times its rate.
+fn Corner.contradiction(self, broken: Int, rates: [F64]) -> Weights {
+  var weights = @on_tight_rows(rates)
+  weights[broken] += 1.0 / @rows[broken].length
+  @in_whole_numbers(weights, 0.0)
 }
+
+// Returns weights that should show that the costs are nowhere less than at this corner.
+pub fn Corner.cost_weights(self) -> Weights { @in_whole_numbers(@on_tight_rows(@costs), 1.0) }
+
+fn Corner.on_tight_rows(self, rates: [F64]) -> List<F64> {
+  var weights = List.filled(@rows.size, 0.0)
+  for at, row in @tight { weights[row] += rates[at] / @rows[row].length }
+  weights
+}
+
+// The bounds need no weights, since the check allows for them.
+fn Corner.in_whole_numbers(self, weights: [F64], of_terms: F64) -> Weights {
+  of_system = weights[2 * @tight.size..]
+  scale = F64(largest_weight) / max(of_system.max() else of_terms, of_terms)
+  Weights {
+    of_inequalities: of_system.map(weight => whole_weight(weight * scale)),
+    of_terms: whole_weight(of_terms * scale),
+  }
+}
+
+fn whole_weight(weight: F64) -> u64 { u64(weight.to_int_clamped(0, largest_weight)) }

@@ -136,6 +136,20 @@ pub fn Corner.set_bounds(edit self, bounds: Bounds) {
   }
 }
 
+// Returns how much the cost is sure to rise if an unknown is rounded down, and if it's rounded up.
+pub fn Corner.rises_to_round(edit self, unknown: Int) -> (F64, F64) {
+  var down = 1e30, up = 1e30
+  for at, rate in @rates[unknown] {
+    if rate.abs() < least_rate { continue }
+    rise = max(@costs[at], 0.0) / (rate.abs() * @scales[unknown])
+    if rate < 0.0 { down = min(down, rise) } else { up = min(up, rise) }
+  }
+
+  @floats += 4 * @values.size
+  value = @values[unknown] * @scales[unknown]
+  (down * (value - value.floor()), up * (value.ceil() - value))
+}
+
 fn Corner.excess(self, row: Int) -> F64 { sum_at(@rows[row].terms, @values) - @rows[row].most }
 
 // Going by the steepest edge takes far fewer swaps than going by the excess alone.

@@ -1,0 +1,87 @@
+// The cheapest solution of some inequalities in whole numbers, by branch and bound. The simplex
+// only guides it, and each bound is checked exactly.
+import ./inequalities { Bounds, System, Terms, add_up, sum_of, unreachable }
+import ./simplex { Corner }
+
+// Anything nearer than this to a whole number is taken for one.
+const least_fraction = 1e-5
+
+// Deeper branches are left untried, so that the stack can't run out.
+const max_depth = 2_000
+
+// No cost is negative. The `leading` unknowns are made whole before the others.
+pub data Goal { system: System, costs: Terms, leading: List<Int> = [] }
+
+// No solution costs less than `least`.
+pub data Lowest { values: List<Int>?, least: Int }
+
+pub spec fn Goal.is_never_below(self, least: Int, bounds: Bounds) -> Bool {
+  every values: List<Int> {
+    if @system.is_solved_by(values) and bounds.hold(values) { least <= sum_of(@costs, values) }
+  }
+}
+
+// Looks for the cheapest solution that costs at most `most`.
+pub fn minimize(goal: Goal, most: Int, effort: Int) -> Lowest {
+  var guide = Guide { corner: Corner(goal.system, goal.costs), most, deadline: effort }
+  least = explore(goal, goal.system.bounds(), 0, max_depth, edit guide)
+  Lowest { values: guide.best, least }
+}
+
+// Returns a cost that no solution within the bounds is below. `known` is one such already.
+fn explore(goal: Goal, bounds: Bounds, known: Int, depth: Int, edit guide: Guide) -> Int {
+  if known > guide.most or guide.is_spent() or depth == 0 { return known }
+
+  weights = guide.settle(bounds)
+  least = max(goal.system.least_of(goal.costs, bounds, weights) else known, known)
+  if least > guide.most { return least }
+
+  guide.try_rounding(goal)
+  split = guide.choose_split(goal, bounds) else return least
+  first = explore(goal, split.side(bounds, split.is_up_first), least, depth - 1, edit guide)
+  min(first, explore(goal, split.side(bounds, not split.is_up_first), least, depth - 1, edit guide))
+}
+
+// An unknown is either at most `below`, or more.
+data Split { unknown: Int, below: Int, is_up_first: Bool }
+
+fn Split.side(self, take bounds: Bounds, is_up: Bool) -> Bounds {
+  if is_up { bounds.lows[@unknown] = @below + 1 } else { bounds.highs[@unknown] = @below }
+  bounds
+}
+
+// What steers the search. Only solutions that cost at most `most` are still of interest.
+type Guide { corner: Corner, most: Int, deadline: Int, best: List<Int>? = none }
+
+fn Guide.is_spent(self) -> Bool { @corner.effort() >= @deadline }
+
+fn Guide.settle(edit self, bounds: Bounds) -> inequalities.Weights {
+  @corner.set_bounds(bounds)
+  @corner.settle(@deadline) else @corner.cost_weights()
+}
+
+fn Guide.try_rounding(edit self, goal: Goal) {
+  unknowns = @corner.unknowns()
+  values = List.filled_by(unknowns.size, at => {
+    unknowns[at].round().to_int_clamped(0, goal.system.highs[at])
+  })
+
+  cost = add_up(goal.costs, values)
+  if cost <= @most and goal.system.accepts(values) { (@best, @most) = (values, cost - 1) }
+}
+
+// Prefers an unknown that's sure to raise the cost on both sides.
+fn Guide.choose_split(edit self, goal: Goal, bounds: Bounds) -> Split? {
+  values = @corner.unknowns()
+  var open = List.filled_by(values.size, at => at).filter(at => {
+    (values[at] - values[at].round()).abs() > least_fraction
+      and F64(bounds.lows[at]) < values[at] < F64(bounds.highs[at])
+  })
+
+  if open.any(at => goal.leading.has(at)) { open.retain(at => goal.leading.has(at)) }
+  rises = open.map(at => @corner.rises_to_round(at))
+  chosen = try rises.find_max_by(((down, up)) => (down + 1e-3) * (up + 1e-3))
+  unknown = open[chosen]
+  below = values[unknown].to_int_clamped(bounds.lows[unknown], bounds.highs[unknown])
+  Split { unknown, below, is_up_first: rises[chosen].1 < rises[chosen].0 }
+}

@@ -77,6 +77,17 @@ pub fn Problem.targets(self, amounts: [Int]) -> Map<Line, Int> {
   targets
 }
 
+// Any more of a variable than this would mend no shortage.
+pub fn Problem.most_useful(self, at: Int) -> Int {
+  var enough = 0
+  for (index, count) in @variables[at].sums {
+    sum = @sums[index]
+    if not sum.short_rules.is_empty() { enough = max(enough, sum.target.ceil_div(count)) }
+  }
+
+  enough
+}
+
 fn Problem.add_supply_rules(edit self, garments: Pile) {
   var sum_of = Map<Garment, Int>()
   for at in 0..@variables.size {

@@ -22,6 +22,11 @@ pub fn Builder.unknown(edit self, high: Int) -> Int {
   @highs.size - 1
 }
 
+// Returns the most that a formula could come to, going by its unknowns' ranges alone.
+pub fn Builder.highest(self, formula: Formula) -> Int {
+  formula.constant + formula.terms.sum(((unknown, factor)) => max(factor, 0) * @highs[unknown])
+}
+
 // Says that some formulas add up to at most `allowed`.
 pub fn Builder.limit(edit self, loads: [Formula], allowed: Int) {
   @add(loads.flat_map(load => copy load.terms), allowed - loads.sum(load => load.constant))

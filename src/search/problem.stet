@@ -39,7 +39,13 @@ pub data Supply { amount: Int, kind: Int, in_place: Int }
 pub const unpacked_kind = 0
 
 // A number of shipped garments. How far it's below or above its target counts against these rules.
-pub data Sum { target: Int, short_rules: List<Int> = [], over_rules: List<Int> = [] }
+// A supply's target is how many of one garment are on hand.
+pub data Sum {
+  target: Int,
+  is_supply: Bool = false,
+  short_rules: List<Int> = [],
+  over_rules: List<Int> = [],
+}
 
 // One total of one of the buyer's limits, or that no more of a garment ships than is on hand.
 pub data Rule { side: Side, allowed: Int, variables: List<Int> = [] }
@@ -47,6 +53,7 @@ pub data Rule { side: Side, allowed: Int, variables: List<Int> = [] }
 pub type Problem {
   pub readonly variables: List<Variable>,
   pub readonly packed_of_kind: List<Int>,
+  on_hand: Pile,
   pub readonly sums: List<Sum> = [],
   pub readonly rules: List<Rule> = [],
 }
@@ -61,9 +68,10 @@ pub fn Problem.new(
   var problem = Problem {
     variables: order.cartons.keys().map(line => inventory.variable(order, line)),
     packed_of_kind: inventory.packed_of_kind,
+    on_hand: inventory.garments,
   }
 
-  problem.add_supply_rules(inventory.garments)
+  problem.add_supply_rules()
   var sum_of_cell = Map<Cell, Int>()
   (index, lots) = (LimitIndex(order.limits), order.lots())
   for level in index.levels { problem.add_limits(index, level, lots, edit sum_of_cell) }
@@ -77,6 +85,13 @@ pub fn Problem.targets(self, amounts: [Int]) -> Map<Line, Int> {
   targets
 }
 
+// Returns the garments that these amounts would ship beyond those on hand.
+pub fn Problem.lacking(self, amounts: [Int]) -> Pile {
+  var shipped = Pile()
+  for at, variable in @variables { shipped.add_all(variable.unit.times(amounts[at])) }
+  shipped.beyond(@on_hand)
+}
+
 // Any more of a variable than this would mend no shortage.
 pub fn Problem.most_useful(self, at: Int) -> Int {
   var enough = 0
@@ -88,13 +103,18 @@ pub fn Problem.most_useful(self, at: Int) -> Int {
   enough
 }
 
-fn Problem.add_supply_rules(edit self, garments: Pile) {
+fn Problem.add_supply_rules(edit self) {
   var sum_of = Map<Garment, Int>()
   for at in 0..@variables.size {
     for (garment, count) in @variables[at].unit.key() {
       if not sum_of.has(garment) {
         sum_of[garment] = @sums.size
-        @sums.push(Sum { target: garments.count(garment), over_rules: [@rules.size] })
+        @sums.push(Sum {
+          target: @on_hand.count(garment),
+          is_supply: true,
+          over_rules: [@rules.size],
+        })
+
         @rules.push(Rule { side: :over, allowed: 0 })
       }
 

@@ -1,0 +1,117 @@
+// How many garments a choice of amounts lacks, as a cost for whole numbers to lower.
+//
+// The inequalities say what every limit does, on both sides. Unlike a Board's rules, they let more
+// of a garment ship than is on hand.
+import ./board { Range }
+import ./builder { Builder, Formula, common_divisor, divided, negated }
+import ./inequalities { Terms }
+import ./problem { Problem, Sum }
+import ./whole_numbers { Goal }
+
+// The goal's first unknowns say how far each of the `free` variables is cut below the top of its
+// range.
+pub type Lacking { pub readonly goal: Goal, tops: List<Int>, free: List<Int> }
+
+// There's a range for each variable, and some choice within them has to keep every limit.
+pub fn Lacking.new(problem: Problem, ranges: [Range]) -> Lacking {
+  free = List.filled_by(ranges.size, at => at).filter(at => ranges[at].low < ranges[at].high)
+  var builder = Builder(free.map(at => ranges[at].high - ranges[at].low))
+  var gaps = problem.sums.map(sum => Formula { constant: sum.target })
+  for at, variable in problem.variables {
+    for (sum, count) in variable.sums { gaps[sum].constant -= count * ranges[at].high }
+  }
+
+  // Lines with the same unit draw on the supply as one, so the search can settle their total first.
+  var alike = Map<Terms, List<Int>>(), totals = List<Int>()
+  for unknown, at in free {
+    sums = problem.variables[at].sums
+    alike.get_or_insert(sums.filter(((sum, _)) => problem.sums[sum].is_supply), []).push(unknown)
+    for (sum, count) in sums {
+      if not problem.sums[sum].is_supply { gaps[sum].terms.push((unknown, count)) }
+    }
+  }
+
+  for supplies, unknowns in alike {
+    total = total_of(edit builder, unknowns)
+    totals.push(total)
+    for (sum, count) in supplies { gaps[sum].terms.push((total, count)) }
+  }
+
+  add_limits(edit builder, problem, gaps)
+  var costs: Terms = []
+  for at, sum in problem.sums {
+    if sum.is_supply and gaps[at].constant < 0 { costs.push((lack(edit builder, gaps[at]), 1)) }
+  }
+
+  goal = Goal { system: builder.system(), costs, leading: totals }
+  Lacking { goal, tops: ranges.map(range => range.high), free }
+}
+
+// Turns a solution of the goal into an amount for each variable.
+pub fn Lacking.amounts(self, values: [Int]) -> List<Int> {
+  var amounts = @tops
+  for unknown, at in @free { amounts[at] -= values[unknown] }
+  amounts
+}
+
+// Returns an unknown that's at most the sum of these. The costs will raise it as far as that helps.
+fn total_of(edit builder: Builder, unknowns: [Int]) -> Int {
+  if unknowns is [only] { return only }
+
+  terms = unknowns.map(unknown => (unknown, 1))
+  total = builder.unknown(builder.highest(Formula { terms, constant: 0 }))
+  builder.add(negated(terms) + [(total, 1)], 0)
+  total
+}
+
+fn add_limits(edit builder: Builder, problem: Problem, gaps: [Formula]) {
+  var loads = List.filled(problem.rules.size, List<Formula>())
+  for at, sum in problem.sums {
+    if sum.is_supply { continue }
+    shortage = shortage_of(edit builder, problem, sum, gaps[at])
+    surplus = Formula {
+      terms: shortage.terms + negated(gaps[at].terms),
+      constant: shortage.constant - gaps[at].constant,
+    }
+
+    for rule in sum.short_rules { loads[rule].push(shortage) }
+    if shortage != gaps[at] {
+      for rule in sum.over_rules { loads[rule].push(surplus) }
+    }
+  }
+
+  for at, rule in problem.rules {
+    if loads[at].sum(load => builder.highest(load)) > rule.allowed {
+      builder.limit(loads[at], rule.allowed)
+    }
+  }
+}
+
+// A sum that's always on one side of its target needs no unknown for its shortage.
+fn shortage_of(edit builder: Builder, problem: Problem, sum: Sum, gap: Formula) -> Formula {
+  widest = builder.highest(gap)
+  if widest <= 0 { return Formula { constant: 0 } }
+  if gap.constant < 0 and sum.over_rules.any(rule => problem.rules[rule].allowed == 0) {
+    builder.add(negated(gap.terms), gap.constant)
+    return gap
+  }
+
+  builder.shortage(gap, widest)
+}
+
+// Returns an unknown for how far a supply's gap is below 0.
+fn lack(edit builder: Builder, gap: Formula) -> Int {
+  lacked = builder.unknown(-gap.constant)
+  builder.add(negated(gap.terms) + [(lacked, -1)], gap.constant)
+
+  // If the garment ships in fours and 7 are lacking, one step down leaves 3 and the next none. The
+  // line through those two steps keeps a plain order's corners in whole cartons.
+  step = common_divisor(gap.terms)
+  if step > 1 and gap.constant % step != 0 {
+    last = -gap.constant % step
+    steps = divided(gap.terms, step).map(((unknown, factor)) => (unknown, -factor * last))
+    builder.add(steps + [(lacked, -1)], -last * (-gap.constant).ceil_div(step))
+  }
+
+  lacked
+}

@@ -6,6 +6,8 @@
 import random
 import ./inequalities { Bounds, Inequality, System, Weights }
 
+part gomory
+
 // Anything smaller is taken for a rounding error. Unknowns and rows are scaled to about 1.
 const least_excess = 1e-12
 const least_rate = 1e-9
@@ -134,6 +136,8 @@ pub fn Corner.set_bounds(edit self, bounds: Bounds) {
     for unknown in 0..size { @values[unknown] += excess * @rates[unknown][at] }
     @floats += 8 * size
   }
+
+  @floats += 1_000 + 24 * @rows.sum(row => row.terms.size)  // This allows for the exact check too.
 }
 
 // Returns how much the cost is sure to rise if an unknown is rounded down, and if it's rounded up.
@@ -146,8 +150,34 @@ pub fn Corner.rises_to_round(edit self, unknown: Int) -> (F64, F64) {
   }
 
   @floats += 4 * @values.size
+  distances = @distances_to_whole(unknown)
+  (down * distances.0, up * distances.1)
+}
+
+fn Corner.distances_to_whole(self, unknown: Int) -> (F64, F64) {
   value = @values[unknown] * @scales[unknown]
-  (down * (value - value.floor()), up * (value.ceil() - value))
+  (value - value.floor(), value.ceil() - value)
+}
+
+// Adds an inequality after the system's, unless the corner keeps it already.
+pub fn Corner.add_if_broken(edit self, inequality: Inequality) -> Bool {
+  row = Row(inequality, @scales)
+  if sum_at(row.terms, @values) - row.most <= 10.0 * @tolerance { return false }
+
+  @rows.push(row)
+  @steepness.push(@rates_of(@rows.size - 1).sum(rate => rate * rate))
+  true
+}
+
+// Drops one of the system's inequalities unless it's tight, and moves the last into its place.
+pub fn Corner.drop_if_loose(edit self, inequality: Int) -> Bool {
+  row = 2 * @values.size + inequality
+  if @tight.has(row) { return false }
+
+  _ = @rows.swap_remove(row)
+  _ = @steepness.swap_remove(row)
+  if @tight.find(@rows.size) is some(at) { @tight[at] = row }
+  true
 }
 
 fn Corner.excess(self, row: Int) -> F64 { sum_at(@rows[row].terms, @values) - @rows[row].most }

@@ -1,4 +1,3 @@
-import random
 import /src/audit { Audit }
 import /src/model
 import /src/plan { on_hand }

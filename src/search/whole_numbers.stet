@@ -1,6 +1,7 @@
 // The cheapest solution of some inequalities in whole numbers, by branch and bound. The simplex
 // only guides it, and each bound is checked exactly.
-import ./inequalities { Bounds, System, Terms, add_up, sum_of, unreachable }
+import ./cuts
+import ./inequalities { Bounds, System, Terms, Weights, add_up, sum_of, unreachable }
 import ./simplex { Corner }
 
 // Anything nearer than this to a whole number is taken for one.
@@ -21,41 +22,70 @@ pub spec fn Goal.is_never_below(self, least: Int, bounds: Bounds) -> Bool {
   }
 }
 
-// Looks for the cheapest solution that costs at most `most`.
-pub fn minimize(goal: Goal, most: Int, effort: Int) -> Lowest {
-  var guide = Guide { corner: Corner(goal.system, goal.costs), most, deadline: effort }
-  least = explore(goal, goal.system.bounds(), 0, max_depth, edit guide)
+// Looks for the cheapest solution that costs at most `most`. Cuts only pay if plain branching
+// fails.
+pub fn minimize(take goal: Goal, most: Int, effort: Int) -> Lowest {
+  bounds = goal.system.bounds()
+  var guide = Guide { corner: Corner(goal.system, goal.costs), most, deadline: effort / 8 }
+  var least = explore(goal, bounds, 0, max_depth, edit guide)
+  if least <= guide.most {
+    guide.corner.set_bounds(bounds)
+    cuts.tighten(edit goal.system, edit guide.corner, effort / 2)
+    guide.deadline = (guide.corner.effort() + effort) / 2
+    least = explore(goal, bounds, least, max_depth, edit guide)
+  }
+
+  // A search that stops halfway raises no bound, so the last ones rule out a few costs at a time.
+  guide.deadline = effort
+  var step = 0
+  while least <= guide.most and step < unreachable / 4 and not guide.is_spent() {
+    guide.target = min(least + step, guide.most)
+    least = explore(goal, bounds, least, max_depth, edit guide)
+    step = 2 * step + 1
+  }
+
   Lowest { values: guide.best, least }
 }
 
 // Returns a cost that no solution within the bounds is below. `known` is one such already.
 fn explore(goal: Goal, bounds: Bounds, known: Int, depth: Int, edit guide: Guide) -> Int {
-  if known > guide.most or guide.is_spent() or depth == 0 { return known }
+  if not guide.wants(known) or guide.is_spent() or depth == 0 { return known }
 
   weights = guide.settle(bounds)
   least = max(goal.system.least_of(goal.costs, bounds, weights) else known, known)
-  if least > guide.most { return least }
-
   guide.try_rounding(goal)
+  if not guide.wants(least) { return least }
+
   split = guide.choose_split(goal, bounds) else return least
-  first = explore(goal, split.side(bounds, split.is_up_first), least, depth - 1, edit guide)
-  min(first, explore(goal, split.side(bounds, not split.is_up_first), least, depth - 1, edit guide))
+  (first, second) = split.sides(bounds)
+  in_first = explore(goal, first, least, depth - 1, edit guide)
+  min(in_first, explore(goal, second, least, depth - 1, edit guide))
 }
 
 // An unknown is either at most `below`, or more.
 data Split { unknown: Int, below: Int, is_up_first: Bool }
 
-fn Split.side(self, take bounds: Bounds, is_up: Bool) -> Bounds {
-  if is_up { bounds.lows[@unknown] = @below + 1 } else { bounds.highs[@unknown] = @below }
-  bounds
+fn Split.sides(self, bounds: Bounds) -> (Bounds, Bounds) {
+  var down = copy bounds, up = copy bounds
+  down.highs[@unknown] = @below
+  up.lows[@unknown] = @below + 1
+  if @is_up_first { (up, down) } else { (down, up) }
 }
 
-// What steers the search. Only solutions that cost at most `most` are still of interest.
-type Guide { corner: Corner, most: Int, deadline: Int, best: List<Int>? = none }
+// What steers the search.
+type Guide {
+  corner: Corner,
+  most: Int,                  // A dearer solution is of no use.
+  target: Int = unreachable,  // Nor is one that's dearer than this looked for, for now.
+  deadline: Int,
+  best: List<Int>? = none,
+}
+
+fn Guide.wants(self, cost: Int) -> Bool { cost <= min(@most, @target) }
 
 fn Guide.is_spent(self) -> Bool { @corner.effort() >= @deadline }
 
-fn Guide.settle(edit self, bounds: Bounds) -> inequalities.Weights {
+fn Guide.settle(edit self, bounds: Bounds) -> Weights {
   @corner.set_bounds(bounds)
   @corner.settle(@deadline) else @corner.cost_weights()
 }

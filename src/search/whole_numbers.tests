@@ -1,44 +1,38 @@
 import random
+import ./drawn_goals { drawn_goal, solutions }
 import ./inequalities { Inequality }
-
-fn drawn_goal(edit rng: random.Rng) -> Goal {
-  size = 1 + rng.below(5)
-  highs = List.filled_by(size, _ => rng.below(7))
-  inequalities = List.filled_by(1 + rng.below(4), _ => Inequality {
-    terms: List.filled_by(size, at => (at, rng.below(20) - 13)).filter(term => term.1 != 0),
-    most: rng.below(40) - 30,
-  })
-
-  Goal {
-    system: System { highs, inequalities: inequalities.filter(row => not row.terms.is_empty()) },
-    costs: List.filled_by(size, at => (at, rng.below(9))),
-    leading: [rng.below(size)],
-  }
-}
-
-// Tries every value of each unknown after those in `start`.
-fn cheapest(goal: Goal, start: [Int]) -> Int {
-  if goal.system.highs.get(start.size) is some(high) {
-    return List.filled_by(high + 1, value => cheapest(goal, start + [value])).min() else unreachable
-  }
-
-  is_solved = goal.system.inequalities.all(row => add_up(row.terms, start) <= row.most)
-  if is_solved { add_up(goal.costs, start) } else { unreachable }
-}
 
 test "it finds the cheapest solution, and never overstates the least" {
   var solved = 0
   for seed in 0..2000 {
     var rng = random.new(u64(seed))
     goal = drawn_goal(edit rng)
-    expected = cheapest(goal, [])
+    all = solutions(goal.system)
+    expected = all.map(found => add_up(goal.costs, found)).min() else unreachable
     for effort in [0, 10, 100] { expect minimize(goal, 1_000, effort).least <= expected }
 
     Lowest { values, least } = minimize(goal, 1_000, 1_000_000)
     expect min(least, 1_001) == min(expected, 1_001)
-    expect (values.map(found => cheapest(goal, found)) else unreachable) == expected
-    if values is not none { solved += 1 }
+    expect (values is none) == all.is_empty()
+    found = values else continue
+    expect all.has(found) and add_up(goal.costs, found) == expected
+    solved += 1
   }
 
   expect 800 < solved < 1600
+}
+
+test "it shows that each of twenty pairs has to be rounded up" {
+  inequalities = List.filled_by(20, at => Inequality {
+    terms: [(2 * at, -5), (2 * at + 1, -7)],
+    most: -101 - at % 3,
+  })
+
+  costs = List.filled_by(40, at => (at, if at % 2 == 0 { 5 } else { 8 }))
+  goal = Goal { system: System { highs: List.filled(40, 30), inequalities }, costs }
+  lowest = minimize(goal, 10_000, 1_000_000)
+
+  // The cheapest ways to reach 101, 102 and 103 cost 103, 103 and 105.
+  expect lowest.least == 14 * 103 + 6 * 105
+  expect lowest.values is some(values) and add_up(costs, values) == lowest.least
 }

@@ -146,6 +146,16 @@ pub fn either_side_of_enough(edit rng: random.Rng, order: Order) -> (Pile, Pile)
   (enough, enough.beyond(Pile.of(Garment { color: colors[last], size: "S" }, 1)))
 }
 
+// Returns the ordered garments, with up to a sixth fewer of some.
+pub fn with_sizes_short(edit rng: random.Rng, order: Order) -> Pile {
+  var made = Pile()
+  for garment, count in ordered_garments(order).counts {
+    made.add(garment, if rng.below(3) == 0 { count - rng.below(count / 6 + 1) } else { count })
+  }
+
+  made
+}
+
 // Mixes of one or two colors and single sizes, under limits of any kind.
 pub fn varied_order(edit rng: random.Rng) -> Order {
   var text = "sizes S M L\n"

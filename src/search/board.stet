@@ -48,6 +48,11 @@ pub fn Board.new(problem: Problem) -> Board {
 // Returns by how many garments a rule is broken.
 pub fn Board.excess(self, rule: Int) -> Int { max(@loads[rule] - @problem.rules[rule].allowed, 0) }
 
+// Returns whether no rule is broken, other than by shipping more of a garment than is on hand.
+pub fn Board.keeps_limits(self) -> Bool {
+  @broken_rules == @problem.sums.count(sum => sum.is_supply and @excess(sum.over_rules[0]) > 0)
+}
+
 // Counts a pass over some rules or variables, which is much quicker than changing as many.
 pub fn Board.count_pass(edit self, items: Int) { @effort += items / 4 }
 

@@ -78,6 +78,8 @@ pub fn Problem.new(
   problem
 }
 
+pub fn Problem.as_ordered(self) -> List<Int> { @variables.map(variable => variable.ordered) }
+
 // Returns the garments that ship on each line.
 pub fn Problem.targets(self, amounts: [Int]) -> Map<Line, Int> {
   var targets = Map<Line, Int>()

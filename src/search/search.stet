@@ -56,8 +56,7 @@ fn search_fully(problem: Problem, effort: Int, edit solutions: List<Solution>) -
 // search can't fail.
 fn usual_starts(problem: Problem) -> List<List<Int>> {
   as_packed = problem.variables.map(variable => variable.in_place())
-  as_ordered = problem.variables.map(variable => variable.ordered)
-  [as_packed, as_ordered]
+  [as_packed, problem.as_ordered()]
 }
 
 fn search_locally(

@@ -1,28 +1,105 @@
 // Chooses amounts that keep every limit, and lack as few garments as possible.
-import ./board { Range }
+import random
+import ./board { Board, Range, exactly }
 import ./lacking { Lacking }
 import ./problem { Problem }
-import ./simplex
+import ./simplex { Corner }
 import ./whole_numbers
+
+// One neighborhood has the lines of up to four destinations, and gets this share of the effort.
+const most_places = 4
+const most_lines_per_place = 20
+const neighborhoods_at_least = 100
 
 // No amounts that keep every limit lack fewer garments than `least`.
 pub data Fewest { amounts: List<Int>, least: Int }
 
 // The order itself keeps every limit, so there's always an answer, which lacks no more than that.
 pub fn search(problem: Problem, effort: Int) -> Fewest {
-  as_ordered = problem.variables.map(variable => variable.ordered)
-  to_complete = problem.lacking(as_ordered).total()
-  ranges = List.filled_by(as_ordered.size, at => useful_range(problem, at, to_complete))
-  whole = Lacking(problem, ranges)
-  if simplex.is_too_large(whole.goal.system, effort) {
-    return Fewest { amounts: as_ordered, least: 0 }
+  var best = Best(problem)
+  whole = Lacking(problem, best.ranges)
+  if best.lacking > 0 and not simplex.is_too_large(whole.goal.system, effort) {
+    best.search_whole(whole, effort)
   }
 
-  lowest = whole_numbers.minimize(whole.goal, to_complete - 1, effort)
-  Fewest {
-    amounts: lowest.values.map(values => whole.amounts(values)) else as_ordered,
-    least: lowest.least,
+  best.search_neighborhoods(effort / 2)
+  Fewest { amounts: best.amounts, least: min(best.least, best.lacking) }
+}
+
+// The best amounts so far, which keep every limit.
+type Best {
+  problem: read Problem,
+  ranges: List<Range>,
+  amounts: List<Int>,
+  lacking: Int,
+  least: Int = 0,
+}
+
+fn Best.new(problem: Problem) -> Best {
+  amounts = problem.as_ordered()
+  lacking = problem.lacking(amounts).total()
+  ranges = List.filled_by(amounts.size, at => useful_range(problem, at, lacking))
+  Best { problem, ranges, amounts, lacking }
+}
+
+fn Best.is_settled(self) -> Bool { @least >= @lacking }
+
+fn Best.offer(edit self, take amounts: List<Int>) {
+  lacking = @problem.lacking(amounts).total()
+  if lacking <= @lacking { (@amounts, @lacking) = (amounts, lacking) }
+}
+
+fn Best.search_whole(edit self, whole: Lacking, effort: Int) {
+  var corner = Corner(whole.goal.system, whole.goal.costs)
+  _ = corner.settle(effort / 2)
+  rounded = whole.amounts(whole.goal.rounded(corner.unknowns()))
+  @offer(toward_order(@problem, rounded, 0))
+
+  lowest = whole_numbers.minimize_from(whole.goal, corner, @lacking - 1, effort / 2)
+  @least = max(@least, lowest.least)
+  if lowest.values is some(values) { @offer(whole.amounts(values)) }
+}
+
+// Solves a few destinations at a time, while the others stay as they are. An answer that's only as
+// good is taken too, since it may leave room for the next.
+fn Best.search_neighborhoods(edit self, effort: Int) {
+  problem = @problem
+  places = List
+    .filled_by(problem.variables.size, at => at)
+    .group_by(at => copy problem.variables[at].line.destination)
+    .values()
+    .flat_map(lines => lines.chunks(most_lines_per_place).map(chunk => copy chunk))
+  setup_effort =
+    100 + 5 * problem.variables.sum(variable => variable.sums.size + variable.rules.size)
+  var rng = random.new(1), spent = 0, round = 0
+  while spent < effort and not @is_settled() {
+    var free = copy places[round % places.size], ranges = @amounts.map(amount => exactly(amount))
+    if round >= places.size {
+      for _ in 0..=rng.below(most_places - 1) { free.extend(places[rng.below(places.size)]) }
+    }
+
+    for at in free { ranges[at] = @ranges[at] }
+    near = Lacking(problem, ranges)
+    lowest = whole_numbers.minimize(near.goal, @lacking, effort / neighborhoods_at_least)
+    if lowest.values is some(values) { @offer(near.amounts(values)) }
+    spent += setup_effort + lowest.effort
+    round += 1
   }
+}
+
+// Moves amounts at least `percent` of the way to the order, and on until they keep every limit.
+pub fn toward_order(problem: Problem, amounts: [Int], percent: Int) -> List<Int> {
+  ordered = problem.as_ordered()
+  var board = Board(problem)
+  for moved in percent..100 {
+    board.set_all(List.filled_by(amounts.size, at => {
+      ordered[at] + (amounts[at] - ordered[at]) * (100 - moved) / 100
+    }))
+
+    if board.keeps_limits() { return board.amounts() }
+  }
+
+  ordered
 }
 
 // Any more than this would mend no shortage, or would lack more than `most_lacking` by itself.

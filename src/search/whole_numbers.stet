@@ -14,7 +14,7 @@ const max_depth = 2_000
 pub data Goal { system: System, costs: Terms, leading: List<Int> = [] }
 
 // No solution costs less than `least`.
-pub data Lowest { values: List<Int>?, least: Int }
+pub data Lowest { values: List<Int>?, least: Int, effort: Int = 0 }
 
 pub spec fn Goal.is_never_below(self, least: Int, bounds: Bounds) -> Bool {
   every values: List<Int> {
@@ -22,21 +22,31 @@ pub spec fn Goal.is_never_below(self, least: Int, bounds: Bounds) -> Bool {
   }
 }
 
+pub fn Goal.rounded(self, unknowns: [F64]) -> List<Int> {
+  List.filled_by(unknowns.size, at => unknowns[at].round().to_int_clamped(0, @system.highs[at]))
+}
+
 // Looks for the cheapest solution that costs at most `most`. Cuts only pay if plain branching
 // fails.
-pub fn minimize(take goal: Goal, most: Int, effort: Int) -> Lowest {
-  bounds = goal.system.bounds()
-  var guide = Guide { corner: Corner(goal.system, goal.costs), most, deadline: effort / 8 }
+pub fn minimize(goal: Goal, most: Int, effort: Int) -> Lowest {
+  if simplex.is_too_large(goal.system, effort) { return Lowest { values: none, least: 0 } }
+  minimize_from(goal, Corner(goal.system, goal.costs), most, effort)
+}
+
+// Does the same from a corner that may be settled already.
+pub fn minimize_from(take goal: Goal, take corner: Corner, most: Int, effort: Int) -> Lowest {
+  (bounds, start) = (goal.system.bounds(), corner.effort())
+  var guide = Guide { corner, most, deadline: start + effort / 8 }
   var least = explore(goal, bounds, 0, max_depth, edit guide)
   if least <= guide.most {
     guide.corner.set_bounds(bounds)
-    cuts.tighten(edit goal.system, edit guide.corner, effort / 2)
-    guide.deadline = (guide.corner.effort() + effort) / 2
+    cuts.tighten(edit goal.system, edit guide.corner, start + effort / 2)
+    guide.deadline = (guide.corner.effort() + start + effort) / 2
     least = explore(goal, bounds, least, max_depth, edit guide)
   }
 
   // A search that stops halfway raises no bound, so the last ones rule out a few costs at a time.
-  guide.deadline = effort
+  guide.deadline = start + effort
   var step = 0
   while least <= guide.most and step < unreachable / 4 and not guide.is_spent() {
     guide.target = min(least + step, guide.most)
@@ -44,7 +54,7 @@ pub fn minimize(take goal: Goal, most: Int, effort: Int) -> Lowest {
     step = 2 * step + 1
   }
 
-  Lowest { values: guide.best, least }
+  Lowest { values: guide.best, least, effort: guide.corner.effort() - start }
 }
 
 // Returns a cost that no solution within the bounds is below. `known` is one such already.
@@ -91,11 +101,7 @@ fn Guide.settle(edit self, bounds: Bounds) -> Weights {
 }
 
 fn Guide.try_rounding(edit self, goal: Goal) {
-  unknowns = @corner.unknowns()
-  values = List.filled_by(unknowns.size, at => {
-    unknowns[at].round().to_int_clamped(0, goal.system.highs[at])
-  })
-
+  values = goal.rounded(@corner.unknowns())
   cost = add_up(goal.costs, values)
   if cost <= @most and goal.system.accepts(values) { (@best, @most) = (values, cost - 1) }
 }

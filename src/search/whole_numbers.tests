@@ -11,7 +11,7 @@ test "it finds the cheapest solution, and never overstates the least" {
     expected = all.map(found => add_up(goal.costs, found)).min() else unreachable
     for effort in [0, 10, 100] { expect minimize(goal, 1_000, effort).least <= expected }
 
-    Lowest { values, least } = minimize(goal, 1_000, 1_000_000)
+    Lowest { values, least, .. } = minimize(goal, 1_000, 1_000_000)
     expect min(least, 1_001) == min(expected, 1_001)
     expect (values is none) == all.is_empty()
     found = values else continue

@@ -13,7 +13,7 @@ pub fn drawn_goal(edit rng: random.Rng) -> Goal {
 
   Goal {
     system: System { highs, inequalities: inequalities.filter(row => not row.terms.is_empty()) },
-    costs: List.filled_by(size, at => (at, rng.below(9))),
+    costs: List.filled_by(size, at => (at, rng.below(12) - 3)),
     leading: [rng.below(size)],
   }
 }

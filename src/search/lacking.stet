@@ -9,8 +9,13 @@ import ./problem { Problem, Sum }
 import ./whole_numbers { Goal }
 
 // The goal's first unknowns say how far each of the `free` variables is cut below the top of its
-// range.
-pub type Lacking { pub readonly goal: Goal, tops: List<Int>, free: List<Int> }
+// range. `places` has those of each destination, along with its shortages.
+pub type Lacking {
+  pub readonly goal: Goal,
+  pub readonly places: List<List<Int>>,
+  tops: List<Int>,
+  free: List<Int>,
+}
 
 // There's a range for each variable, and some choice within them has to keep every limit.
 pub fn Lacking.new(problem: Problem, ranges: [Range]) -> Lacking {
@@ -37,14 +42,21 @@ pub fn Lacking.new(problem: Problem, ranges: [Range]) -> Lacking {
     for (sum, count) in supplies { gaps[sum].terms.push((total, count)) }
   }
 
-  add_limits(edit builder, problem, gaps)
+  var destinations = Map<Int, Text>()
+  for unknown, at in free {
+    destinations[unknown] = problem.variables[at].line.destination
+  }
+
+  add_limits(edit builder, problem, gaps, edit destinations)
+  places = destinations.keys().group_by(unknown => copy destinations[unknown]).values()
+
   var costs: Terms = []
   for at, sum in problem.sums {
     if sum.is_supply and gaps[at].constant < 0 { costs.push((lack(edit builder, gaps[at]), 1)) }
   }
 
   goal = Goal { system: builder.system(), costs, leading: totals }
-  Lacking { goal, tops: ranges.map(range => range.high), free }
+  Lacking { goal, places, tops: ranges.map(range => range.high), free }
 }
 
 // Turns a solution of the goal into an amount for each variable.
@@ -64,11 +76,20 @@ fn total_of(edit builder: Builder, unknowns: [Int]) -> Int {
   total
 }
 
-fn add_limits(edit builder: Builder, problem: Problem, gaps: [Formula]) {
+fn add_limits(
+  edit builder: Builder,
+  problem: Problem,
+  gaps: [Formula],
+  edit destinations: Map<Int, Text>,
+) {
   var loads = List.filled(problem.rules.size, List<Formula>())
   for at, sum in problem.sums {
     if sum.is_supply { continue }
     shortage = shortage_of(edit builder, problem, sum, gaps[at])
+    if shortage.terms is [(unknown, _)] {
+      destinations[unknown] = destinations[gaps[at].terms[0].0]
+    }
+
     surplus = Formula {
       terms: shortage.terms + negated(gaps[at].terms),
       constant: shortage.constant - gaps[at].constant,

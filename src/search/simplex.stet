@@ -93,15 +93,28 @@ fn Corner.start(system: System, tolerance: F64, arbitrary_cost: F64) -> Corner {
   }
 }
 
-// Returns a corner that will settle where the `costs`, none of which is negative, are least. It's
+// Returns a corner that will settle where the `costs` are least. It's
 // to make many swaps, so it puts up with as much rounding error as whole numbers allow.
 pub fn Corner.new(system: System, costs: [(Int, Int)]) -> Corner {
   var corner = Corner.start(system, least_excess, tie_breaking / F64(2 * system.highs.size + 1))
-  for (unknown, cost) in costs { corner.costs[unknown] += F64(cost) * corner.scales[unknown] }
+  for (unknown, cost) in costs {
+    corner.costs[unknown] += F64(cost.abs()) * corner.scales[unknown]
+    if cost < 0 { corner.start_from_high(unknown) }
+  }
+
   longest = corner.rows.map(row => row.length).max() else 1.0
   corner.tolerance = (1e-4 / longest).clamp(least_excess, 1e-8)
   corner
 }
+
+fn Corner.start_from_high(edit self, unknown: Int) {
+  @tight[unknown] = @values.size + unknown
+  @values[unknown] = @rows[@tight[unknown]].most
+  @rates[unknown][unknown] = -1.0
+}
+
+// Counts effort that was spent elsewhere on this corner's behalf.
+pub fn Corner.count(edit self, effort: Int) { @floats += effort * floats_per_effort }
 
 pub fn Corner.effort(self) -> Int { @floats / floats_per_effort }
 

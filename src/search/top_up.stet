@@ -2,9 +2,10 @@
 import random
 import ./board { Board, Range, exactly }
 import ./lacking { Lacking }
+import ./prices
 import ./problem { Problem }
 import ./simplex { Corner }
-import ./whole_numbers
+import ./whole_numbers { Goal }
 
 // One neighborhood has the lines of up to four destinations, and gets this share of the effort.
 const most_places = 4
@@ -18,11 +19,12 @@ pub data Fewest { amounts: List<Int>, least: Int }
 pub fn search(problem: Problem, effort: Int) -> Fewest {
   var best = Best(problem)
   whole = Lacking(problem, best.ranges)
-  if best.lacking > 0 and not simplex.is_too_large(whole.goal.system, effort) {
-    best.search_whole(whole, effort)
+  if best.is_settled() or simplex.is_too_large(whole.goal.system, effort) {
+    best.search_neighborhoods(effort)
+  } else {
+    best.search_all(whole, effort)
   }
 
-  best.search_neighborhoods(effort / 2)
   Fewest { amounts: best.amounts, least: min(best.least, best.lacking) }
 }
 
@@ -49,13 +51,23 @@ fn Best.offer(edit self, take amounts: List<Int>) {
   if lacking <= @lacking { (@amounts, @lacking) = (amounts, lacking) }
 }
 
-fn Best.search_whole(edit self, whole: Lacking, effort: Int) {
-  var corner = Corner(whole.goal.system, whole.goal.costs)
+// The first search settles most orders, and every plain one.
+fn Best.search_all(edit self, whole: Lacking, effort: Int) {
+  var goal = copy whole.goal, corner = Corner(goal.system, goal.costs)
   _ = corner.settle(effort / 2)
-  rounded = whole.amounts(whole.goal.rounded(corner.unknowns()))
-  @offer(toward_order(@problem, rounded, 0))
+  @offer(toward_order(@problem, whole.amounts(goal.rounded(corner.unknowns())), 0))
+  @search_from(whole, goal, corner, effort / 8)
+  if @is_settled() { return }
 
-  lowest = whole_numbers.minimize_from(whole.goal, corner, @lacking - 1, effort / 2)
+  prices.tighten(edit goal.system, edit corner, whole.places, effort / 4)
+  @search_from(whole, goal, corner, effort / 16)
+  @search_neighborhoods(effort / 2)
+  @search_from(whole, goal, corner, effort / 8)
+}
+
+fn Best.search_from(edit self, whole: Lacking, goal: Goal, corner: Corner, effort: Int) {
+  if @is_settled() { return }
+  lowest = whole_numbers.minimize_from(goal, corner, @lacking - 1, effort)
   @least = max(@least, lowest.least)
   if lowest.values is some(values) { @offer(whole.amounts(values)) }
 }

@@ -10,7 +10,7 @@ const least_fraction = 1e-5
 // Deeper branches are left untried, so that the stack can't run out.
 const max_depth = 2_000
 
-// No cost is negative. The `leading` unknowns are made whole before the others.
+// The `leading` unknowns are made whole before the others.
 pub data Goal { system: System, costs: Terms, leading: List<Int> = [] }
 
 // No solution costs less than `least`.
@@ -22,6 +22,12 @@ pub spec fn Goal.is_never_below(self, least: Int, bounds: Bounds) -> Bool {
   }
 }
 
+// Goes by the unknowns' ranges alone.
+fn Goal.plain_least(self) -> Int {
+  weights = Weights { of_inequalities: List.filled(@system.inequalities.size, 0), of_terms: 1 }
+  @system.least_of(@costs, @system.bounds(), weights) else panic("a cost fits in an Int")
+}
+
 pub fn Goal.rounded(self, unknowns: [F64]) -> List<Int> {
   List.filled_by(unknowns.size, at => unknowns[at].round().to_int_clamped(0, @system.highs[at]))
 }
@@ -29,7 +35,10 @@ pub fn Goal.rounded(self, unknowns: [F64]) -> List<Int> {
 // Looks for the cheapest solution that costs at most `most`. Cuts only pay if plain branching
 // fails.
 pub fn minimize(goal: Goal, most: Int, effort: Int) -> Lowest {
-  if simplex.is_too_large(goal.system, effort) { return Lowest { values: none, least: 0 } }
+  if simplex.is_too_large(goal.system, effort) {
+    return Lowest { values: none, least: goal.plain_least() }
+  }
+
   minimize_from(goal, Corner(goal.system, goal.costs), most, effort)
 }
 
@@ -37,7 +46,7 @@ pub fn minimize(goal: Goal, most: Int, effort: Int) -> Lowest {
 pub fn minimize_from(take goal: Goal, take corner: Corner, most: Int, effort: Int) -> Lowest {
   (bounds, start) = (goal.system.bounds(), corner.effort())
   var guide = Guide { corner, most, deadline: start + effort / 8 }
-  var least = explore(goal, bounds, 0, max_depth, edit guide)
+  var least = explore(goal, bounds, goal.plain_least(), max_depth, edit guide)
   if least <= guide.most {
     guide.corner.set_bounds(bounds)
     cuts.tighten(edit goal.system, edit guide.corner, start + effort / 2)

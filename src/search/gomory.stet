@@ -57,7 +57,7 @@ pub fn Corner.cut_at(edit self, unknown: Int) -> Cut? {
   Cut {
     terms,
     split: @whole_terms(split),
-    below: at_corner.floor().to_int_clamped(),
+    below: try at_corner.floor().to_int(-(1 << 60), 1 << 60),
     if_below: @in_whole_numbers(if_below + [1.0 / down], 1.0 / times),
     if_above: @in_whole_numbers(if_above + [1.0 / up], 1.0 / times),
   }

@@ -29,9 +29,12 @@ pub data Outcome { values: List<F64>, weights: List<u64>? }
 pub fn solve(system: System, effort: Int) -> Outcome? {
   if is_too_large(system, effort) { return none }
 
-  var corner = Corner.start(system, least_excess, 1.0)
-  weights = corner.settle(effort)?.of_inequalities
-  Outcome { values: corner.unknowns(), weights }
+  var corner = Corner.start(system, least_excess, 1.0), weights: Weights? = none
+  while weights is none and corner.effort() < effort and corner.most_broken() is some(broken) {
+    weights = corner.mend(broken)
+  }
+
+  Outcome { values: corner.unknowns(), weights: weights?.of_inequalities }
 }
 
 // It takes about a swap for each unknown, and a swap goes through a square table of them.
@@ -126,13 +129,31 @@ pub fn Corner.unknowns(self) -> List<F64> {
 // returns weights that should show that.
 pub fn Corner.settle(edit self, deadline: Int) -> Weights? {
   while @effort() < deadline and @most_broken() is some(broken) {
-    rates = @rates_of(broken)
-    loosened = @cheapest_to_loosen(rates) else return @contradiction(broken, rates)
-    @update_steepness(loosened, rates)
-    @swap(loosened, broken, rates)
+    // A tight row is only broken by rounding errors, and a swap would make it tight twice.
+    if @tight.find(broken) is some(at) {
+      @move_onto(at)
+    } else if @mend(broken) is some(weights) {
+      return weights
+    }
   }
 
   none
+}
+
+fn Corner.mend(edit self, broken: Int) -> Weights? {
+  rates = @rates_of(broken)
+  loosened = @cheapest_to_loosen(rates) else return @contradiction(broken, rates)
+  @update_steepness(loosened, rates)
+  @swap(loosened, broken, rates)
+  none
+}
+
+// Moves the corner until one of its tight rows holds exactly, and leaves the others as they are.
+fn Corner.move_onto(edit self, at: Int) {
+  excess = @excess(@tight[at])
+  if excess.abs() < negligible { return }
+  for unknown, edit value in @values { value += excess * @rates[unknown][at] }
+  @floats += 8 * @rows.size
 }
 
 // The tight rows stay tight, so the corner moves with them, and is soon settled again.
@@ -143,13 +164,7 @@ pub fn Corner.set_bounds(edit self, bounds: Bounds) {
     @rows[size + at].most = F64(bounds.highs[at]) / @scales[at]
   }
 
-  for at, row in @tight {
-    excess = @excess(row)
-    if excess.abs() < negligible { continue }
-    for unknown in 0..size { @values[unknown] += excess * @rates[unknown][at] }
-    @floats += 8 * size
-  }
-
+  for at in 0..size { @move_onto(at) }
   @floats += 1_000 + 24 * @rows.sum(row => row.terms.size)  // This allows for the exact check too.
 }
 

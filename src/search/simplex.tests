@@ -23,3 +23,20 @@ test "a corner follows its bounds to the least cost within them" {
     expect two_needs.least_of(costs, bounds, weights) == least
   }
 }
+
+test "a corner that has drifted off a tight row goes back, and keeps the same rows tight" {
+  var corner = Corner(two_needs, [(0, 10), (1, 11)])
+  expect corner.settle(1_000) is none
+  tight = copy corner.tight
+
+  // Such errors make the other tight row look like a free way to mend this one.
+  corner.values[0] -= 1e-6
+  for edit of_unknown in corner.rates {
+    for edit rate in of_unknown { rate += 1e-6 }
+  }
+
+  corner.costs[each(0, 1)] = 0.0
+  corner.costs = corner.costs.map(cost => cost * 1e9)
+  expect corner.settle(1_000) is none
+  expect corner.tight == tight and corner.most_broken() is none
+}

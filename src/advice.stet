@@ -46,7 +46,12 @@ pub fn advise(
   if not too_few.is_empty() { return :impossible(too_few) }
 
   problem = Problem(order, cartons, audit.findings, stock)
-  amounts = match search.solve(problem, effort) {
+  var answer = search.solve(problem, effort)
+  if answer is :undecided and not stock.is_empty() {
+    answer = search.solve_as_top_up(problem, Problem(order, cartons, audit.findings), effort)
+  }
+
+  amounts = match answer {
     :amounts(found) => found
     :impossible => return :impossible([])
     :undecided => return :undecided

@@ -5,6 +5,7 @@ import ./branch
 import ./fractions
 import ./problem { Problem }
 import ./repair { repair }
+import ./top_up
 
 // This is a few seconds' work.
 pub const usual_effort = 200_000_000
@@ -38,6 +39,28 @@ pub fn solve(problem: Problem, effort: Int) -> Answer {
 
   if solutions.min_by(solution => solution.cost) is some(best) { return :amounts(best.amounts) }
   if is_complete { :impossible } else { :undecided }
+}
+
+// The stock may have been made from a list, and then it's only just enough. The search that makes
+// such lists is the best at fitting one. If this one was made with no stock, that search finds the
+// very same amounts again in `without_stock`.
+pub fn solve_as_top_up(problem: Problem, without_stock: Problem, effort: Int) -> Answer {
+  var fewest = top_up.search(problem, effort)
+  if fewest.least > 0 { return :impossible }
+
+  if not problem.lacking(fewest.amounts).is_empty() {
+    fewest = top_up.search(without_stock, effort)
+  }
+
+  if not problem.lacking(fewest.amounts).is_empty() { return :undecided }
+  :amounts(with_less_work(problem, fewest.amounts, effort))
+}
+
+// Improves amounts that break no rule.
+pub fn with_less_work(problem: Problem, amounts: List<Int>, effort: Int) -> List<Int> {
+  var solutions = List<Solution>()
+  search_locally(problem, [amounts], effort, edit solutions)
+  (solutions.pop() else panic("these amounts need no repair")).amounts
 }
 
 // Returns whether it got to the end.

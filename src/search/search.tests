@@ -1,6 +1,8 @@
 import random
 import /src/audit { Audit }
-import /src/short_worlds { either_side_of_enough, packed_from, plain_order }
+import /src/short_worlds {
+  either_side_of_enough, packed_from, plain_order, varied_order, with_sizes_short,
+}
 import /src/small_worlds { World, world_count }
 import ./board { Cost, exactly }
 
@@ -65,4 +67,28 @@ test "a plain order that the local search can't mend still gets amounts" {
   }
 
   expect rescued > 20
+}
+
+test "a list that was made with no stock is always fitted again, where the usual search isn't enough" {
+  var rescued = 0
+  for seed in 0..60 {
+    var rng = random.new(u64(seed))
+    order = varied_order(edit rng)
+    cartons = packed_from(order, with_sizes_short(edit rng, order))
+    findings = Audit.of(order, cartons).findings
+    without_stock = Problem(order, cartons, findings)
+    for effort in [2_000, 200_000] {
+      made = without_stock.lacking(top_up.search(without_stock, effort).amounts)
+      problem = Problem(order, cartons, findings, made)
+      if solve(problem, effort) is :undecided { rescued += 1 }
+
+      :amounts(amounts) =
+        solve_as_top_up(problem, without_stock, effort) else panic("it has a plan")
+      var board = Board(problem)
+      board.set_all(amounts)
+      expect board.broken_rules == 0
+    }
+  }
+
+  expect rescued > 5
 }

@@ -9,10 +9,19 @@ import ./search/problem { Problem }
 import ./search/search
 import ./shortfall { Shortfall, shortfalls }
 
-pub data Proposal { plan: Plan, outcome: Outcome }
+// `amounts` is the search's choice that the plan carries out.
+pub data Proposal { amounts: List<Int>, plan: Plan, outcome: Outcome }
+
+// Garments to make, and the plan for when they're in stock. No list of fewer than `least` would do.
+pub data Making { made: Pile, least: Int, proposal: Proposal }
 
 // `impossible` has no shortfalls if it took the search to rule out every packing.
-pub type Advice = ship_as_packed | change(Proposal) | impossible(List<Shortfall>) | undecided
+pub type Advice =
+  | ship_as_packed
+  | change(Proposal)
+  | impossible(List<Shortfall>)
+  | undecided
+  | make(Making)
 
 // The plan that was found has more cartons than a packing list may.
 pub data TooManyCartons {}
@@ -51,12 +60,22 @@ pub fn advise(
     answer = search.solve_as_top_up(problem, Problem(order, cartons, audit.findings), effort)
   }
 
-  amounts = match answer {
-    :amounts(found) => found
-    :impossible => return :impossible([])
-    :undecided => return :undecided
+  match answer {
+    :amounts(amounts) => :change(propose(order, cartons, audit, stock, problem, amounts))
+    :impossible => :impossible([])
+    :undecided => :undecided
   }
+}
 
+// Turns amounts that break none of the problem's rules into a plan, and checks it.
+pub fn propose(
+  order: Order,
+  cartons: [Carton],
+  audit: Audit,
+  stock: Pile,
+  problem: Problem,
+  take amounts: List<Int>,
+) -> Proposal {
   targets = problem.targets(amounts)
   if carton_count(order, targets) > max_cartons { fail TooManyCartons {} }
   if targets.values().sum() > max_garments { fail TooManyGarments {} }
@@ -65,7 +84,7 @@ pub fn advise(
   outcome = plan.carry_out(cartons, stock) else panic("a plan opens enough cartons")
   if not Audit.of(order, outcome.shipped).is_acceptable() { panic("the search keeps every limit") }
   if not outcome.has_distinct_numbers() { panic("a plan gives each carton its own number") }
-  :change(Proposal { plan, outcome })
+  Proposal { amounts, plan, outcome }
 }
 
 fn carton_count(order: Order, targets: Map<Line, Int>) -> Int {

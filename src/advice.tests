@@ -37,7 +37,7 @@ test "changes are proposed exactly when some packing would be acceptable" {
         expect not possible.any(shipment => model.keeps_limits(order, shipment))
         impossible += 1
       }
-      :undecided => panic("a small world is searched to the end")
+      :undecided | :make(_) => panic("a small world is searched to the end")
     }
   }
 
@@ -151,7 +151,7 @@ test "changes are proposed exactly when some packing of the cartons and the stoc
         expect not possible.any(shipment => model.keeps_limits(order, shipment))
         impossible += 1
       }
-      :undecided => panic("a small world is searched to the end")
+      :undecided | :make(_) => panic("a small world is searched to the end")
     }
   }
 

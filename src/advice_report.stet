@@ -1,5 +1,5 @@
 // The report on what to do about a shipment that isn't acceptable.
-import ./advice { Advice, Proposal }
+import ./advice { Advice, Making, Proposal }
 import ./audit { Audit }
 import ./audit_report { describe_scope, totals_section }
 import ./carton_number { CartonNumber }
@@ -20,7 +20,10 @@ const levels_after_changes = [
 pub fn text(order: Order, cartons: [Carton], stock: Pile?, advice: Advice, is_brief: Bool) -> Text {
   match advice {
     :ship_as_packed => ""
-    :change(proposal) => "\n" + proposal_text(order, cartons, stock, proposal, is_brief)
+    :change(proposal) => "\n"
+      + plan_sections(order, cartons, sources(cartons, stock), proposal, is_brief)
+      + plan_line(proposal)
+    :make(making) => "\n" + making_text(order, cartons, stock, making, is_brief)
     :impossible(shortfalls) => "\n"
       + shortfall_section(shortfalls)
       + missing_section(order, cartons, stock)
@@ -31,29 +34,54 @@ pub fn text(order: Order, cartons: [Carton], stock: Pile?, advice: Advice, is_br
   }
 }
 
-fn proposal_text(
+fn making_text(
   order: Order,
   cartons: [Carton],
   stock: Pile?,
+  making: Making,
+  is_brief: Bool,
+) -> Text {
+  Making { made, least, proposal } = making
+  pile_section("Garments to make", order, made, [("make", made)])
+    + plan_sections(order, cartons, sources(cartons, stock) + [("made", made)], proposal, is_brief)
+    + make_line(made.total(), least)
+    + plan_line(proposal)
+}
+
+fn make_line(count: Int, least: Int) -> Text {
+  garments = count.with_noun("garment", "garments")
+  if least == count { return "MAKE: {garments}, and no fewer would do.\n" }
+  "MAKE: {garments}, though as few as {least.with_commas()} might do.\n"
+}
+
+fn plan_sections(
+  order: Order,
+  cartons: [Carton],
+  from: [Column],
   proposal: Proposal,
   is_brief: Bool,
 ) -> Text {
-  Proposal { plan, outcome } = proposal
+  Proposal { plan, outcome, amounts: _ } = proposal
   var report = change_section(order, cartons, plan)
   if not is_brief {
-    report.add(balance_section(order, sources(cartons, stock), outcome))
+    report.add(balance_section(order, from, outcome))
     audit = Audit.of(order, outcome.shipped)
     for level in levels_after_changes {
       report.add(totals_section("Garments to ship", order, audit, level))
     }
   }
 
+  report
+}
+
+fn plan_line(proposal: Proposal) -> Text {
+  Proposal { plan, outcome, amounts: _ } = proposal
   held = outcome.held.size.with_commas()
   relabeled = plan.actions.count(action => action is :relabel(_)).with_commas()
   opened = plan.actions.count(action => action is :open).with_commas()
   shipped = outcome.shipped.size.with_noun("carton ships", "cartons ship")
-  report.add("PLAN: hold back {held}, relabel {relabeled} and open {opened}. ")
-  report + "Then {shipped}, and every limit holds.\n"
+  "PLAN: hold back {held}, relabel {relabeled} and open {opened}. "
+    + "Then {shipped}, and every limit holds.\n"
 }
 
 fn change_section(order: Order, cartons: [Carton], plan: Plan) -> Text {

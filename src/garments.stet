@@ -72,6 +72,16 @@ pub fn Pile.add_all(edit self, other: Pile) {
   for garment, count in other.counts { @add(garment, count) }
 }
 
+pub fn Pile.plus(self, other: Pile) -> Pile {
+  claim every garment: Garment {
+    result.count(garment) == @count(garment) + other.count(garment)
+  }
+
+  var pile = copy self
+  pile.add_all(other)
+  pile
+}
+
 // Removes the garments of `other`, as far as this pile has them.
 pub fn Pile.take_up_to(edit self, other: Pile) {
   for garment, count in other.counts {

@@ -44,6 +44,7 @@ table exit_code(advice: Advice) -> u8 {
   :change(_)      => 1
   :impossible(_)  => 3
   :undecided      => 4
+  :make(_)        => 5
 }
 
 data Refusal { message: Text }
@@ -71,7 +72,7 @@ fn save_shipment(path: Path, order: Order, cartons: [Carton], advice: Advice) {
   match advice {
     :ship_as_packed => io.save(path, packing_list.format(cartons, order))
     :change(proposal) => io.save(path, packing_list.format(proposal.outcome.shipped, order))
-    :impossible(_) | :undecided => {}
+    :impossible(_) | :undecided | :make(_) => {}
   }
 }
 

@@ -35,11 +35,7 @@ pub fn garments_in(cartons: [Carton]) -> Pile {
 }
 
 // Returns all that a plan can draw on.
-pub fn on_hand(cartons: [Carton], stock: Pile) -> Pile {
-  var pile = garments_in(cartons)
-  pile.add_all(stock)
-  pile
-}
+pub fn on_hand(cartons: [Carton], stock: Pile) -> Pile { garments_in(cartons).plus(stock) }
 
 spec fn Plan.count_given(self, action: Action, cartons: [Carton], garment: Garment) -> Int {
   range_list(0, cartons.size)

@@ -127,6 +127,28 @@ pub fn can_do_without(order: Order, lacking: [Int]) -> Bool {
   lacking.sum() <= spare_cartons(order, Level {}, lines)
 }
 
+// Returns the fewest garments to make for a plain order. It starts from the whole order, and keeps
+// leaving out the carton that saves the most. That's exact, since each color's savings only shrink,
+// and the choices that `can_do_without` allows are a polymatroid.
+pub fn fewest_to_make(order: Order, on_hand: Pile) -> Int {
+  var lacking = List.filled(order.mixes.size, 0), to_make = ordered_garments(order).beyond(on_hand)
+  loop {
+    open = List.filled_by(lacking.size, at => at).filter(at => {
+      can_do_without(
+        order,
+        List.filled_by(lacking.size, other => lacking[other] + if other == at { 1 } else { 0 }),
+      )
+    })
+
+    best = open.max_by(at => order.mixes["A{at}"].overlap(to_make)) else break
+    if order.mixes["A{best}"].overlap(to_make) == 0 { break }
+    to_make.take_up_to(order.mixes["A{best}"])
+    lacking[best] += 1
+  }
+
+  to_make.total()
+}
+
 // Returns garments that are only just enough for a plain order, and then one garment fewer, which
 // aren't.
 pub fn either_side_of_enough(edit rng: random.Rng, order: Order) -> (Pile, Pile) {

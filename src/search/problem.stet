@@ -54,6 +54,7 @@ pub type Problem {
   pub readonly variables: List<Variable>,
   pub readonly packed_of_kind: List<Int>,
   on_hand: Pile,
+  supplies: Map<Garment, Int> = Map(),  // The sum that counts each garment.
   pub readonly sums: List<Sum> = [],
   pub readonly rules: List<Rule> = [],
 }
@@ -76,6 +77,16 @@ pub fn Problem.new(
   (index, lots) = (LimitIndex(order.limits), order.lots())
   for level in index.levels { problem.add_limits(index, level, lots, edit sum_of_cell) }
   problem
+}
+
+// Adds a rule that none of these colors and sizes is left over.
+pub fn Problem.ship_all_of(edit self, garments: Pile) {
+  @rules.push(Rule { side: :short, allowed: 0 })
+  for at in 0..@variables.size {
+    for (garment, count) in @variables[at].unit.key() {
+      if garments.count(garment) > 0 { @connect(at, count, @supplies[garment], @rules.size - 1) }
+    }
+  }
 }
 
 pub fn Problem.as_ordered(self) -> List<Int> { @variables.map(variable => variable.ordered) }
@@ -106,11 +117,10 @@ pub fn Problem.most_useful(self, at: Int) -> Int {
 }
 
 fn Problem.add_supply_rules(edit self) {
-  var sum_of = Map<Garment, Int>()
   for at in 0..@variables.size {
     for (garment, count) in @variables[at].unit.key() {
-      if not sum_of.has(garment) {
-        sum_of[garment] = @sums.size
+      if not @supplies.has(garment) {
+        @supplies[garment] = @sums.size
         @sums.push(Sum {
           target: @on_hand.count(garment),
           is_supply: true,
@@ -120,7 +130,7 @@ fn Problem.add_supply_rules(edit self) {
         @rules.push(Rule { side: :over, allowed: 0 })
       }
 
-      sum = sum_of[garment]
+      sum = @supplies[garment]
       @connect(at, count, sum, @sums[sum].over_rules[0])
     }
   }

@@ -99,8 +99,15 @@ fn Best.search_neighborhoods(edit self, effort: Int) {
   }
 }
 
+// Returns amounts that leave the limits some room, and lack no more than the order itself.
+pub fn with_room(problem: Problem, amounts: [Int], percent: Int) -> List<Int> {
+  var best = Best(problem)
+  best.offer(toward_order(problem, amounts, percent))
+  best.amounts
+}
+
 // Moves amounts at least `percent` of the way to the order, and on until they keep every limit.
-pub fn toward_order(problem: Problem, amounts: [Int], percent: Int) -> List<Int> {
+fn toward_order(problem: Problem, amounts: [Int], percent: Int) -> List<Int> {
   ordered = problem.as_ordered()
   var board = Board(problem)
   for moved in percent..100 {

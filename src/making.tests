@@ -1,0 +1,124 @@
+import random
+import ./large_worlds { mixed_up }
+import ./model
+import ./plan { Outcome }
+import ./samples { cartons_of, navy, polos }
+import ./short_worlds { ordered_garments, packed_from, varied_order, with_sizes_short }
+import ./small_worlds { World, small_stock, world_count }
+
+// Checks the rules that every list has to keep, and returns the next run's proposal.
+fn check_list(
+  order: Order,
+  cartons: [Carton],
+  stock: Pile,
+  making: Making,
+  effort: Int,
+) -> Proposal {
+  Making { made, least, proposal } = making
+  Outcome { shipped, held, loose } = proposal.outcome
+  left_over = garments_in(held).plus(loose)
+  had = on_hand(cartons, stock)
+  expect Audit.of(order, shipped).is_acceptable()
+  expect garments_in(shipped).plus(left_over) == had.plus(made)
+  expect made.overlap(left_over) == 0
+  expect 0 < made.total() and least <= made.total() <= ordered_garments(order).beyond(had).total()
+
+  :change(next) = advise(order, cartons, Audit.of(order, cartons), stock.plus(made), effort)
+    else panic("the next run gets a plan")
+  next
+}
+
+test "a small shipment gets the usual plan, or else the shortest list that any packing allows" {
+  var lists = 0
+  for seed in 0..world_count {
+    World { order, cartons, .. } = World(u64(seed))
+    audit = Audit.of(order, cartons)
+    stock = if seed % 3 == 0 { small_stock(u64(seed)) } else { Pile() }
+    (advice, usual) =
+      (advise_or_make(order, cartons, audit, stock), advise(order, cartons, audit, stock))
+    if usual is not :impossible(_) {
+      expect advice == usual
+      continue
+    }
+
+    :make(making) = advice else panic("there's always a list")
+    expect check_list(order, cartons, stock, making, search.usual_effort) == making.proposal
+    expect making.least == making.made.total()
+    expect making.least == model.fewest_to_make(order, on_hand(cartons, stock))
+    lists += 1
+  }
+
+  expect lists > 400
+}
+
+test "however soon the searches stop, a list keeps the rules, and none is below another's least" {
+  var unproved = 0, unlike_next = 0
+  for seed in 0..60 {
+    var rng = random.new(u64(seed)), shortest = Int.max_value(), highest_least = 0
+    order = varied_order(edit rng)
+    cartons = packed_from(order, with_sizes_short(edit rng, order))
+    (audit, stock) = (Audit.of(order, cartons), navy([seed % 2 * rng.below(40), seed % 2 * 9]))
+    for effort in [0, 1_000, 10_000, 100_000, 1_000_000] {
+      match advise_or_make(order, cartons, audit, stock, effort) {
+        :make(making) => {
+          if check_list(order, cartons, stock, making, effort) != making.proposal {
+            unlike_next += 1
+          }
+
+          if making.least < making.made.total() { unproved += 1 }
+          shortest = min(shortest, making.made.total())
+          highest_least = max(highest_least, making.least)
+        }
+        :change(proposal) => {
+          expect proposal.plan.carry_out(cartons, stock) == proposal.outcome
+          shortest = 0
+        }
+        else => panic("the cartons include a faulty one, and there's always an answer")
+      }
+    }
+
+    expect highest_least <= shortest
+  }
+
+  expect unproved > 50 and unlike_next > 5
+}
+
+test "a shipment that has a plan is never told that something must be made" {
+  var beyond_usual = 0
+  for seed in 0..100 {
+    World { order, cartons, .. } = mixed_up(u64(seed), is_short: true)
+    audit = Audit.of(order, cartons)
+    for effort in [3_000, 10_000, 30_000] {
+      advice = advise_or_make(order, cartons, audit, Pile(), effort)
+      usual = advise(order, cartons, audit, Pile(), effort)
+      if advice is :make(making) { expect making.least == 0 }
+      if usual is not :undecided { expect advice == usual }
+      if usual is :undecided and advice is :change(_) { beyond_usual += 1 }
+    }
+  }
+
+  expect beyond_usual > 0
+}
+
+test "a plain order gets the shortest list, and is told so" {
+  var rng = random.new(u64(each(0..100)))
+  order = short_worlds.plain_order(edit rng)
+  garments = with_sizes_short(edit rng, order)
+  cartons = packed_from(order, garments)
+  advice = advise_or_make(order, cartons, Audit.of(order, cartons), Pile(), 2_000_000)
+  expected = short_worlds.fewest_to_make(order, garments)
+  :make(making) = advice else {
+    expect advice is :change(_) and expected == 0
+    return
+  }
+
+  expect making.made.total() == expected and making.least == expected
+  expect check_list(order, cartons, Pile(), making, 2_000_000) == making.proposal
+}
+
+test "with nothing packed, it makes what the limits need" {
+  order = polos("limit short=25%")
+  expect advise_or_make(order, [], Audit.of(order, []), Pile()) is :make(making)
+    and making.made.total() == 24
+    and making.least == 24
+}

@@ -10,6 +10,7 @@ import ./audit { Audit }
 import ./audit_report
 import ./garments { Pile, max_garments }
 import ./input { InputError }
+import ./making { advise_or_make }
 import ./order { Order }
 import ./order_file
 import ./packing_list { Carton, max_cartons }
@@ -21,6 +22,7 @@ data Options {
   order: cli.File,         // the order: its sizes, assortments, cartons and limits
   packing_list: cli.File,  // the packed cartons, as CSV
   stock: cli.File?,        // finished garments that aren't in a carton yet, as CSV
+  make: Bool,              // if there's no plan, list the fewest garments to make for one
   out: cli.File?,          // save the packing list of the cartons that ship
   brief: Bool,             // leave out the totals and the cartons that are right
 }
@@ -94,7 +96,12 @@ fn run(options: Options) -> Advice {
 
   audit = Audit.of(order, cartons)
   io.write_stdout(audit_report.text(order, cartons, audit, options.brief))
-  advice = advise(order, cartons, audit, stock else Pile())
+  advice = if options.make {
+    advise_or_make(order, cartons, audit, stock else Pile())
+  } else {
+    advise(order, cartons, audit, stock else Pile())
+  }
+
   io.write_stdout(advice_report.text(order, cartons, stock, advice, options.brief))
   if options.out is some(out) { save_shipment(out.path(), order, cartons, advice) }
   advice

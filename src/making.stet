@@ -13,9 +13,12 @@ import ./search/search
 import ./search/top_up
 import ./shortfall { shortfalls }
 
-// A list that leaves no room to spare can be too hard to fit. Each try then goes this much of the
-// way from its amounts to the whole order, which always fits.
-const percents_of_the_way = [10, 100]
+// A list that leaves no room to spare can be too hard to fit. The next tries then give this many
+// destinations all that they ordered, and the last is the whole order, which always fits.
+const destinations_with_room = [1, 4]
+
+// A try can take seconds, so once some list has got a plan, it stops after this many in all.
+const most_tries = 3
 
 // Gives the usual advice if that's to ship or to change cartons, and otherwise a list to make.
 pub fn advise_or_make(
@@ -54,12 +57,13 @@ type Job {
   effort: Int,
 }
 
-// Returns garments to make, and a plan that ships them all. It tries three lists at most.
+// Returns garments to make, and a plan that ships them all.
 fn Job.shortest_list(self, fewest: [Int]) -> (Pile, Proposal) {
   var amounts = copy fewest, checked: List<Int>? = none
-  for tries in 0..=percents_of_the_way.size {
+  for tries in 0..destinations_with_room.size + 2 {
     made = @problem.lacking(amounts)
     if made.is_empty() { return (made, @proposal_near(amounts)) }
+    if checked is not none and tries >= most_tries { break }
 
     if advise(@order, @cartons, @audit, @stock.plus(made), @effort) is :change(proposal) {
       if @problem.lacking(proposal.amounts) == made { return (made, proposal) }
@@ -67,14 +71,15 @@ fn Job.shortest_list(self, fewest: [Int]) -> (Pile, Proposal) {
       // That plan leaves some of them over, so it has a shorter list of its own.
       (checked, amounts) = (amounts, proposal.amounts)
     } else if checked is none {
-      percent = percents_of_the_way.get(tries) else panic("the whole order always gets a plan")
-      amounts = top_up.with_room(@problem, fewest, percent)
+      amounts = destinations_with_room.get(tries)
+          .map(count => top_up.with_room(@problem, fewest, count))
+        else @problem.as_ordered()
     } else {
       break
     }
   }
 
-  amounts = checked else panic("one of the lists got a plan")
+  amounts = checked else panic("the whole order always gets a plan")
   (@problem.lacking(amounts), @proposal_near(amounts))
 }
 

@@ -50,7 +50,7 @@ pub fn Board.excess(self, rule: Int) -> Int { max(@loads[rule] - @problem.rules[
 
 // Returns whether no rule is broken, other than by shipping more of a garment than is on hand.
 pub fn Board.keeps_limits(self) -> Bool {
-  @broken_rules == @problem.sums.count(sum => sum.is_supply and @excess(sum.over_rules[0]) > 0)
+  @broken_rules == @problem.supplies.count((_, sum) => @least[sum] > @problem.sums[sum].target)
 }
 
 // Counts a pass over some rules or variables, which is much quicker than changing as many.

@@ -54,7 +54,7 @@ pub type Problem {
   pub readonly variables: List<Variable>,
   pub readonly packed_of_kind: List<Int>,
   on_hand: Pile,
-  supplies: Map<Garment, Int> = Map(),  // The sum that counts each garment.
+  pub readonly supplies: Map<Garment, Int> = Map(),  // The sum that counts each garment.
   pub readonly sums: List<Sum> = [],
   pub readonly rules: List<Rule> = [],
 }

@@ -55,7 +55,7 @@ fn Best.offer(edit self, take amounts: List<Int>) {
 fn Best.search_all(edit self, whole: Lacking, effort: Int) {
   var goal = copy whole.goal, corner = Corner(goal.system, goal.costs)
   _ = corner.settle(effort / 2)
-  @offer(toward_order(@problem, whole.amounts(goal.rounded(corner.unknowns())), 0))
+  @offer(toward_order(@problem, whole.amounts(goal.rounded(corner.unknowns()))))
   @search_from(whole, goal, corner, effort / 8)
   if @is_settled() { return }
 
@@ -76,10 +76,7 @@ fn Best.search_from(edit self, whole: Lacking, goal: Goal, corner: Corner, effor
 // good is taken too, since it may leave room for the next.
 fn Best.search_neighborhoods(edit self, effort: Int) {
   problem = @problem
-  places = List
-    .filled_by(problem.variables.size, at => at)
-    .group_by(at => copy problem.variables[at].line.destination)
-    .values()
+  places = places_of(problem)
     .flat_map(lines => lines.chunks(most_lines_per_place).map(chunk => copy chunk))
   setup_effort =
     100 + 5 * problem.variables.sum(variable => variable.sums.size + variable.rules.size)
@@ -99,26 +96,55 @@ fn Best.search_neighborhoods(edit self, effort: Int) {
   }
 }
 
-// Returns amounts that leave the limits some room, and lack no more than the order itself.
-pub fn with_room(problem: Problem, amounts: [Int], percent: Int) -> List<Int> {
+// Gives some destinations all that they ordered, which keeps every limit and leaves room in them.
+// It picks those where that takes the fewest more of the garments that are lacking.
+pub fn with_room(problem: Problem, take amounts: List<Int>, destinations: Int) -> List<Int> {
+  lacking = problem.lacking(amounts)
+  more_on = List.filled_by(amounts.size, at => {
+    variable = problem.variables[at]
+    scarce = variable.unit.counts.filter_map((garment, count) => {
+      if lacking.count(garment) > 0 { count } else { none }
+    })
+
+    (variable.ordered - amounts[at]) * scarce.sum()
+  })
+
+  cut = places_of(problem)
+    .map(lines => (lines.sum(at => more_on[at]), lines))
+    .filter(place => place.0 > 0)
+  for (_, lines) in cut.sorted().first_items(destinations) {
+    for at in lines { amounts[at] = problem.variables[at].ordered }
+  }
+
   var best = Best(problem)
-  best.offer(toward_order(problem, amounts, percent))
+  best.offer(amounts)  // It's passed over if the whole order lacks less.
   best.amounts
 }
 
-// Moves amounts at least `percent` of the way to the order, and on until they keep every limit.
-fn toward_order(problem: Problem, amounts: [Int], percent: Int) -> List<Int> {
+// Returns the variables of each destination.
+fn places_of(problem: Problem) -> List<List<Int>> {
+  List
+    .filled_by(problem.variables.size, at => at)
+    .group_by(at => copy problem.variables[at].line.destination)
+    .values()
+}
+
+// Moves each destination's amounts toward the order until they keep every limit.
+fn toward_order(problem: Problem, amounts: [Int]) -> List<Int> {
   ordered = problem.as_ordered()
   var board = Board(problem)
-  for moved in percent..100 {
-    board.set_all(List.filled_by(amounts.size, at => {
-      ordered[at] + (amounts[at] - ordered[at]) * (100 - moved) / 100
-    }))
+  board.set_all(ordered)
+  for lines in places_of(problem) {
+    for moved in 0..=100 {
+      for at in lines {
+        board.set(at, exactly(ordered[at] + (amounts[at] - ordered[at]) * (100 - moved) / 100))
+      }
 
-    if board.keeps_limits() { return board.amounts() }
+      if board.keeps_limits() { break }
+    }
   }
 
-  ordered
+  board.amounts()
 }
 
 // Any more than this would mend no shortage, or would lack more than `most_lacking` by itself.

@@ -63,3 +63,12 @@ test "neighborhoods alone come near the fewest" {
 
   expect 20 * (found - fewest) < to_complete - fewest
 }
+
+test "amounts with more room keep every limit, and lack no more than the order" {
+  var rng = random.new(u64(each(0..60)))
+  order = varied_order(edit rng)
+  problem = short_problem(edit rng, order)
+  roomy = with_room(problem, search(problem, 100_000).amounts, each(1, 4))
+  expect keeps_limits(order, problem, roomy)
+  expect problem.lacking(roomy).total() <= problem.lacking(problem.as_ordered()).total()
+}

@@ -12,6 +12,16 @@ import ./shortfall { Shortfall, shortfalls }
 // `amounts` is the search's choice that the plan carries out.
 pub data Proposal { amounts: List<Int>, plan: Plan, outcome: Outcome }
 
+// Carrying out the plan gives its outcome, which is acceptable. The printed changes and the saved
+// list tell cartons apart only by their numbers.
+pub spec fn Proposal.works(self, order: Order, cartons: [Carton], stock: Pile) -> Bool {
+  @plan.actions.size == cartons.size
+    and @plan.carry_out(cartons, stock) is some(outcome)
+    and identical(outcome, @outcome)
+    and Audit.of(order, outcome.shipped).is_acceptable()
+    and @outcome.has_distinct_numbers()
+}
+
 // Garments to make, and the plan for when they're in stock. No list of fewer than `least` would do.
 pub data Making { made: Pile, least: Int, proposal: Proposal }
 
@@ -39,15 +49,8 @@ pub fn advise(
   effort: Int = search.usual_effort,
 ) -> Advice uses nothing {
   claim (succeeds and result is :ship_as_packed) == audit.is_acceptable()
-  claim if succeeds and result is :change(proposal) {
-    proposal.plan.actions.size == cartons.size
-      and proposal.plan.carry_out(cartons, stock) is some(outcome)
-      and identical(outcome, proposal.outcome)
-      and Audit.of(order, outcome.shipped).is_acceptable()
-  }
-
-  // The printed changes and the saved list tell cartons apart only by their numbers.
-  claim if succeeds and result is :change(proposal) { proposal.outcome.has_distinct_numbers() }
+  claim if succeeds { result is not :make(_) }
+  claim if succeeds and result is :change(proposal) { proposal.works(order, cartons, stock) }
 
   if audit.is_acceptable() { return :ship_as_packed }
 
@@ -76,6 +79,8 @@ pub fn propose(
   problem: Problem,
   take amounts: List<Int>,
 ) -> Proposal {
+  claim if succeeds { result.works(order, cartons, stock) }
+
   targets = problem.targets(amounts)
   if carton_count(order, targets) > max_cartons { fail TooManyCartons {} }
   if targets.values().sum() > max_garments { fail TooManyGarments {} }

@@ -86,6 +86,9 @@ fn run(options: Options) -> Advice {
       and (exit_code(result) == 0) == Audit.of(order, cartons).is_acceptable()
   }
 
+  // A list of garments that don't exist yet never goes to the buyer.
+  claim if succeeds and exit_code(result) > 1 { io.save never called }
+
   check_output_is_no_input(options)
   order_text = io.read_text(options.order.path())
   order = order_file.parse(order_text) catch e { fail refuse("order", e) }

@@ -2,12 +2,12 @@
 //
 // A list is only given once the usual search has found a plan with it in stock, since that's what
 // the next run will have to do.
-import ./advice { Advice, Making, Proposal, advise, propose }
+import ./advice { Advice, Making, advise, propose }
 import ./audit { Audit }
-import ./garments { Garment, Pile }
+import ./garments { Pile }
 import ./order { Order }
 import ./packing_list { Carton }
-import ./plan { garments_in, on_hand }
+import ./plan { on_hand }
 import ./search/problem { Problem }
 import ./search/search
 import ./search/top_up
@@ -28,6 +28,24 @@ pub fn advise_or_make(
   stock: Pile,
   effort: Int = search.usual_effort,
 ) -> Advice uses nothing {
+  claim (succeeds and result is :ship_as_packed) == audit.is_acceptable()
+  claim if succeeds { result is :ship_as_packed | :change(_) | :make(_) }
+  claim if succeeds and result is :change(proposal) { proposal.works(order, cartons, stock) }
+
+  // The plan works once the list is made, and the next run doesn't come up empty.
+  claim if succeeds and result is :make(making) {
+    making.proposal.works(order, cartons, stock.plus(making.made))
+  }
+
+  claim if succeeds and result is :make(making) {
+    advise(order, cartons, audit, stock.plus(making.made), effort) is :change(_)
+  }
+
+  // The factory never sews a garment while one like it stays behind.
+  claim if succeeds and result is :make(making) {
+    making.proposal.outcome.leaves_none_of(making.made)
+  }
+
   if audit.is_acceptable() { return :ship_as_packed }
 
   problem = Problem(order, cartons, audit.findings, stock)
@@ -44,8 +62,15 @@ pub fn advise_or_make(
   }
 
   job = Job { order, cartons, audit, stock, problem, effort }
-  (made, proposal) = job.shortest_list(fewest.amounts)
-  if made.is_empty() { :change(proposal) } else { :make(Making { made, least, proposal }) }
+  (made, amounts) = job.shortest_list(fewest.amounts)
+  if made.is_empty() {
+    return :change(propose(order, cartons, audit, stock, problem, amounts))
+  }
+
+  proposal = propose(order, cartons, audit, stock.plus(made), problem, amounts)
+  if not proposal.outcome.leaves_none_of(made) { panic("all that's made ships") }
+  if made.total() < least { panic("no list is shorter than the least") }
+  :make(Making { made, least, proposal })
 }
 
 type Job {
@@ -57,44 +82,40 @@ type Job {
   effort: Int,
 }
 
-// Returns garments to make, and a plan that ships them all.
-fn Job.shortest_list(self, fewest: [Int]) -> (Pile, Proposal) {
-  var amounts = copy fewest, checked: List<Int>? = none
+// Returns garments to make, and amounts that ship them all. Those are the next run's own amounts,
+// unless it would leave some over and then can't fit a shorter list.
+fn Job.shortest_list(self, fewest: [Int]) -> (Pile, List<Int>) {
+  claim if succeeds and not result.0.is_empty() {
+    advise(@order, @cartons, @audit, @stock.plus(result.0), @effort) is :change(_)
+  }
+
+  var amounts = copy fewest, checked: (Pile, List<Int>)? = none
   for tries in 0..destinations_with_room.size + 2 {
     made = @problem.lacking(amounts)
-    if made.is_empty() { return (made, @proposal_near(amounts)) }
+    if made.is_empty() { return (made, @with_less_work(made, amounts)) }
     if checked is not none and tries >= most_tries { break }
 
     if advise(@order, @cartons, @audit, @stock.plus(made), @effort) is :change(proposal) {
-      if @problem.lacking(proposal.amounts) == made { return (made, proposal) }
+      if @problem.lacking(proposal.amounts) == made { return (made, proposal.amounts) }
 
       // That plan leaves some of them over, so it has a shorter list of its own.
-      (checked, amounts) = (amounts, proposal.amounts)
-    } else if checked is none {
-      amounts = destinations_with_room.get(tries)
-          .map(count => top_up.with_room(@problem, fewest, count))
-        else @problem.as_ordered()
-    } else {
+      checked = (made, amounts)
+      amounts = proposal.amounts
+    } else if checked is not none {
       break
+    } else if destinations_with_room.get(tries) is some(count) {
+      amounts = top_up.with_room(@problem, fewest, count)
+    } else {
+      amounts = @problem.as_ordered()
     }
   }
 
-  amounts = checked else panic("the whole order always gets a plan")
-  (@problem.lacking(amounts), @proposal_near(amounts))
+  (made, shipping_all) = checked else panic("the whole order always gets a plan")
+  (made, @with_less_work(made, shipping_all))
 }
 
-// Returns a plan that lacks just what these amounts do, with as little work as can be found.
-fn Job.proposal_near(self, amounts: List<Int>) -> Proposal {
-  made = @problem.lacking(amounts)
-  stock = @stock.plus(made)
-  var problem = Problem(@order, @cartons, @audit.findings, stock)
+fn Job.with_less_work(self, made: Pile, amounts: List<Int>) -> List<Int> {
+  var problem = Problem(@order, @cartons, @audit.findings, @stock.plus(made))
   problem.ship_all_of(made)
-  propose(
-    @order,
-    @cartons,
-    @audit,
-    stock,
-    problem,
-    search.with_less_work(problem, amounts, @effort),
-  )
+  search.with_less_work(problem, amounts, @effort)
 }

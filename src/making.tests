@@ -1,7 +1,8 @@
 import random
+import ./advice { Proposal }
 import ./large_worlds { mixed_up }
 import ./model
-import ./plan { Outcome }
+import ./plan { Outcome, garments_in }
 import ./samples { cartons_of, navy, polos }
 import ./short_worlds { ordered_garments, packed_from, varied_order, with_sizes_short }
 import ./small_worlds { World, small_stock, world_count }

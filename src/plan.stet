@@ -26,6 +26,14 @@ pub fn Outcome.has_distinct_numbers(self) -> Bool {
   Set.of(numbers).size == numbers.size
 }
 
+pub fn Outcome.leaves_none_of(self, garments: Pile) -> Bool {
+  claim result
+    == every garment, _ in garments.counts { count_in(@held, garment) + @loose.count(garment) == 0 }
+
+  left_over = garments_in(@held).plus(@loose)
+  garments.counts.all((garment, _) => left_over.count(garment) == 0)
+}
+
 pub fn garments_in(cartons: [Carton]) -> Pile {
   claim every garment: Garment { result.count(garment) == count_in(cartons, garment) }
 

@@ -1,5 +1,5 @@
 // Collects inequalities in whole numbers, and rounds each one whose factors share a divisor.
-import ./inequalities { Inequality, System, Terms }
+import ./inequalities { Inequality, System, Terms, sum_of }
 
 // Some terms, and a number that's added to them.
 pub data Formula { terms: Terms = [], constant: Int }
@@ -67,4 +67,10 @@ pub fn divided(terms: [(Int, Int)], divisor: Int) -> Terms {
   terms.map(((unknown, factor)) => (unknown, factor / divisor))
 }
 
-pub fn negated(terms: [(Int, Int)]) -> Terms { divided(terms, -1) }
+pub fn negated(terms: [(Int, Int)]) -> Terms {
+  claim every values: List<Int> { sum_of(result, values) == -sum_of(terms, values) }
+
+  var opposite: Terms = []
+  for (unknown, factor) in terms { opposite.push((unknown, -factor)) }
+  opposite
+}

@@ -1,7 +1,7 @@
 // Further inequalities that every solution in whole numbers keeps, but the simplex's corner breaks.
 // Branching alone can't show that each of twenty destinations loses part of a carton.
 import ./builder { negated }
-import ./inequalities { Inequality, System, Terms, Weights }
+import ./inequalities { Inequality, System, Terms, Weights, sum_of }
 import ./simplex { Corner, Cut }
 
 // Later cuts are made from earlier ones, and soon gain less than their rounding errors lose.
@@ -9,6 +9,8 @@ const rounds = 12
 
 // Adds cuts to a system and to its corner.
 pub fn tighten(edit system: System, edit corner: Corner, deadline: Int) {
+  claim system.has_every_solution_of(old system)
+
   own = system.inequalities.size
   for _ in 0..rounds {
     if corner.settle(deadline) is not none { return }
@@ -31,6 +33,13 @@ pub fn tighten(edit system: System, edit corner: Corner, deadline: Int) {
 
 // Returns what both sides of the cut's split are sure to keep.
 fn confirm(edit system: System, cut: Cut) -> Inequality? {
+  claim identical(system, old system)
+  claim every values: List<Int> {
+    if result is some(kept) and system.is_solved_by(values) {
+      sum_of(kept.terms, values) <= kept.most
+    }
+  }
+
   below = Inequality { terms: cut.split, most: cut.below }
   above = Inequality { terms: negated(cut.split), most: -cut.below - 1 }
   if_below = try least_on_side(edit system, below, cut.terms, cut.if_below)
@@ -44,6 +53,12 @@ fn least_on_side(
   terms: Terms,
   weights: Weights,
 ) -> Int? {
+  claim identical(system, old system)
+  claim every values: List<Int> {
+    is_on_side = system.is_solved_by(values) and sum_of(side.terms, values) <= side.most
+    if is_on_side and result is some(least) { least <= sum_of(terms, values) }
+  }
+
   system.inequalities.push(side)
   least = system.least_of(terms, system.bounds(), weights)
   _ = system.inequalities.pop()

@@ -29,6 +29,12 @@ pub spec fn System.is_solved_by(self, values: [Int]) -> Bool {
     and every inequality in @inequalities { sum_of(inequality.terms, values) <= inequality.most }
 }
 
+pub spec fn System.has_every_solution_of(self, other: System) -> Bool {
+  every values: List<Int> {
+    if other.is_solved_by(values) { @is_solved_by(values) }
+  }
+}
+
 pub spec fn Bounds.hold(self, values: [Int]) -> Bool {
   (every at, low in @lows { low <= value_of(at, values) })
     and every at, high in @highs { value_of(at, values) <= high }

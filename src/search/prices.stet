@@ -3,7 +3,7 @@
 // At the simplex's corner, the inequalities that destinations share put a price on each unknown. No
 // solution pays less for a destination than the least that its own inequalities allow.
 import ./builder { common_divisor, divided, negated }
-import ./inequalities { Inequality, System, Terms, Weights, unreachable }
+import ./inequalities { Inequality, System, Terms, Weights, sum_of, unreachable, value_of }
 import ./simplex { Corner }
 import ./whole_numbers { Goal, minimize }
 
@@ -17,6 +17,8 @@ const most_worth = 1e15
 
 // Adds cuts to a system and to its corner. Each of `places` lists one destination's unknowns.
 pub fn tighten(edit system: System, edit corner: Corner, places: [List<Int>], effort: Int) {
+  claim system.has_every_solution_of(old system)
+
   deadline = corner.effort() + effort
   for _ in 0..rounds {
     if corner.settle(deadline) is not none { return }
@@ -24,12 +26,8 @@ pub fn tighten(edit system: System, edit corner: Corner, places: [List<Int>], ef
     for unknowns in places {
       if corner.effort() >= deadline { return }
       costs = prices_of(had, weights, unknowns) else continue
-      goal = Goal { system: part_of(system, unknowns), costs }
-      lowest = minimize(goal, unreachable - 1, effort / (2 * places.size))
-      corner.count(lowest.effort + had.inequalities.size * 10)
-
-      terms = costs.map(((at, cost)) => (unknowns[at], cost))
-      cut = Inequality { terms: negated(terms), most: -lowest.least }
+      (cut, spent) = cut_for(system, unknowns, costs, effort / (2 * places.size))
+      corner.count(spent)
       if corner.add_if_broken(cut) { system.inequalities.push(cut) }
     }
 
@@ -37,14 +35,51 @@ pub fn tighten(edit system: System, edit corner: Corner, places: [List<Int>], ef
   }
 }
 
+// Returns that some unknowns cost at least what they do by themselves, and the effort that it took.
+fn cut_for(system: System, unknowns: [Int], costs: Terms, effort: Int) -> (Inequality, Int) {
+  claim every values: List<Int> {
+    if system.is_solved_by(values) { sum_of(result.0.terms, values) <= result.0.most }
+  }
+
+  lowest = minimize(Goal { system: part_of(system, unknowns), costs }, unreachable - 1, effort)
+  cut = Inequality { terms: negated(among_all(costs, unknowns)), most: -lowest.least }
+  (cut, lowest.effort + 10 * system.inequalities.size)
+}
+
+spec fn picked(unknowns: [Int], values: [Int]) -> [Int] {
+  unknowns.map(unknown => value_of(unknown, values))
+}
+
+// This is the reverse of `within`.
+fn among_all(terms: Terms, unknowns: [Int]) -> Terms {
+  claim every values: List<Int> {
+    sum_of(result, values) == sum_of(terms, picked(unknowns, values))
+  }
+
+  var renumbered: Terms = []
+  for (at, factor) in terms { renumbered.push((unknowns[at], factor)) }
+  renumbered
+}
+
 // Returns an inequality with each unknown as its position among `unknowns`, if they're all there.
 fn within(inequality: Inequality, unknowns: [Int]) -> Inequality? {
+  claim every values: List<Int> {
+    if result is some(found) {
+      found.most == inequality.most
+        and sum_of(found.terms, picked(unknowns, values)) == sum_of(inequality.terms, values)
+    }
+  }
+
   var terms: Terms = []
   for (unknown, factor) in inequality.terms { terms.push((try unknowns.find(unknown), factor)) }
   Inequality { terms, most: inequality.most }
 }
 
 fn part_of(system: System, unknowns: [Int]) -> System {
+  claim every values: List<Int> {
+    if system.is_solved_by(values) { result.is_solved_by(picked(unknowns, values)) }
+  }
+
   System {
     highs: unknowns.map(unknown => system.highs[unknown]),
     inequalities: system.inequalities.filter_map(inequality => within(inequality, unknowns)),

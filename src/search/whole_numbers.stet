@@ -16,14 +16,16 @@ pub data Goal { system: System, costs: Terms, leading: List<Int> = [] }
 // No solution costs less than `least`.
 pub data Lowest { values: List<Int>?, least: Int, effort: Int = 0 }
 
-pub spec fn Goal.is_never_below(self, least: Int, bounds: Bounds) -> Bool {
+pub spec fn Goal.is_never_below(self, least: Int) -> Bool {
   every values: List<Int> {
-    if @system.is_solved_by(values) and bounds.hold(values) { least <= sum_of(@costs, values) }
+    if @system.is_solved_by(values) { least <= sum_of(@costs, values) }
   }
 }
 
 // Goes by the unknowns' ranges alone.
 fn Goal.plain_least(self) -> Int {
+  claim @is_never_below(result)
+
   weights = Weights { of_inequalities: List.filled(@system.inequalities.size, 0), of_terms: 1 }
   @system.least_of(@costs, @system.bounds(), weights) else panic("a cost fits in an Int")
 }
@@ -35,6 +37,8 @@ pub fn Goal.rounded(self, unknowns: [F64]) -> List<Int> {
 // Looks for the cheapest solution that costs at most `most`. Cuts only pay if plain branching
 // fails.
 pub fn minimize(goal: Goal, most: Int, effort: Int) -> Lowest {
+  claim goal.is_never_below(result.least)
+
   if simplex.is_too_large(goal.system, effort) {
     return Lowest { values: none, least: goal.plain_least() }
   }
@@ -44,6 +48,8 @@ pub fn minimize(goal: Goal, most: Int, effort: Int) -> Lowest {
 
 // Does the same from a corner that may be settled already.
 pub fn minimize_from(take goal: Goal, take corner: Corner, most: Int, effort: Int) -> Lowest {
+  claim (old goal).is_never_below(result.least)
+
   (bounds, start) = (goal.system.bounds(), corner.effort())
   var guide = Guide { corner, most, deadline: start + effort / 8 }
   var least = explore(goal, bounds, goal.plain_least(), max_depth, edit guide)
@@ -68,6 +74,11 @@ pub fn minimize_from(take goal: Goal, take corner: Corner, most: Int, effort: In
 
 // Returns a cost that no solution within the bounds is below. `known` is one such already.
 fn explore(goal: Goal, bounds: Bounds, known: Int, depth: Int, edit guide: Guide) -> Int {
+  claim every values: List<Int> {
+    cost = sum_of(goal.costs, values)
+    if goal.system.is_solved_by(values) and bounds.hold(values) and known <= cost { result <= cost }
+  }
+
   if not guide.wants(known) or guide.is_spent() or depth == 0 { return known }
 
   weights = guide.settle(bounds)
@@ -85,6 +96,10 @@ fn explore(goal: Goal, bounds: Bounds, known: Int, depth: Int, edit guide: Guide
 data Split { unknown: Int, below: Int, is_up_first: Bool }
 
 fn Split.sides(self, bounds: Bounds) -> (Bounds, Bounds) {
+  claim every values: List<Int> {
+    if bounds.hold(values) { result.0.hold(values) or result.1.hold(values) }
+  }
+
   var down = copy bounds, up = copy bounds
   down.highs[@unknown] = @below
   up.lows[@unknown] = @below + 1

@@ -13,8 +13,8 @@ import ./search/search
 import ./search/top_up
 import ./shortfall { shortfalls }
 
-// A list that leaves no room to spare can be too hard to fit. The next tries then give this many
-// destinations all that they ordered, and the last is the whole order, which always fits.
+// A list that leaves no room to spare can be too hard to fit. Easier ones give this many
+// destinations all that they ordered.
 const destinations_with_room = [1, 4]
 
 // A try can take seconds, so once some list has got a plan, it stops after this many in all.
@@ -89,8 +89,8 @@ fn Job.shortest_list(self, fewest: [Int]) -> (Pile, List<Int>) {
     advise(@order, @cartons, @audit, @stock.plus(result.0), @effort) is :change(_)
   }
 
-  var amounts = copy fewest, checked: (Pile, List<Int>)? = none
-  for tries in 0..destinations_with_room.size + 2 {
+  var amounts = copy fewest, checked: (Pile, List<Int>)? = none, easier = List<List<Int>>()
+  for tries in 0..destinations_with_room.size + 3 {
     made = @problem.lacking(amounts)
     if made.is_empty() { return (made, @with_less_work(made, amounts)) }
     if checked is not none and tries >= most_tries { break }
@@ -103,15 +103,23 @@ fn Job.shortest_list(self, fewest: [Int]) -> (Pile, List<Int>) {
       amounts = proposal.amounts
     } else if checked is not none {
       break
-    } else if destinations_with_room.get(tries) is some(count) {
-      amounts = top_up.with_room(@problem, fewest, count)
     } else {
-      amounts = @problem.as_ordered()
+      if tries == 0 { easier = @easier_than(fewest) }
+      amounts = copy easier[tries]
     }
   }
 
   (made, shipping_all) = checked else panic("the whole order always gets a plan")
   (made, @with_less_work(made, shipping_all))
+}
+
+// Returns other amounts to try, from those that lack the least. The next run is sure to fit the
+// whole order, and the amounts that would be chosen with no stock.
+fn Job.easier_than(self, fewest: [Int]) -> List<List<Int>> {
+  var choices = destinations_with_room.map(count => top_up.with_room(@problem, fewest, count))
+  choices.push(top_up.search(Problem(@order, @cartons, @audit.findings), @effort).amounts)
+  choices.push(@problem.as_ordered())
+  choices.sorted_by(amounts => @problem.lacking(amounts).total())
 }
 
 fn Job.with_less_work(self, made: Pile, amounts: List<Int>) -> List<Int> {

@@ -45,14 +45,13 @@ pub fn solve(problem: Problem, effort: Int) -> Answer {
 // such lists is the best at fitting one. If this one was made with no stock, that search finds the
 // very same amounts again in `without_stock`.
 pub fn solve_as_top_up(problem: Problem, without_stock: Problem, effort: Int) -> Answer {
-  var fewest = top_up.search(problem, effort)
-  if fewest.least > 0 { return :impossible }
-
+  var fewest = top_up.search(without_stock, effort)
   if not problem.lacking(fewest.amounts).is_empty() {
-    fewest = top_up.search(without_stock, effort)
+    fewest = top_up.search(problem, effort)
+    if fewest.least > 0 { return :impossible }
+    if not problem.lacking(fewest.amounts).is_empty() { return :undecided }
   }
 
-  if not problem.lacking(fewest.amounts).is_empty() { return :undecided }
   :amounts(with_less_work(problem, fewest.amounts, effort))
 }
 

@@ -29,6 +29,10 @@
 - Carton numbers have at most 18 digits, and run across the whole shipment, not for each destination. Leading zeros are kept, though 7 and 007 are one carton. New cartons count on from the highest, with no regard to a check digit, or take the lowest free numbers if that would need more digits.
 - Of two plans that take the same work, the one nearer to the order is preferred. So a faulty carton is held back, and not repacked, if the limits allow that.
 - Stock is used before a carton is opened for its garments. So if the stock can fill a whole carton, a faulty one may be held back and a new one packed.
+- A color that the order lacks is one color in the packing list and the stock, whatever its case.
+- A search that would end UNDECIDED tries harder with `--make`, or with some stock. So either may find a plan that needs nothing made and no stock.
+- The plan under a list to make is the one that the next run gives, unless that one would leave some of them over. That's rare, and never happens when no fewer would do.
+- A list can be longer than the best one that the search found, if the next run couldn't fit that one.
 - The same files always get the same plan and the same garments to make, on any machine.
 - The search with fractions of cartons works in floats, and only an exact check may say NO PLAN. So an order that fractions miss by a rounding error may end UNDECIDED.
 - Each file or plan may have up to a billion garments, and a packing list or a plan up to a million cartons.

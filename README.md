@@ -28,6 +28,7 @@ A plan's new cartons count on from the highest carton number. Such a number isn'
 | 2 | A file or an option is wrong or too large, or the output couldn't be written. |
 | 3 | No carton changes can help. The report lists the garments that are missing. |
 | 4 | The search gave up, without finding a plan or ruling one out. |
+| 5 | With `--make`, in place of 3 or 4: the proposed changes would work once the listed garments are made. |
 
 ## When a size is short
 
@@ -38,6 +39,42 @@ For an order of up to 20 destinations, 10 assortments, 4 colors and 6 sizes, wit
 So an order can only end UNDECIDED if some garment is missing, and then only if:
 - it's larger than that, or
 - it isn't plain, and fractions of cartons could keep its limits on shortages, though whole cartons or its limits on surpluses may not allow that. This includes fractions that miss by no more than a rounding error, such as a millionth of a garment in 40 million.
+
+## Topping up
+
+`--stock FILE` lists finished garments that aren't in a carton yet. It's read as the packing list is, but has only a `color` column and columns for sizes. Rows of one color add up.
+
+    color,S,M
+    Navy,3,
+    White,,12
+
+Stock isn't packed, so it changes neither the totals nor the verdict. A plan may put it into old or new cartons, and the rest of it ends up loose.
+
+If there's still no plan, `--make` lists the fewest garments to make that it can find, and the plan for when they're made:
+
+    Garments to make
+      color  size  make
+      Navy   S        1
+
+    Proposed changes
+      carton  action  ship to  as   garments
+      9       repack  Leeds    MIX  put in Navy S=2
+
+    MAKE: 1 garment, and no fewer would do.
+    PLAN: hold back 0, relabel 0 and open 1. Then 9 cartons ship, and every limit holds.
+
+If a shorter list isn't ruled out, it says `MAKE: 35 garments, though as few as 30 might do.` Making less comes before saving work on cartons. `--out` saves nothing yet, so add the garments to your stock once they're made, and run it again without `--make`.
+
+For an order of the size above, a plain one gets the shortest list within 10 seconds, and is told so. Any other gets a list within 30 seconds. A larger order still gets a list, but its two numbers may be far apart.
+
+This is how far apart they were on the orders that slow/drawn_orders.py draws. Those have 8 to 20 destinations, up to 10 assortments, and one to four limits. Up to five colors and sizes are 4% to 15% short, and one shipment in five lacks whole cartons too.
+
+| Assortments | Stock | Lists | No fewer would do | The others were apart by | Slowest |
+|-|-|-:|-:|-|-:|
+| Mixed and single-size | none | 138 | 128 | 1 to 77 garments. Eight were within 0.5%, and the worst was 77 of 1,224. | 4 s |
+| Mixed and single-size | some | 142 | 132 | 1 to 112 garments. Eight were within 0.5%, and the worst was 112 of 694. | 9 s |
+| Ten mixes of every color and size | none | 14 | 5 | 5 to 125 garments, and at most 3%. | 7 s |
+| Ten mixes of every color and size | some | 13 | 4 | 4 to 308 garments, and at most 6%. | 12 s |
 
 ## The order
 
@@ -82,17 +119,23 @@ Proved:
 - Packing just what was ordered breaks no limit, if each carton is counted as the assortment that it was meant to be. That takes labels where one destination orders two assortments with the same mix.
 - Each carton of an acceptable shipment is of an assortment that its destination ordered, and has no other label. It holds exactly that mix, or is the only part-filled carton of a single-size assortment at its destination, if the order allows one.
 - A carton that's packed as ordered is never called faulty, with its label or without, unless an earlier part-filled carton was counted on its line and it's part-filled too.
-- Carrying out a plan creates and loses nothing. For each color and size, what's shipped, held and left loose adds up to what was packed. A plan can be carried out exactly when the cartons that it opens hold enough for those that it fills, and what's loose is the rest of them.
+- Carrying out a plan creates and loses nothing. For each color and size, what's shipped, held and left loose adds up to what was packed, in stock and made. A plan can be carried out exactly when that stock, what's made and the cartons that it opens hold enough for those that it fills, and what's loose is the rest of them.
 - No changes are proposed for an acceptable shipment.
 - The check that confirms a NO PLAN from fractions of cartons is exact. It never rules out inequalities that have a solution in whole numbers. That those inequalities say what the order does is only tested.
+- `--make` never answers NO PLAN or UNDECIDED. Nothing is saved with either of those answers, or with a list to make.
+- The search for the fewest garments never overstates the least that its inequalities allow, whatever the rounding errors, and the inequalities that it adds on the way lose no solution. That the first ones say what the order does, and that this least is the one that's printed, is only tested.
 
 Checked on every run: before a plan is shown, it's carried out on the numbers, its result is judged like any other shipment, and no two of its cartons may share a number. The program stops if one of those fails. It's proved that no plan skips these checks, and that the only file that's ever written is a packing list made from an acceptable shipment.
 
+Before a list to make is shown, the usual search is run with that list in stock, and has to find a plan, or else another list is tried. The program also stops if the plan that it shows would hold back or leave loose any color and size that's made. It's proved that no list skips these checks.
+
 Only tested:
-- Reading the files, and the text of the revised list, which is read back with awkward names, both by the program and by an ordinary CSV reader. Also that `--out` never names an input, and is left alone if there's no plan.
+- Reading the files, and the text of the revised list, which is read back with awkward names, both by the program and by an ordinary CSV reader. Also that `--out` never names an input.
 - That the saved list is the plan's own shipment, and that a plan changes only the cartons that it says it does.
 - Which assortment a faulty carton was meant to be, and which of several that fit equally an unlabeled one is counted as.
 - The printed report. On 2,000 small shipments and 100 larger ones, a test follows any "Proposed changes" as packers would, and checks that they keep every garment and give the revised list. The printed totals, and which limits are listed as broken, are compared with a plain model.
 - That it says no changes can help only when that's true. This is compared with trying every packing on the small shipments, and tried on larger ones that are known to have a plan. Those also test that the search only gives up if a garment is missing.
 - That a short size gets a clear answer. Drawn plain orders get a plan with just enough garments, and NO PLAN with one fewer. Other drawn orders are compared with an exact model of fractions of cartons. A script runs orders of the largest size above, though it allows them 30 seconds.
+- That a list is the shortest when it says so, and that none is shorter than the least it gives. Small shipments are compared with trying every packing, drawn plain orders with an exact model, and other drawn orders with searches of more and less effort. Those tests also check that a list is never more than would complete the order.
+- That a printed list, once it's in the stock file, gets a plan. A script does that for orders of the largest size, though it allows them three times as long.
 - That plans take little work. The search counts each carton that's changed, and three more for each that's filled by hand. It finds the least on the small shipments, but may not on a large one, and it may open more cartons than the fewest possible.

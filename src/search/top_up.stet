@@ -7,9 +7,11 @@ import ./problem { Problem }
 import ./simplex { Corner }
 import ./whole_numbers { Goal }
 
-// One neighborhood has the lines of up to four destinations, and gets this share of the effort.
+// A neighborhood has the lines of a few places. A place is a destination, or a part of a large one.
 const most_places = 4
 const most_lines_per_place = 20
+
+// No neighborhood gets more of the effort than leaves room for this many.
 const neighborhoods_at_least = 100
 
 // No amounts that keep every limit lack fewer garments than `least`.

@@ -10,9 +10,9 @@ pub data Range { low: Int, high: Int } where 0 <= low <= high
 
 pub fn exactly(amount: Int) -> Range { Range { low: amount, high: amount } }
 
-// Less work is better, and for the same work, fewer garments of difference from the order's lines.
-// Work is counted from that of holding every carton, so it's usually negative.
-pub data Cost { work: Int = 0, difference: Int = 0 }
+// Fewer thin cartons are better, then less work, and then fewer garments of difference from the
+// order's lines. Work is counted from that of holding every carton, so it's usually negative.
+pub data Cost { thin: Int = 0, work: Int = 0, difference: Int = 0 }
 pub Cost is Ordered
 
 pub type Board {
@@ -92,6 +92,8 @@ fn Board.add_load(edit self, rules: [Int], change: Int) {
 
 // With a `sign` of -1, this takes back what it added.
 fn Board.add_cost(edit self, variable: Variable, range: Range, sign: Int) {
+  if variable.min_fill > 1 and variable.filled_up(range.low) > range.high { @cost.thin += sign }
+
   nearest = variable.ordered.clamp(range.low, range.high)
   @cost.difference += sign * (nearest - variable.ordered).abs() * variable.unit_size
 

@@ -12,7 +12,8 @@ test "the board's figures are those of the real cartons" {
   for seed in 0..world_count {
     World { order, cartons, .. } = World(u64(seed))
     findings = Audit.of(order, cartons).findings
-    problem = Problem(order, cartons, findings)
+    min_fill = 1 + seed / 2 % 4
+    problem = Problem(order, cartons, findings, min_fill: min_fill)
     var board = Board(problem), rng = random.new(u64(seed))
     for _ in 0..3 { board.set_all(near_order(problem, edit rng)) }
 
@@ -30,7 +31,10 @@ test "the board's figures are those of the real cartons" {
 
     plan = repack.plan_for(order, cartons, findings, problem.targets(board.amounts()))
     outcome = plan.carry_out(cartons) else panic("the plan lacks garments")
-    expect board.broken_rules == Audit.of(order, outcome.shipped).breaches.size
+    audit = Audit.of(order, outcome.shipped)
+    parts = audit.packed.filter(lot => order.fit(lot.pile, lot.assortment) is :part)
+    expect board.broken_rules == audit.breaches.size
+    expect board.cost.thin == parts.count(lot => lot.pile.total() < min_fill)
     expect board.cost.work == 3 * plan.repacked.size - plan.actions.count(action => action is :keep)
   }
 }
@@ -38,14 +42,14 @@ test "the board's figures are those of the real cartons" {
 test "ranges never look worse than a choice within them" {
   for seed in 0..world_count {
     World { order, cartons, .. } = World(u64(seed))
-    problem = Problem(order, cartons, Audit.of(order, cartons).findings)
+    problem = Problem(order, cartons, Audit.of(order, cartons).findings, min_fill: 1 + seed / 2 % 4)
     var board = Board(problem), rng = random.new(u64(seed))
     board.set_all(near_order(problem, edit rng))
     (cost, broken_rules) = (board.cost, board.broken_rules)
     for at, amount in board.amounts() {
       board.set(at, Range { low: max(amount - rng.below(3), 0), high: amount + rng.below(3) })
       expect board.cost.work <= cost.work and board.cost.difference <= cost.difference
-      expect board.broken_rules <= broken_rules
+      expect board.broken_rules <= broken_rules and board.cost.thin <= cost.thin
     }
   }
 }

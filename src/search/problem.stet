@@ -18,6 +18,7 @@ pub data Variable {
   unit: Pile,
   unit_size: Int,
   per_carton: Int,
+  min_fill: Int,  // A carton with less of the amount than this is thin. A full one never is.
   ordered: Int,
   most: Int,
   full: Supply,
@@ -29,6 +30,12 @@ pub data Variable {
 // Returns the most that the line can ship with no carton changed.
 pub fn Variable.in_place(self) -> Int {
   @full.in_place * @per_carton + (@parts.last_where(part => part.in_place > 0)?.amount else 0)
+}
+
+// Returns the least amount, from this one up, that leaves no thin carton.
+pub fn Variable.filled_up(self, amount: Int) -> Int {
+  rest = amount % @per_carton
+  if 0 < rest < @min_fill { amount - rest + @min_fill } else { amount }
 }
 
 // Packed cartons that each hold `amount` of a line. `in_place` of them are already marked for it.
@@ -64,10 +71,11 @@ pub fn Problem.new(
   cartons: [Carton],
   findings: [Finding],
   stock: Pile = Pile(),
+  min_fill: Int = 1,
 ) -> Problem {
   inventory = Inventory(cartons, findings, stock)
   var problem = Problem {
-    variables: order.cartons.keys().map(line => inventory.variable(order, line)),
+    variables: order.cartons.keys().map(line => inventory.variable(order, line, min_fill)),
     packed_of_kind: inventory.packed_of_kind,
     on_hand: inventory.garments,
   }
@@ -208,7 +216,7 @@ fn Inventory.new(cartons: [Carton], findings: [Finding], stock: Pile) -> Invento
   inventory
 }
 
-fn Inventory.variable(self, order: Order, line: Line) -> Variable {
+fn Inventory.variable(self, order: Order, line: Line, min_fill: Int) -> Variable {
   mix = order.mixes[line.assortment]
   var unit = copy mix, parts = List<Supply>()
   if order.part_garment(line.assortment) is some(garment) {
@@ -225,6 +233,7 @@ fn Inventory.variable(self, order: Order, line: Line) -> Variable {
     unit,
     unit_size: unit.total(),
     per_carton,
+    min_fill: min(min_fill, per_carton),
     ordered: order.cartons[line] * per_carton,
     most,
     full: @supply(line, mix, per_carton),

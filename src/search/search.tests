@@ -22,9 +22,10 @@ fn cheapest(edit board: Board, first: Int) -> Cost? {
 }
 
 test "on a small order, the search finds the least work" {
+  min_fill = each(1, 3)
   for seed in 0..world_count {
     World { order, cartons, .. } = World(u64(seed))
-    problem = Problem(order, cartons, Audit.of(order, cartons).findings)
+    problem = Problem(order, cartons, Audit.of(order, cartons).findings, min_fill: min_fill)
     var board = Board(problem), found: Cost? = none
     if solve(problem, usual_effort) is :amounts(amounts) {
       board.set_all(amounts)

@@ -30,6 +30,7 @@ fn check_list(
 }
 
 test "a small shipment gets the usual plan, or else the shortest list that any packing allows" {
+  set_time_limit(120s)
   var lists = 0
   for seed in 0..world_count {
     World { order, cartons, .. } = World(u64(seed))

@@ -50,23 +50,37 @@ pub fn keeps_limits(order: Order, shipment: [Boxed]) -> Bool {
   order.limits.all(limit => breaches(order, limit, shipment).is_empty())
 }
 
-// Tries ever longer lists of garments to make, until some packing keeps the limits.
-pub fn fewest_to_make(order: Order, on_hand: Pile) -> Int {
+// Counts the part-filled cartons of fewer than `min_fill` garments.
+pub fn thin_count(order: Order, boxes: [Boxed], min_fill: Int) -> Int {
+  boxes.count(box => box.counts.sum() < min_fill and box != full_box(order, box.line))
+}
+
+// Tries ever longer lists of garments to make, until some packing keeps the limits with no thin
+// carton.
+pub fn fewest_to_make(order: Order, on_hand: Pile, min_fill: Int = 1) -> Int {
   stock = all_garments.map(garment => on_hand.count(garment))
   var count = 0
-  while not can_ship(order, order.cartons.keys(), stock, [], count) { count += 1 }
+  while not can_ship(order, order.cartons.keys(), stock, [], count, min_fill) { count += 1 }
   count
 }
 
 // Whether boxes of these lines can be added, with at most `to_make` garments beyond the stock, so
 // that every limit holds.
-fn can_ship(order: Order, lines: [Line], stock: [Int], boxes: [Boxed], to_make: Int) -> Bool {
+fn can_ship(
+  order: Order,
+  lines: [Line],
+  stock: [Int],
+  boxes: [Boxed],
+  to_make: Int,
+  min_fill: Int,
+) -> Bool {
+  if thin_count(order, boxes, min_fill) > 0 { return false }
   left = left_after(stock, boxes)
   may_make = to_make - left.sum(count => max(-count, 0))
   if may_make < 0 { return false }
   line = lines.first() else return keeps_limits(order, boxes)
   packings(order, line, left.map(count => max(count, 0) + may_make))
-    .any(more => can_ship(order, lines[1..], stock, boxes + more, to_make))
+    .any(more => can_ship(order, lines[1..], stock, boxes + more, to_make, min_fill))
 }
 
 fn left_after(stock: [Int], boxes: [Boxed]) -> List<Int> {

@@ -1,11 +1,11 @@
 // How many garments a choice of amounts lacks, as a cost for whole numbers to lower.
 //
 // The inequalities say what every limit does, on both sides. Unlike a Board's rules, they let more
-// of a garment ship than is on hand.
+// of a garment ship than is on hand, and they allow no thin carton.
 import ./board { Range }
 import ./builder { Builder, Formula, common_divisor, divided, negated }
 import ./inequalities { Terms }
-import ./problem { Problem, Sum }
+import ./problem { Problem, Sum, Variable }
 import ./whole_numbers { Goal }
 
 // The goal's first unknowns say how far each of the `free` variables is cut below the top of its
@@ -17,7 +17,8 @@ pub type Lacking {
   free: List<Int>,
 }
 
-// There's a range for each variable, and some choice within them has to keep every limit.
+// There's a range for each variable, and some choice within them has to keep every limit with no
+// thin carton.
 pub fn Lacking.new(problem: Problem, ranges: [Range]) -> Lacking {
   free = List.filled_by(ranges.size, at => at).filter(at => ranges[at].low < ranges[at].high)
   var builder = Builder(free.map(at => ranges[at].high - ranges[at].low))
@@ -44,7 +45,12 @@ pub fn Lacking.new(problem: Problem, ranges: [Range]) -> Lacking {
 
   var destinations = Map<Int, Text>()
   for unknown, at in free {
-    destinations[unknown] = problem.variables[at].line.destination
+    variable = problem.variables[at]
+    destinations[unknown] = variable.line.destination
+    if variable.min_fill > 1 {
+      cartons = forbid_thin(edit builder, variable, unknown, ranges[at].high)
+      destinations[cartons] = variable.line.destination
+    }
   }
 
   add_limits(edit builder, problem, gaps, edit destinations)
@@ -74,6 +80,17 @@ fn total_of(edit builder: Builder, unknowns: [Int]) -> Int {
   total = builder.unknown(builder.highest(Formula { terms, constant: 0 }))
   builder.add(negated(terms) + [(total, 1)], 0)
   total
+}
+
+// Says that a line's cartons have no more room to spare than its last one may. Returns an unknown
+// for how many fewer there are than at the `top` of its range.
+fn forbid_thin(edit builder: Builder, variable: Variable, cut: Int, top: Int) -> Int {
+  fewer = builder.unknown(top.ceil_div(variable.per_carton))
+  room_at_top = (-top).floor_mod(variable.per_carton)
+  more_room: Terms = [(cut, 1), (fewer, -variable.per_carton)]
+  builder.add(negated(more_room), room_at_top)
+  builder.add(more_room, variable.per_carton - variable.min_fill - room_at_top)
+  fewer
 }
 
 fn add_limits(

@@ -1,4 +1,4 @@
-// Chooses amounts that keep every limit, and lack as few garments as possible.
+// Chooses amounts that keep every limit with no thin carton, and lack as few garments as possible.
 import random
 import ./board { Board, Range, exactly }
 import ./lacking { Lacking }
@@ -14,7 +14,7 @@ const most_lines_per_place = 20
 // No neighborhood gets more of the effort than leaves room for this many.
 const neighborhoods_at_least = 100
 
-// No amounts that keep every limit lack fewer garments than `least`.
+// No such amounts lack fewer garments than `least`.
 pub data Fewest { amounts: List<Int>, least: Int }
 
 // The order itself keeps every limit, so there's always an answer, which lacks no more than that.
@@ -139,7 +139,8 @@ fn toward_order(problem: Problem, amounts: [Int]) -> List<Int> {
   for lines in places_of(problem) {
     for moved in 0..=100 {
       for at in lines {
-        board.set(at, exactly(ordered[at] + (amounts[at] - ordered[at]) * (100 - moved) / 100))
+        amount = ordered[at] + (amounts[at] - ordered[at]) * (100 - moved) / 100
+        board.set(at, exactly(problem.variables[at].filled_up(amount)))
       }
 
       if board.keeps_limits() { break }
@@ -149,9 +150,10 @@ fn toward_order(problem: Problem, amounts: [Int]) -> List<Int> {
   board.amounts()
 }
 
-// Any more than this would mend no shortage, or would lack more than `most_lacking` by itself.
+// Any more than this would mend no shortage or thin carton, or would lack more than `most_lacking`
+// by itself.
 fn useful_range(problem: Problem, at: Int, most_lacking: Int) -> Range {
-  var high = problem.most_useful(at)
+  var high = problem.variables[at].filled_up(problem.most_useful(at))
   for (index, count) in problem.variables[at].sums {
     sum = problem.sums[index]
     if sum.is_supply { high = min(high, (sum.target + most_lacking) / count) }

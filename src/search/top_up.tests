@@ -1,4 +1,5 @@
 import /src/audit { Audit }
+import /src/garments { Pile }
 import /src/limits
 import /src/model
 import /src/order { Order }
@@ -8,6 +9,7 @@ import /src/small_worlds { World, small_stock, world_count }
 import ./search { usual_effort }
 
 test "on a small order, it lacks the fewest garments that any packing does, and knows it" {
+  set_time_limit(120s)
   var short = 0
   for seed in 0..world_count {
     World { order, cartons, .. } = World(u64(seed))
@@ -22,9 +24,31 @@ test "on a small order, it lacks the fewest garments that any packing does, and 
   expect short > 400
 }
 
-fn short_problem(edit rng: random.Rng, order: Order) -> Problem {
+test "with no thin carton, it lacks the fewest garments that any such packing does" {
+  set_time_limit(120s)
+  var longer = 0
+  for seed in 0..world_count {
+    World { order, cartons, .. } = World(u64(seed))
+    (findings, min_fill) = (Audit.of(order, cartons).findings, 2 + seed / 2 % 3)
+    problem = Problem(order, cartons, findings, min_fill: min_fill)
+    fewest = search(problem, usual_effort)
+    expected = model.fewest_to_make(order, on_hand(cartons, Pile()), min_fill)
+    expect fewest.least == expected and problem.lacking(fewest.amounts).total() == expected
+    expect not leaves_thin(order, problem, fewest.amounts, min_fill)
+    if expected > search(Problem(order, cartons, findings), usual_effort).least { longer += 1 }
+  }
+
+  expect longer > 50
+}
+
+fn leaves_thin(order: Order, problem: Problem, amounts: [Int], min_fill: Int) -> Bool {
+  problem.targets(amounts)
+    .any((line, count) => { 0 < count % order.mixes[line.assortment].total() < min_fill })
+}
+
+fn short_problem(edit rng: random.Rng, order: Order, min_fill: Int = 1) -> Problem {
   cartons = packed_from(order, with_sizes_short(edit rng, order))
-  Problem(order, cartons, Audit.of(order, cartons).findings)
+  Problem(order, cartons, Audit.of(order, cartons).findings, min_fill: min_fill)
 }
 
 // This counts the garments themselves, and not the search's sums.
@@ -39,11 +63,13 @@ fn keeps_limits(order: Order, problem: Problem, amounts: [Int]) -> Bool {
 test "wherever it stops, its amounts keep every limit, and none lack fewer than its least" {
   var rng = random.new(u64(each(0..60)))
   order = varied_order(edit rng)
-  problem = short_problem(edit rng, order)
+  min_fill = each(1, 9, 24)
+  problem = short_problem(edit rng, order, min_fill)
   answers = [0, 3_000, 100_000, 3_000_000].map(effort => search(problem, effort))
   for answer in answers {
     lacking = problem.lacking(answer.amounts).total()
     expect keeps_limits(order, problem, answer.amounts)
+    expect not leaves_thin(order, problem, answer.amounts, min_fill)
     expect answers.all(other => other.least <= lacking)
     expect lacking <= problem.lacking(problem.as_ordered()).total()
   }

@@ -163,3 +163,60 @@ test "a plan that the stock would take past a billion garments is refused" {
   cartons = cartons_of(order, ["1-2,Rome,BIG,Navy,,,500000000"])
   expect advise(order, cartons, Audit.of(order, cartons), navy([5, 22, 5])) fails TooManyGarments {}
 }
+
+test "a plan ships as few thin cartons as any packing that keeps the limits, and lists them" {
+  set_time_limit(120s)
+  var avoided = 0, forced = 0
+  for seed in 0..world_count {
+    World { order, cartons, .. } = World(u64(seed))
+    (audit, min_fill) = (Audit.of(order, cartons), 2 + seed / 2 % 3)
+    stock = if seed % 5 < 2 { small_stock(u64(seed)) } else { Pile() }
+    usual = advise(order, cartons, audit, stock)
+    advice = advise(order, cartons, audit, stock, min_fill: min_fill)
+    :change(before) = usual else {
+      expect advice == usual
+      continue
+    }
+
+    :change(proposal) = advice else panic("the minimum fill never costs a shipment its plan")
+    (all, boxes) = (model.with_loose(cartons, stock), boxes_of(order, proposal.outcome.shipped))
+    fewest = model.possible_shipments(order, all)
+      .filter(shipment => model.keeps_limits(order, shipment))
+      .map(shipment => model.thin_count(order, shipment, min_fill))
+      .min()
+    thin = model.thin_count(order, boxes, min_fill)
+    expect model.is_acceptable(order, all, boxes)
+    expect fewest == thin and proposal.thin.size == thin
+    if thin > 0 { forced += 1 }
+    if thin < model.thin_count(order, boxes_of(order, before.outcome.shipped), min_fill) {
+      avoided += 1
+    }
+  }
+
+  expect avoided > 50 and forced > 20
+}
+
+test "however soon the search stops, a minimum fill costs no plan, and rules none out" {
+  var avoided = 0, forced = 0
+  for seed in 0..100 {
+    World { order, cartons, .. } = mixed_up(u64(seed), is_short: true)
+    (audit, stock) = (Audit.of(order, cartons), navy([seed % 2]))
+    for effort in [0, 2_000, 20_000] {
+      advice = advise(order, cartons, audit, stock, effort, 6)
+      expect advice is not :impossible(_)
+      if advise(order, cartons, audit, stock, effort) is :change(_) { expect advice is :change(_) }
+      :change(proposal) = advice else continue
+      if proposal.thin.is_empty() { avoided += 1 } else { forced += 1 }
+    }
+  }
+
+  expect avoided > 20 and forced > 10
+}
+
+test "no thin carton ships if no garment is missing" {
+  for seed in 0..100 {
+    World { order, cartons, .. } = mixed_up(u64(seed), is_short: false)
+    advice = advise(order, cartons, Audit.of(order, cartons), effort: 0, min_fill: 11)
+    expect advice is :ship_as_packed or (advice is :change(proposal) and proposal.thin.is_empty())
+  }
+}

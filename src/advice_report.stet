@@ -61,7 +61,7 @@ fn plan_sections(
   proposal: Proposal,
   is_brief: Bool,
 ) -> Text {
-  Proposal { plan, outcome, amounts: _ } = proposal
+  Proposal { plan, outcome, amounts: _, thin: _ } = proposal
   var report = change_section(order, cartons, plan)
   if not is_brief {
     report.add(balance_section(order, from, outcome))
@@ -75,7 +75,7 @@ fn plan_sections(
 }
 
 fn plan_line(proposal: Proposal) -> Text {
-  Proposal { plan, outcome, amounts: _ } = proposal
+  Proposal { plan, outcome, amounts: _, thin: _ } = proposal
   held = outcome.held.size.with_commas()
   relabeled = plan.actions.count(action => action is :relabel(_)).with_commas()
   opened = plan.actions.count(action => action is :open).with_commas()

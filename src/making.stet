@@ -64,10 +64,10 @@ pub fn advise_or_make(
   job = Job { order, cartons, audit, stock, problem, effort }
   (made, amounts) = job.shortest_list(fewest.amounts)
   if made.is_empty() {
-    return :change(propose(order, cartons, audit, stock, problem, amounts))
+    return :change(propose(order, cartons, audit, stock, 1, problem, amounts))
   }
 
-  proposal = propose(order, cartons, audit, stock.plus(made), problem, amounts)
+  proposal = propose(order, cartons, audit, stock.plus(made), 1, problem, amounts)
   if not proposal.outcome.leaves_none_of(made) { panic("all that's made ships") }
   if made.total() < least { panic("no list is shorter than the least") }
   :make(Making { made, least, proposal })

@@ -99,6 +99,12 @@ pub fn Problem.ship_all_of(edit self, garments: Pile) {
 
 pub fn Problem.as_ordered(self) -> List<Int> { @variables.map(variable => variable.ordered) }
 
+pub fn Problem.can_leave_thin(self) -> Bool { @variables.any(variable => variable.min_fill > 1) }
+
+pub fn Problem.leaves_thin(self, amounts: [Int]) -> Bool {
+  List.filled_by(amounts.size, at => @variables[at].filled_up(amounts[at])) != amounts
+}
+
 // Returns the garments that ship on each line.
 pub fn Problem.targets(self, amounts: [Int]) -> Map<Line, Int> {
   var targets = Map<Line, Int>()

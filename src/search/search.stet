@@ -43,11 +43,12 @@ pub fn solve(problem: Problem, effort: Int) -> Answer {
 
 // The stock may have been made from a list, and then it's only just enough. The search that makes
 // such lists is the best at fitting one. If this one was made with no stock, that search finds the
-// very same amounts again in `without_stock`.
+// very same amounts again in `without_stock`. It allows no thin carton, so with a minimum fill,
+// `impossible` only rules out amounts that have none.
 pub fn solve_as_top_up(problem: Problem, without_stock: Problem, effort: Int) -> Answer {
   var fewest = top_up.search(without_stock, effort)
   if not problem.lacking(fewest.amounts).is_empty() {
-    fewest = top_up.search(problem, effort)
+    if problem != without_stock { fewest = top_up.search(problem, effort) }
     if fewest.least > 0 { return :impossible }
     if not problem.lacking(fewest.amounts).is_empty() { return :undecided }
   }

@@ -1,5 +1,4 @@
 import random
-import ./advice { Proposal }
 import ./large_worlds { mixed_up }
 import ./model
 import ./plan { Outcome, garments_in }
@@ -14,6 +13,7 @@ fn check_list(
   stock: Pile,
   making: Making,
   effort: Int,
+  min_fill: Int = 1,
 ) -> Proposal {
   Making { made, least, proposal } = making
   Outcome { shipped, held, loose } = proposal.outcome
@@ -24,8 +24,15 @@ fn check_list(
   expect made.overlap(left_over) == 0
   expect 0 < made.total() and least <= made.total() <= ordered_garments(order).beyond(had).total()
 
-  :change(next) = advise(order, cartons, Audit.of(order, cartons), stock.plus(made), effort)
-    else panic("the next run gets a plan")
+  :change(next) = advise(
+    order,
+    cartons,
+    Audit.of(order, cartons),
+    stock.plus(made),
+    effort,
+    min_fill,
+  ) else panic("the next run gets a plan")
+  expect proposal.thin.is_empty() and next.thin.is_empty()
   next
 }
 
@@ -123,4 +130,55 @@ test "with nothing packed, it makes what the limits need" {
   expect advise_or_make(order, [], Audit.of(order, []), Pile()) is :make(making)
     and making.made.total() == 24
     and making.least == 24
+}
+
+test "a small shipment gets the shortest list that leaves no thin carton, and a least for any plan" {
+  set_time_limit(120s)
+  var longer = 0, only_to_fill = 0
+  for seed in 0..world_count {
+    World { order, cartons, .. } = World(u64(seed))
+    (audit, min_fill) = (Audit.of(order, cartons), 2 + seed / 2 % 3)
+    stock = if seed % 5 < 2 { small_stock(u64(seed)) } else { Pile() }
+    advice = advise_or_make(order, cartons, audit, stock, min_fill: min_fill)
+    usual = advise(order, cartons, audit, stock, min_fill: min_fill)
+    if usual is :ship_as_packed or (usual is :change(proposal) and proposal.thin.is_empty()) {
+      expect advice == usual
+      continue
+    }
+
+    :make(making) = advice else panic("there's always a list")
+    expect check_list(order, cartons, stock, making, search.usual_effort, min_fill)
+      == making.proposal
+    expect making.made.total() == model.fewest_to_make(order, on_hand(cartons, stock), min_fill)
+    expect making.least == model.fewest_to_make(order, on_hand(cartons, stock))
+    if making.least < making.made.total() { longer += 1 }
+    if making.least == 0 { only_to_fill += 1 }
+  }
+
+  expect longer > 50 and only_to_fill > 20
+}
+
+test "however soon the searches stop, a list leaves no thin carton, and no plan is below its least" {
+  var rng = random.new(u64(each(0..60))), shortest = Int.max_value(), highest_least = 0
+  order = varied_order(edit rng)
+  cartons = packed_from(order, with_sizes_short(edit rng, order))
+  (audit, stock) = (Audit.of(order, cartons), navy([rng.below(2) * rng.below(40)]))
+  for effort in [0, 1_000, 10_000, 100_000] {
+    for min_fill in [1, 9, 24] {
+      match advise_or_make(order, cartons, audit, stock, effort, min_fill) {
+        :make(making) => {
+          _ = check_list(order, cartons, stock, making, effort, min_fill)
+          shortest = min(shortest, making.made.total())
+          highest_least = max(highest_least, making.least)
+        }
+        :change(proposal) => {
+          expect proposal.thin.is_empty()
+          shortest = 0
+        }
+        else => panic("the cartons include a faulty one, and there's always an answer")
+      }
+    }
+  }
+
+  expect highest_least <= shortest
 }

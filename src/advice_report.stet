@@ -34,6 +34,13 @@ pub fn text(order: Order, cartons: [Carton], stock: Pile?, advice: Advice, is_br
   }
 }
 
+pub fn thin_warning(thin: [CartonNumber], min_fill: Int) -> Text {
+  count = thin.size.with_noun("part-filled carton", "part-filled cartons")
+  numbers = thin.sorted().map(number => "{number}").join(", ")
+  "warning: no plan was found that keeps both the limits and --min-fill, so this one ships "
+    + "{count} of fewer than {min_fill.with_commas()} garments: {numbers}"
+}
+
 fn making_text(
   order: Order,
   cartons: [Carton],

@@ -17,17 +17,22 @@ import ./packing_list { Carton, max_cartons }
 import ./plan
 import ./stock_list
 
+type MinFill = Int where 1 <= it <= max_garments
+
 // Checks a garment packing list against the buyer's order, and proposes carton changes.
 data Options {
   order: cli.File,         // the order: its sizes, assortments, cartons and limits
   packing_list: cli.File,  // the packed cartons, as CSV
   stock: cli.File?,        // finished garments that aren't in a carton yet, as CSV
   make: Bool,              // if there's no plan, list the fewest garments to make for one
+  min_fill: MinFill = 1,   // keep part-filled cartons of fewer than N garments out of a plan
   out: cli.File?,          // save the packing list of the cartons that ship
   brief: Bool,             // leave out the totals and the cartons that are right
 }
 
-Options is cli.Cli { order as "ORDER", packing_list as "PACKING_LIST" }
+Options is cli.Cli {
+  order as "ORDER", packing_list as "PACKING_LIST", min_fill as "--min-fill N"
+}
 
 // All that's ever saved is the packing list of a shipment that's acceptable for the order.
 claim before io.save(_, saved, _) {
@@ -100,12 +105,16 @@ fn run(options: Options) -> Advice {
   audit = Audit.of(order, cartons)
   io.write_stdout(audit_report.text(order, cartons, audit, options.brief))
   advice = if options.make {
-    advise_or_make(order, cartons, audit, stock else Pile())
+    advise_or_make(order, cartons, audit, stock else Pile(), min_fill: options.min_fill)
   } else {
-    advise(order, cartons, audit, stock else Pile())
+    advise(order, cartons, audit, stock else Pile(), min_fill: options.min_fill)
   }
 
   io.write_stdout(advice_report.text(order, cartons, stock, advice, options.brief))
+  if advice is :change(proposal) and not proposal.thin.is_empty() {
+    io.print_error("cartons: {advice_report.thin_warning(proposal.thin, options.min_fill)}")
+  }
+
   if options.out is some(out) { save_shipment(out.path(), order, cartons, advice) }
   advice
 }

@@ -8,12 +8,13 @@ import ./inequalities { Terms }
 import ./problem { Problem, Sum, Variable }
 import ./whole_numbers { Goal }
 
-// The goal's first unknowns say how far each of the `free` variables is cut below the top of its
-// range. `places` has those of each destination, along with its shortages.
+// The goal's first unknowns say how many steps each of the `free` variables is cut below the top of
+// its range. `places` has those of each destination, along with its shortages.
 pub type Lacking {
   pub readonly goal: Goal,
   pub readonly places: List<List<Int>>,
   tops: List<Int>,
+  steps: List<Int>,
   free: List<Int>,
 }
 
@@ -21,16 +22,18 @@ pub type Lacking {
 // thin carton.
 pub fn Lacking.new(problem: Problem, ranges: [Range]) -> Lacking {
   free = List.filled_by(ranges.size, at => at).filter(at => ranges[at].low < ranges[at].high)
-  var builder = Builder(free.map(at => ranges[at].high - ranges[at].low))
+  steps = problem.variables.map(step_of)
+  tops = List.filled_by(ranges.size, at => ranges[at].high - ranges[at].high % steps[at])
+  var builder = Builder(free.map(at => (tops[at] - ranges[at].low) / steps[at]))
   var gaps = problem.sums.map(sum => Formula { constant: sum.target })
   for at, variable in problem.variables {
-    for (sum, count) in variable.sums { gaps[sum].constant -= count * ranges[at].high }
+    for (sum, count) in variable.sums { gaps[sum].constant -= count * tops[at] }
   }
 
   // Lines with the same unit draw on the supply as one, so the search can settle their total first.
   var alike = Map<Terms, List<Int>>(), totals = List<Int>()
   for unknown, at in free {
-    sums = problem.variables[at].sums
+    sums = problem.variables[at].sums.map(((sum, count)) => (sum, count * steps[at]))
     alike.get_or_insert(sums.filter(((sum, _)) => problem.sums[sum].is_supply), []).push(unknown)
     for (sum, count) in sums {
       if not problem.sums[sum].is_supply { gaps[sum].terms.push((unknown, count)) }
@@ -47,8 +50,8 @@ pub fn Lacking.new(problem: Problem, ranges: [Range]) -> Lacking {
   for unknown, at in free {
     variable = problem.variables[at]
     destinations[unknown] = variable.line.destination
-    if variable.min_fill > 1 {
-      cartons = forbid_thin(edit builder, variable, unknown, ranges[at].high)
+    if variable.min_fill > steps[at] {
+      cartons = forbid_thin(edit builder, variable, unknown, tops[at])
       destinations[cartons] = variable.line.destination
     }
   }
@@ -62,13 +65,18 @@ pub fn Lacking.new(problem: Problem, ranges: [Range]) -> Lacking {
   }
 
   goal = Goal { system: builder.system(), costs, leading: totals }
-  Lacking { goal, places, tops: ranges.map(range => range.high), free }
+  Lacking { goal, places, tops, steps, free }
+}
+
+// If every part-filled carton would be thin, the search does far better by counting whole ones.
+fn step_of(variable: Variable) -> Int {
+  if variable.min_fill == variable.per_carton { variable.per_carton } else { 1 }
 }
 
 // Turns a solution of the goal into an amount for each variable.
 pub fn Lacking.amounts(self, values: [Int]) -> List<Int> {
   var amounts = @tops
-  for unknown, at in @free { amounts[at] -= values[unknown] }
+  for unknown, at in @free { amounts[at] -= @steps[at] * values[unknown] }
   amounts
 }
 

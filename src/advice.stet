@@ -96,7 +96,7 @@ fn choose_amounts(
 ) -> Answer {
   answer = search.solve(problem, effort)
   should_try_harder = match answer {
-    :amounts(amounts) => problem.leaves_thin(amounts)
+    :amounts(amounts) => not problem.left_thin(amounts).is_empty()
     :impossible => false
     :undecided => not stock.is_empty()
   }

@@ -101,8 +101,11 @@ pub fn Problem.as_ordered(self) -> List<Int> { @variables.map(variable => variab
 
 pub fn Problem.can_leave_thin(self) -> Bool { @variables.any(variable => variable.min_fill > 1) }
 
-pub fn Problem.leaves_thin(self, amounts: [Int]) -> Bool {
-  List.filled_by(amounts.size, at => @variables[at].filled_up(amounts[at])) != amounts
+// Returns the variables whose amounts leave a thin carton.
+pub fn Problem.left_thin(self, amounts: [Int]) -> List<Int> {
+  List
+    .filled_by(amounts.size, at => at)
+    .filter(at => @variables[at].filled_up(amounts[at]) > amounts[at])
 }
 
 // Returns the garments that ship on each line.

@@ -93,19 +93,30 @@ fn search_locally(
   for start in starts {
     board.set_all(start)
     if not repair(edit board, edit rng, effort / 8) { continue }
-    improve(edit board, edit rng, effort / 4)
+    remove_thin(edit board, edit rng, effort / 4)
+    improve(edit board, edit rng, List.filled_by(start.size, at => at), effort / 4)
     solutions.push(Solution { amounts: board.amounts(), cost: board.cost })
   }
 }
 
-// Lowers the cost by searching a few related variables at a time, while the others stay as they
-// are.
-fn improve(edit board: Board, edit rng: random.Rng, effort: Int) {
+// On a large order, the effort runs out before every line has had a turn. So each thin carton is
+// first tried by itself, whatever that takes, and those that are left get turns of their own.
+fn remove_thin(edit board: Board, edit rng: random.Rng, effort: Int) {
+  for at in board.problem.left_thin(board.amounts()) {
+    _ = branch.search(edit board, [at], board.cost, effort_per_neighborhood)
+  }
+
+  improve(edit board, edit rng, board.problem.left_thin(board.amounts()), effort)
+}
+
+// Lowers the cost by searching each of `firsts` with a few related variables, while the others stay
+// as they are.
+fn improve(edit board: Board, edit rng: random.Rng, firsts: [Int], effort: Int) {
   deadline = board.effort + effort
   var quiet_passes = 0
   while quiet_passes < quiet_passes_to_stop {
     quiet_passes += 1
-    for at in 0..board.ranges.size {
+    for at in firsts {
       if board.effort >= deadline { return }
       free = neighborhood(board.problem, edit rng, at)
       if branch.search(edit board, free, board.cost, effort_per_neighborhood).has_found {

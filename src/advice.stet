@@ -145,6 +145,12 @@ fn thin_cartons(
   audit: Audit,
   min_fill: Int,
 ) -> List<CartonNumber> {
+  claim every at, carton in shipped {
+    carton.contents.total() >= min_fill
+      or is_full(carton.contents, order.mixes[audit.findings[at].line.assortment])
+      or result.has(carton.number)
+  }
+
   var thin = List<CartonNumber>()
   for at, carton in shipped {
     if carton.contents.total() < min_fill

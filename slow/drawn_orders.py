@@ -2,7 +2,9 @@
 """Measures how far apart the MAKE line's two numbers are on drawn orders, for README.md.
 
 Run it as `slow/drawn_orders.py tmp/main`. It fails if a run takes more than 30 seconds, or if a
-list that's been added to the stock gets no plan.
+list that's been added to the stock gets no plan, or one with a thin carton. Any further arguments,
+such as `--min-fill 6`, are passed to each run. That option doubles the searches, so it gets 60
+seconds.
 """
 import os
 import random
@@ -14,6 +16,7 @@ import time
 from concurrent.futures import ThreadPoolExecutor
 from pathlib import Path
 
+SECONDS = 60 if "--min-fill" in sys.argv else 30
 SIZES = "XS S M L XL XXL".split()
 COLORS = "Navy White Red Olive".split()
 LEVELS = [
@@ -90,7 +93,8 @@ def run(program, files, *options):
         for name, lines in files.items():
             Path(folder, name).write_text("\n".join(lines) + "\n")
         command = [program, "order", "packing", "--stock", "stock", "--brief", *options]
-        return subprocess.run(command, cwd=folder, capture_output=True, text=True, timeout=30)
+        command += sys.argv[2:]
+        return subprocess.run(command, cwd=folder, capture_output=True, text=True, timeout=SECONDS)
 
 
 def top_up(program, files):
@@ -104,7 +108,9 @@ def top_up(program, files):
 
     listed = result.stdout.split("Garments to make\n")[1].split("\n\n")[0].splitlines()[1:]
     files["stock"] += rows({(c, s): int(n) for c, s, n in map(str.split, listed)})
-    assert run(program, files).returncode == 1, "the next run got no plan"
+    next_run = run(program, files)
+    assert next_run.returncode == 1, "the next run got no plan"
+    assert not next_run.stderr, next_run.stderr
     line = re.search("^MAKE: .*", result.stdout, re.M)[0]
     return seconds, [int(number) for number in re.findall(r"\d+", line.replace(",", ""))]
 

@@ -16,6 +16,7 @@
 8. If I make what's listed and add it to my stock, the next run gets a plan without `--make`.
 9. No list works that's shorter than the least that the MAKE line gives.
 10. Nothing is made while a garment of the same color and size ends up held or loose, and the total is never more than would complete the order.
+11. The same files and options always get the same plan and the same garments to make, on any machine.
 
 ## Other rules
 - A limit names what it's counted by, so one "by size" is about that size across the whole order, unless it names destination or color too.
@@ -39,7 +40,6 @@
 - With `--min-fill N`, a plan ships no part-filled carton of fewer than N garments, old or new, except as the first open question says. That comes before saving work. A full carton may always ship.
 - Such a carton isn't faulty, and changes neither the totals nor the verdict. It's held back or opened, so it may be filled up in its own box. It may also be relabeled as an assortment that it's a full carton of.
 - The least on the MAKE line takes no account of `--min-fill`, since a shorter list may still get a plan with a nearly empty carton (rule 9).
-- The same files and options always get the same plan and the same garments to make, on any machine.
 - The search with fractions of cartons works in floats, and only an exact check may say NO PLAN. So an order that fractions miss by a rounding error may end UNDECIDED.
 - Each file or plan may have up to a billion garments, and a packing list or a plan up to a million cartons.
 - `--out` can't name an input, and is left untouched if there's no plan, or if garments have to be made first.

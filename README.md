@@ -28,7 +28,7 @@ A plan's new cartons count on from the highest carton number. Such a number isn'
 | 2 | A file or an option is wrong or too large, or the output couldn't be written. |
 | 3 | No carton changes can help. The report lists the garments that are missing. |
 | 4 | The search gave up, without finding a plan or ruling one out. |
-| 5 | With `--make`, in place of 3 or 4: the proposed changes would work once the listed garments are made. |
+| 5 | With `--make`, in place of 3 or 4, or of a plan with a thin carton: the proposed changes would work once the listed garments are made. |
 
 ## When a size is short
 
@@ -76,6 +76,18 @@ This is how far apart they were on the orders that slow/drawn_orders.py draws. T
 | Ten mixes of every color and size | none | 14 | 5 | 5 to 125 garments, and at most 3%. | 7 s |
 | Ten mixes of every color and size | some | 13 | 4 | 4 to 308 garments, and at most 6%. | 12 s |
 
+## Nearly empty cartons
+
+With `--min-fill N`, a part-filled carton of fewer than N garments is *thin*, and is kept out of a plan. One that's already packed is held back, or opened so that it can be emptied or filled up, and none is packed by hand. That comes before saving work on cartons. A full carton may always ship, however few garments it holds. N is a whole number from 1 to a billion, and 1 changes nothing.
+
+A thin carton isn't faulty, so the totals and the verdict stay the same. It can still ship in two cases:
+- **The shipment is acceptable as it's packed.** Then there's no plan, and nothing is changed.
+- **No plan was found that keeps the limits without one.** You then get a plan with as few thin cartons as the search could manage, and not NO PLAN. The exit code is still 1, and a warning on standard error gives their numbers. On a large order with almost nothing to spare, or one with thousands of thin cartons to fill up, the search may miss a plan that has none.
+
+With `--make`, no plan has a thin carton, since it lists the garments that it takes to do without one. The least on the MAKE line is still that for any plan, so `MAKE: 2 garments, though as few as 0 might do.` can mean that a thin carton would save making them.
+
+`--min-fill` can double the time that the search takes for an order with single-size cartons.
+
 ## The order
 
     sizes S M L XL
@@ -120,14 +132,15 @@ Proved:
 - Each carton of an acceptable shipment is of an assortment that its destination ordered, and has no other label. It holds exactly that mix, or is the only part-filled carton of a single-size assortment at its destination, if the order allows one.
 - A carton that's packed as ordered is never called faulty, with its label or without, unless an earlier part-filled carton was counted on its line and it's part-filled too.
 - Carrying out a plan creates and loses nothing. For each color and size, what's shipped, held and left loose adds up to what was packed, in stock and made. A plan can be carried out exactly when that stock, what's made and the cartons that it opens hold enough for those that it fills, and what's loose is the rest of them.
-- No changes are proposed for an acceptable shipment.
+- No changes are proposed for an acceptable shipment, with or without `--min-fill`.
+- Each carton that a plan ships is full, has at least the minimum fill, or is on the plan's list of thin cartons. That the warning prints that list is only tested.
 - The check that confirms a NO PLAN from fractions of cartons is exact. It never rules out inequalities that have a solution in whole numbers. That those inequalities say what the order does is only tested.
 - `--make` never answers NO PLAN or UNDECIDED. Nothing is saved with either of those answers, or with a list to make.
 - The search for the fewest garments never overstates the least that its inequalities allow, whatever the rounding errors, and the inequalities that it adds on the way lose no solution. That the first ones say what the order does, and that this least is the one that's printed, is only tested.
 
 Checked on every run: before a plan is shown, it's carried out on the numbers, its result is judged like any other shipment, and no two of its cartons may share a number. The program stops if one of those fails. It's proved that no plan skips these checks, and that the only file that's ever written is a packing list made from an acceptable shipment.
 
-Before a list to make is shown, the usual search is run with that list in stock, and has to find a plan, or else another list is tried. The program also stops if the plan that it shows would hold back or leave loose any color and size that's made. It's proved that no list skips these checks.
+Before a list to make is shown, the usual search is run with that list in stock, and has to find a plan, or else another list is tried. The program also stops if the plan that it shows would hold back or leave loose any color and size that's made. It's proved that no list skips these checks. With `--make`, it's also checked on every run that the plan has no thin carton, and that the next run's plan for a list has none either.
 
 Only tested:
 - Reading the files, and the text of the revised list, which is read back with awkward names, both by the program and by an ordinary CSV reader. Also that `--out` never names an input.
@@ -138,4 +151,5 @@ Only tested:
 - That a short size gets a clear answer. Drawn plain orders get a plan with just enough garments, and NO PLAN with one fewer. Other drawn orders are compared with an exact model of fractions of cartons. A script runs orders of the largest size above, though it allows them 30 seconds.
 - That a list is the shortest when it says so, and that none is shorter than the least it gives. Small shipments are compared with trying every packing, drawn plain orders with an exact model, and other drawn orders with searches of more and less effort. Those tests also check that a list is never more than would complete the order.
 - That a printed list, once it's in the stock file, gets a plan. A script does that for orders of the largest size, though it allows them three times as long.
+- That a plan only ships a thin carton if it has to, and that `--min-fill` never costs a shipment its plan. Small shipments are compared with trying every packing, for the fewest thin cartons and the shortest list that avoids them. Larger ones have none if no garment is missing, and a script runs orders of thousands of stores.
 - That plans take little work. The search counts each carton that's changed, and three more for each that's filled by hand. It finds the least on the small shipments, but may not on a large one, and it may open more cartons than the fewest possible.

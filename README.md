@@ -122,28 +122,28 @@ The list that `--out` saves has each name as the order spells it, and each carto
 
 ## What's proved, and what isn't
 
-The proofs start from the order and the cartons as they were read, and cover the runs that don't crash.
+The proofs start from the order, the cartons and the stock as they were read, and cover the runs that don't crash.
 
 Proved:
-- What's ordered on each line is its assortment's mix times its number of cartons. An order is refused unless a limit on shortages covers all of that.
-- Every total is exact, at any level and for any one destination, assortment, color or size. Its ordered, packed, short and over are each the sum of those for every color and size that it covers at each destination. So a surplus never hides a shortage.
-- A shipment is called acceptable exactly when no carton is faulty and those sums are within every limit. That goes for the verdict's first words and exit code 0 too.
+- What's ordered is each assortment's mix times its number of cartons. An order is refused unless every garment in it comes under some limit on shortages.
+- Every total of garments is exact, at any level. Shortages and surpluses are counted for each color and size at each destination, and are added up separately. So a surplus never hides a shortage.
+- A shipment is called acceptable exactly when no carton is faulty and those totals are within every limit. That goes for the verdict's first words and exit code 0 too.
 - Packing just what was ordered breaks no limit, if each carton is counted as the assortment that it was meant to be. That takes labels where one destination orders two assortments with the same mix.
 - Each carton of an acceptable shipment is of an assortment that its destination ordered, and has no other label. It holds exactly that mix, or is the only part-filled carton of a single-size assortment at its destination, if the order allows one.
-- A carton that's packed as ordered is never called faulty, with its label or without, unless an earlier part-filled carton was counted on its line and it's part-filled too.
-- Carrying out a plan creates and loses nothing. For each color and size, what's shipped, held and left loose adds up to what was packed, in stock and made. A plan can be carried out exactly when that stock, what's made and the cartons that it opens hold enough for those that it fills, and what's loose is the rest of them.
+- A carton that's packed as ordered is never called faulty, with its label or without, unless it's counted as a further part-filled carton of one assortment at one destination.
+- Carrying out a plan creates and loses nothing. For each color and size, what's shipped, held and left loose adds up to what was packed, in stock and made. Cartons are filled only from the stock, what's made and the cartons that are opened, and the rest of those garments end up loose.
 - No changes are proposed for an acceptable shipment, with or without `--min-fill`.
-- Each carton that a plan ships is full, has at least the minimum fill, or is on the plan's list of thin cartons. That the warning prints that list is only tested.
-- The check that confirms a NO PLAN from fractions of cartons is exact. It never rules out inequalities that have a solution in whole numbers. That those inequalities say what the order does is only tested.
+- No thin carton in a plan is missing from the list that's made for the warning. Printing that list, and keeping thin cartons out in the first place, are only tested.
 - `--make` never answers NO PLAN or UNDECIDED. Nothing is saved with either of those answers, or with a list to make.
-- The search for the fewest garments never overstates the least that its inequalities allow, whatever the rounding errors, and the inequalities that it adds on the way lose no solution. That the first ones say what the order does, and that this least is the one that's printed, is only tested.
+- Where the search uses fractions of cartons to reach NO PLAN, or the least on the MAKE line, that arithmetic is checked exactly, so a rounding error can't mislead it. The rest of the way to those two answers is only tested.
 
 Checked on every run: before a plan is shown, it's carried out on the numbers, its result is judged like any other shipment, and no two of its cartons may share a number. The program stops if one of those fails. It's proved that no plan skips these checks, and that the only file that's ever written is a packing list made from an acceptable shipment.
 
-Before a list to make is shown, the usual search is run with that list in stock, and has to find a plan, or else another list is tried. The program also stops if the plan that it shows would hold back or leave loose any color and size that's made. It's proved that no list skips these checks. With `--make`, it's also checked on every run that the plan has no thin carton, and that the next run's plan for a list has none either.
+Before a list to make is shown, the usual search is run with that list in stock. It has to find a plan with no thin carton, or else another list is tried. With `--make`, the program also stops if the plan that it shows has a thin carton, or would hold back or leave loose any color and size that's made. It's proved that `--make` never skips these checks. They don't show that the garments are needed.
 
 Only tested:
-- Reading the files, and the text of the revised list, which is read back with awkward names, both by the program and by an ordinary CSV reader. Also that `--out` never names an input.
+- Reading the files and the options, and passing the stock and `--min-fill` on to the search. Also that `--out` never names an input.
+- The text of the revised list. It's read back with awkward names, both by the program and by an ordinary CSV reader.
 - That the saved list is the plan's own shipment, and that a plan changes only the cartons that it says it does.
 - Which assortment a faulty carton was meant to be, and which of several that fit equally an unlabeled one is counted as.
 - The printed report. On 2,000 small shipments and 100 larger ones, a test follows any "Proposed changes" as packers would, and checks that they keep every garment and give the revised list. The printed totals, and which limits are listed as broken, are compared with a plain model.
@@ -151,5 +151,5 @@ Only tested:
 - That a short size gets a clear answer. Drawn plain orders get a plan with just enough garments, and NO PLAN with one fewer. Other drawn orders are compared with an exact model of fractions of cartons. A script runs orders of the largest size above, though it allows them 30 seconds.
 - That a list is the shortest when it says so, and that none is shorter than the least it gives. Small shipments are compared with trying every packing, drawn plain orders with an exact model, and other drawn orders with searches of more and less effort. Those tests also check that a list is never more than would complete the order.
 - That a printed list, once it's in the stock file, gets a plan. A script does that for orders of the largest size, though it allows them three times as long.
-- That a plan only ships a thin carton if it has to, and that `--min-fill` never costs a shipment its plan. Small shipments are compared with trying every packing, for the fewest thin cartons and the shortest list that avoids them. Larger ones have none if no garment is missing, and a script runs orders of thousands of stores.
+- That `--min-fill` keeps thin cartons out where it can, and never costs a shipment its plan. Small shipments are compared with trying every packing, for the fewest thin cartons and the shortest list that avoids them. Larger ones have none if no garment is missing, and a script runs orders of thousands of stores. But if garments are missing, the search can overlook a plan with no thin carton, even for nine destinations. `--make` then lists garments that aren't needed. [REVIEWS.md](REVIEWS.md) has examples.
 - That plans take little work. The search counts each carton that's changed, and three more for each that's filled by hand. It finds the least on the small shipments, but may not on a large one, and it may open more cartons than the fewest possible.

@@ -1092,3 +1092,16 @@ test "with a minimum fill, the printed changes give the saved list, and each thi
 
   expect plans > 150 and warnings > 10
 }
+
+test "a name with apostrophes is refused, unless it's in quotes" with scenarios {
+  with_example(() => {
+    order = "sizes M\nassortment A Navy M=24\nship NAME A=5\nlimit short=0\n"
+    write_file("order", order.replace("NAME", "L'Isle-d'Abeau"))
+    write_file("packing", "carton,destination,assortment,color,M\n1-5,L'Isle-d'Abeau,A,Navy,24\n")
+    expect run_command("order packing --brief")
+      == refused("order, line 3: put a name that has an apostrophe or a quotation mark in quotes")
+
+    write_file("order", order.replace("NAME", "\"L'Isle-d'Abeau\""))
+    expect run_command("order packing --brief") == accepted
+  })
+}

@@ -7,6 +7,8 @@ const start = """
   limit short=5%
   """
 
+const needs_quotes = "put a name that has an apostrophe or a quotation mark in quotes"
+
 test "reads an order, with comments, quotes and names in any case" {
   order = parse("""
     \u{feff}# Spring polos
@@ -128,6 +130,46 @@ test "a name without quotes is read as it was typed, or refused" {
   }
 
   expect bare == quoted
+}
+
+// The last one is an e with an accent of its own.
+const letters_and_digits: List<Text> = ["a", "7", "é", "Ж", "東", "٣", "½", "e\u{301}"]
+
+// Returns every way to string together `count` of the pieces.
+fn strings_of(pieces: [Text], count: Int) -> List<Text> {
+  if count == 0 { return [""] }
+  strings_of(pieces, count - 1).flat_map(first => pieces.map(piece => first + piece))
+}
+
+test "a name without quotes keeps its apostrophes wherever they are, or is refused" {
+  for inside in strings_of(["'", "a", "7", "é", "-", ".", "$"], each(0..=4)) {
+    name = "{inside}s"
+    order = parse("{start}\nship {name} MIX=1") catch _ {
+      expect name.has('\'')
+      continue
+    }
+
+    expect order.destinations.all == ["Leeds", name]
+  }
+}
+
+test "no quote opens straight after a letter or digit, in any name or alphabet" {
+  (before, mark) = (each(letters_and_digits), each("'", "\""))
+  name = "{before}{mark}{each("", "x", "x{mark}", "x{mark}y", " x{mark}", "{mark}")}"
+  line = each(lines_with_a_name).replace("'NAME'", "A").replace("NAME", name)
+  expect parse("{start}\n{line}") fails InputError { message: needs_quotes, .. }
+}
+
+test "a name in quotes is read as it was typed, whatever it holds" {
+  for inside in strings_of(["'", "\"", "\\", "a", " ", "#", "$", "="], each(0..=3)) {
+    name = "a{inside}7"
+    var spellings = ["'{name.replace("'", `'\''`)}'", "'{name.replace("'", `'"'"'`)}'"]
+    if not name.has('\\') { spellings[0] = "\"{name.replace("\"", `\"`)}\"" }
+    for typed in spellings {
+      order = parse("{start}\nship {typed} MIX=1\nlimit destination={typed} over=0  # it's \"")
+      expect order.destinations.all == ["Leeds", name]
+    }
+  }
 }
 
 test "a comment may hold anything" {

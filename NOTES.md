@@ -17,6 +17,7 @@
 9. No list works that's shorter than the least that the MAKE line gives.
 10. Nothing is made while a garment of the same color and size ends up held or loose, and the total is never more than would complete the order.
 11. The same files and options always get the same plan and the same garments to make, on any machine.
+12. A name in the order is read as I typed it, apart from its quoting, or its line is refused.
 
 ## Other rules
 - A limit names what it's counted by, so one "by size" is about that size across the whole order, unless it names destination or color too.
@@ -29,6 +30,7 @@
 - A carton's label names its intended assortment, unless the contents don't fit it and do fit another. With no usable label, it's the assortment that fits, preferring one that its destination ordered, or else the nearest.
 - Faulty cartons count in the totals of the shipment as it's packed, at the destination that they're marked for.
 - A destination, label or color that the order lacks makes a faulty carton. A size column that it lacks is refused, and so is an order with a size named carton, destination, assortment or color.
+- By rule 12, a line is also refused if a name runs on after a closing apostrophe, as `Rock-'n'-Roll` does, or if one opens straight after `$`. Other quotes round a part of a name are taken for quoting, so `Saint-"Jean de Luz"` is Saint-Jean de Luz.
 - Carton numbers have at most 18 digits, and run across the whole shipment, not for each destination. Leading zeros are kept, though 7 and 007 are one carton. New cartons count on from the highest, with no regard to a check digit, or take the lowest free numbers if that would need more digits.
 - Of two plans that take the same work, the one nearer to the order is preferred. So a faulty carton is held back, and not repacked, if the limits allow that.
 - Stock is used before a carton is opened for its garments. So if the stock can fill a whole carton, a faulty one may be held back and a new one packed.

@@ -1,3 +1,4 @@
+import shlex
 import ./samples { navy }
 
 const start = """
@@ -66,7 +67,8 @@ test "a mistake is refused with its line" {
     ("sizes Color", "a size can't be named Color, which is another column of the packing list"),
     ("sizes \"\"", "a name is blank"),
     ("sizes \"X\u{1b}L\"", "a name has a control character in it"),
-    ("ship L'Aquila MIX=1", "a quote isn't closed"),
+    ("ship L'Aquila MIX=1", needs_quotes),
+    ("ship 's-Hertogenbosch MIX=1", "a quote isn't closed"),
     ("assortment mix Navy S=1", "the assortment MIX is defined twice"),
     ("assortment B S=1", "expected a color before S=1"),
     ("assortment B Navy S=1 M 2", "expected SIZE=COUNT after the color \"M\""),
@@ -101,6 +103,12 @@ test "a line is refused if a part of it might be dropped by mistake" {
       "put a space after # to start a comment, or put the name \"#214\" in quotes",
     ),
     ("assortment DUO Black\\White M=3", "put a name that has a backslash in single quotes"),
+    (
+      `assortment DUO 'Navy\' M=3 Black\White M=3`,
+      "put a name that has a backslash in single quotes",
+    ),
+    ("assortment DUO Rock-'n'-Roll M=3", needs_quotes),
+    ("assortment DUO US$'5' M=3", needs_quotes),
     ("# XL has to be complete\rlimit size=L short=0", "a CR isn't followed by an LF"),
   )
   expect parse("{start}\n{line}") fails InputError { message, line: 5 }
@@ -169,6 +177,13 @@ test "a name in quotes is read as it was typed, whatever it holds" {
       order = parse("{start}\nship {typed} MIX=1\nlimit destination={typed} over=0  # it's \"")
       expect order.destinations.all == ["Leeds", name]
     }
+  }
+}
+
+test "any mix of quotes and backslashes is read as a shell would, or refused" {
+  for typed in strings_of(["'", "\"", "\\", "é", " ", "#", "$"], each(1..=5)) {
+    words = split_words("sizes {typed}") catch _ { continue }
+    expect shlex.split("sizes {typed}", skip_comments: true) == words
   }
 }
 

@@ -1,37 +1,87 @@
 // Splits a line of an order into words.
 import shlex
-import ./input { invalid }
+import unicode
+import ./input { InputError, invalid }
 
-// Quotes work as in a shell. But a shell would drop #214 as a comment, and the \ of Black\White.
-// Those may be names, so they're refused.
+// Quotes work as in a shell. But a shell would drop #214 as a comment, the \ of Black\White and the
+// apostrophes of L'Isle-d'Abeau. Those may be names, so they're refused.
 pub fn split_words(line: Str) -> List<Text> {
-  if line.trim().has('\r') { fail invalid("a CR isn't followed by an LF") }
+  var rest = line.trim(), words = List<Text>()
+  if rest.has('\r') { fail invalid("a CR isn't followed by an LF") }
+  if rest.starts_with("#") { return words }
 
-  statement = without_comment(line.trim())
-  words = shlex.split(statement) else fail invalid("a quote isn't closed")
-  backslashes = statement.count(`\`) - statement.count(`\'`) - statement.count(`\"`)
-  if words.sum(word => word.count(`\`)) < backslashes {
-    fail invalid("put a name that has a backslash in single quotes")
+  while not rest.is_empty() and not is_comment(rest) {
+    end = word_end(rest)
+    words.push(unquoted(rest[..end]))
+    rest = rest[end..].trim_start()
   }
 
   words
 }
 
-fn without_comment(line: Str) -> Str {
-  if line.starts_with("#") { return "" }
-
-  for at in 1..line.size {
-    is_comment = line[at] == '#' and line[at - 1].is_space() and not has_open_quote(line[..at])
-    if not is_comment { continue }
-
-    if line[at..].words().first() is some(word) and not word.trim_chars("#").is_empty() {
-      fail invalid("put a space after # to start a comment, or put the name \"{word}\" in quotes")
-    }
-
-    return line[..at]
+fn is_comment(rest: Str) -> Bool {
+  if not rest.starts_with("#") { return false }
+  if rest.words().first() is some(word) and not word.trim_chars("#").is_empty() {
+    fail invalid("put a space after # to start a comment, or put the name \"{word}\" in quotes")
   }
 
-  line
+  true
 }
 
-fn has_open_quote(text: Str) -> Bool { shlex.split(text) is none }
+// Returns where the first word ends.
+fn word_end(text: Str) -> Int {
+  var at = 0
+  while text.get(at) is some(byte) and byte is not ' ' | '\t' {
+    at = match byte {
+      '\'' | '"' => quote_end(text, at)
+      '\\' if text.get(at + 1) is some('\'' | '"') => at + 2
+      '\\' => fail stray_backslash()
+      else => at + 1
+    }
+  }
+
+  at
+}
+
+// Returns the position after the quote that opens at `start`.
+fn quote_end(text: Str, start: Int) -> Int {
+  mark = text[start]
+
+  // A shell would drop the $ of $'a' too.
+  if ends_in_letter_or_digit(text[..start]) or text[..=start].ends_with("$'") {
+    fail stray_quote_mark()
+  }
+
+  var at = start + 1
+  while (text.get(at) else fail invalid("a quote isn't closed")) != mark {
+    at += if mark == '"' and text[at] == '\\' { 2 } else { 1 }
+  }
+
+  // If the name runs on, as Rock-'n'-Roll does, then these were apostrophes.
+  if mark == '\'' and text.get(at + 1) is some(next) and not " \t=\\'\"".has(next) {
+    fail stray_quote_mark()
+  }
+
+  at + 1
+}
+
+// An accent may be typed after its letter, as a mark of its own.
+fn ends_in_letter_or_digit(text: Str) -> Bool {
+  last = unicode.split_suffix_where(text, char => "LMN".has(unicode.category(char).label[0])).1
+  not last.is_empty()
+}
+
+fn unquoted(typed: Str) -> Text {
+  some([word]) = shlex.split(typed) else panic("this is one word, and its quotes are closed")
+  if word.count(`\`) < typed.count(`\`) - typed.count(`\'`) - typed.count(`\"`) {
+    fail stray_backslash()
+  }
+
+  word
+}
+
+fn stray_quote_mark() -> InputError {
+  invalid("put a name that has an apostrophe or a quotation mark in quotes")
+}
+
+fn stray_backslash() -> InputError { invalid("put a name that has a backslash in single quotes") }

@@ -1105,3 +1105,51 @@ test "a name with apostrophes is refused, unless it's in quotes" with scenarios 
     expect run_command("order packing --brief") == accepted
   })
 }
+
+test "a ship line with no destination is refused" with scenarios {
+  with_example(() => {
+    write_file(
+      "order",
+      """
+        sizes M L
+        assortment A Navy M=24
+        assortment B Navy L=24
+        assortment C Navy M=12 L=12
+        ship Leeds A=100
+        ship B=50 C=1
+        limit short=2%
+        """,
+    )
+    write_file("packing", "carton,destination,assortment,color,M\n1-100,Leeds,A,Navy,24\n")
+    expect run_command("order packing --brief")
+      == refused("order, line 6: expected a destination before B=50, or put that name in quotes")
+  })
+}
+
+test "a destination in quotes may look like cartons, and a comment may have apostrophes"
+    with scenarios {
+  with_example(() => {
+    write_file(
+      "order",
+      """
+        sizes M
+        assortment "Men's A" Navy M=24
+        ship "L'Isle-d'Abeau" "Men's A"=5   # the buyer's own depot, at L'Isle
+        ship "B=50" "Men's A"=1
+        ship 'New York' "Men's A"=2
+        limit destination="L'Isle-d'Abeau" short=0
+        limit short=2%
+        """,
+    )
+    write_file(
+      "packing",
+      """
+        carton,destination,assortment,color,M
+        1-5,L'Isle-d'Abeau,Men's A,Navy,24
+        6,B=50,Men's A,Navy,24
+        7-8,New York,Men's A,Navy,24
+        """,
+    )
+    expect run_command("order packing --brief") == accepted
+  })
+}

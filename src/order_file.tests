@@ -187,6 +187,30 @@ test "any mix of quotes and backslashes is read as a shell would, or refused" {
   }
 }
 
+test "a ship line that has lost its keyword or its destination is refused, however its cartons are typed" {
+  (name, quoted) = each(("B", "B"), ("B", "'B'"), ("Men's B", "\"Men's B\""), ("B=2", "B=2"))
+  count = each("50", "0", "007", "99999999999999999999")
+  cartons = "{quoted}={each(count, "\"{count}\"")}"
+  lines = "{start}\nassortment \"{name}\" Navy L=24\nassortment C Navy M=6"
+  words = ["ship", "Oslo", cartons, "C=1"] + each([], ["MIX=2"])
+  lost = each(0, 1)
+  line = (words[..lost] + words[lost + 1..]).join(" ")
+  expect parse("{lines}\n{line}") fails InputError { line: 7, .. }
+}
+
+test "a destination may have an = if it can't be taken for cartons" {
+  (typed, name) = each(
+    ("\"B=50\"", "B=50"),
+    ("'B=50'", "B=50"),
+    (`'Men'\''s=5'`, "Men's=5"),
+    ("B=", "B="),
+    ("B=5a", "B=5a"),
+    ("B=5=x", "B=5=x"),
+    ("50", "50"),
+  )
+  expect parse("{start}\nship {typed} MIX=1").destinations.all == ["Leeds", name]
+}
+
 test "a comment may hold anything" {
   remark = each("", " it's", " \"", " #214", " a\\b\\", "\tnote", "# note")
   line = "assortment DUO \"Navy #2\" M=3 '#214' M=3"

@@ -6,7 +6,7 @@ import ./limits { Allowance, Limit, LimitIndex, Side }
 import ./order { Line, Order }
 import ./packing_list { fixed_headings }
 import ./totals { Level, Lot, Split }
-import ./words { split_words }
+import ./words { Word, split_words }
 
 type Reader { order: Order = Order {}, garments: Quantity = 0 }
 
@@ -52,11 +52,11 @@ fn check_shortages_are_limited(order: Order) {
 fn Reader.read_line(edit self, line: Str) {
   words = split_words(line)
   keyword = words.first() else return
-  rest = words[1..]
-  match keyword {
+  rest = words[1..].map(word => copy word.text)
+  match keyword.text {
     "sizes" => @read_sizes(rest)
     "assortment" => @read_assortment(rest)
-    "ship" => @read_ship(rest)
+    "ship" => @read_ship(words[1..])
     "limit" => @read_limit(rest)
     "full-cartons-only" if rest.is_empty() => @order.is_full_cartons_only = true
     else => fail invalid("expected sizes, assortment, ship, limit, or full-cartons-only by itself")
@@ -113,12 +113,16 @@ fn check_colors_have_sizes(words: [Text]) {
 }
 
 // ship Hamburg DUO=20 NAVY-M=5
-fn Reader.read_ship(edit self, words: [Text]) {
+fn Reader.read_ship(edit self, words: [Word]) {
   [typed, _, ..] = words else fail invalid("expected a destination, and then ASSORTMENT=CARTONS")
-  destination = @order.destinations.add(typed)
+  if ends_in_count(typed.text) and not typed.is_quoted {
+    fail invalid("expected a destination before {typed.text}, or put that name in quotes")
+  }
+
+  destination = @order.destinations.add(typed.text)
   for word in words[1..] {
-    (name, some(digits)) =
-      word.cut_last('=') else fail invalid("expected ASSORTMENT=CARTONS, but found \"{word}\"")
+    (name, some(digits)) = word.text.cut_last('=')
+      else fail invalid("expected ASSORTMENT=CARTONS, but found \"{word.text}\"")
     assortment = declared(@order.assortments, "assortment", name)
     line = Line { destination, assortment }
     if @order.cartons.has(line) {
@@ -129,6 +133,12 @@ fn Reader.read_ship(edit self, words: [Text]) {
     @garments = check_garment_total(@garments + count * @order.mixes[assortment].total())
     if count > 0 { @order.cartons[line] = count }
   }
+}
+
+// Such a word is cartons, and they'd be dropped from the order if it were taken for a destination.
+fn ends_in_count(word: Str) -> Bool {
+  (_, some(count)) = unicode.trim(word).cut_last('=') else return false
+  not count.is_empty() and count.chars.all(char => unicode.is_digit(char))
 }
 
 // limit destination color size=XL short=3% over=10

@@ -183,7 +183,7 @@ test "a name in quotes is read as it was typed, whatever it holds" {
 test "any mix of quotes and backslashes is read as a shell would, or refused" {
   for typed in strings_of(["'", "\"", "\\", "é", " ", "#", "$"], each(1..=5)) {
     words = split_words("sizes {typed}") catch _ { continue }
-    expect shlex.split("sizes {typed}", skip_comments: true) == words
+    expect shlex.split("sizes {typed}", skip_comments: true) == words.map(word => copy word.text)
   }
 }
 

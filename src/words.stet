@@ -3,16 +3,19 @@ import shlex
 import unicode
 import ./input { InputError, invalid }
 
+// `is_quoted` says that the whole word was typed in quotes.
+pub data Word { text: Text, is_quoted: Bool }
+
 // Quotes work as in a shell. But a shell would drop #214 as a comment, the \ of Black\White and the
 // apostrophes of L'Isle-d'Abeau. Those may be names, so they're refused.
-pub fn split_words(line: Str) -> List<Text> {
-  var rest = line.trim(), words = List<Text>()
+pub fn split_words(line: Str) -> List<Word> {
+  var rest = line.trim(), words = List<Word>()
   if rest.has('\r') { fail invalid("a CR isn't followed by an LF") }
   if rest.starts_with("#") { return words }
 
   while not rest.is_empty() and not is_comment(rest) {
-    end = word_end(rest)
-    words.push(unquoted(rest[..end]))
+    (word, end) = first_word(rest)
+    words.push(word)
     rest = rest[end..].trim_start()
   }
 
@@ -28,19 +31,19 @@ fn is_comment(rest: Str) -> Bool {
   true
 }
 
-// Returns where the first word ends.
-fn word_end(text: Str) -> Int {
-  var at = 0
+// Returns the word, and where it ends.
+fn first_word(text: Str) -> (Word, Int) {
+  var at = 0, is_quoted = true
   while text.get(at) is some(byte) and byte is not ' ' | '\t' {
-    at = match byte {
-      '\'' | '"' => quote_end(text, at)
-      '\\' if text.get(at + 1) is some('\'' | '"') => at + 2
+    match byte {
+      '\'' | '"' => at = quote_end(text, at)
+      '\\' if text.get(at + 1) is some('\'' | '"') => at += 2
       '\\' => fail stray_backslash()
-      else => at + 1
+      else => (at, is_quoted) = (at + 1, false)
     }
   }
 
-  at
+  (Word { text: unquoted(text[..at]), is_quoted }, at)
 }
 
 // Returns the position after the quote that opens at `start`.

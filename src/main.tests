@@ -1153,3 +1153,45 @@ test "a destination in quotes may look like cartons, and a comment may have apos
     expect run_command("order packing --brief") == accepted
   })
 }
+
+const turkish_order = "sizes M\nassortment A Kırmızı M=24\nship İzmir A=5\nlimit short=0\n"
+
+test "a Turkish name is the same name in capitals" with scenarios {
+  with_example(() => {
+    write_file("order", turkish_order)
+    write_file("packing", "carton,destination,assortment,color,M\n1-5,İZMİR,A,KIRMIZI,24\n")
+    expect run_command("order packing --brief --make") == accepted
+  })
+}
+
+test "I, i, İ and ı are one letter in the order, the packing list and the stock" with scenarios {
+  with_example(() => {
+    write_file("order", turkish_order)
+    write_file(
+      "packing",
+      """
+        carton,destination,assortment,color,M
+        1-2,izmir,A,Kirmizi,24
+        3-4,IZMIR,A,kırmızı,24
+        5,İZMİR,A,KIRMIZI,20
+        """,
+    )
+    write_file("stock", "color,M\nKIRMIZI,1\nKİRMİZİ,3\n")
+    stdout = """
+      Broken limits
+        where           ordered    found  allowed
+        whole shipment      120  4 short        0
+
+      NOT ACCEPTABLE: 0 faulty cartons and 1 broken limit.
+
+      Proposed changes
+        carton  action  ship to  as  garments
+        5       repack  İzmir    A   put in Kırmızı M=4
+
+      PLAN: hold back 0, relabel 0 and open 1. Then 5 cartons ship, and every limit holds.
+
+      """
+    expect run_command("order packing --brief --stock stock")
+      == CommandResult { exit_code: 1, stdout }
+  })
+}

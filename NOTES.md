@@ -31,6 +31,7 @@
 - Faulty cartons count in the totals of the shipment as it's packed, at the destination that they're marked for.
 - A destination, label or color that the order lacks makes a faulty carton. A size column that it lacks is refused, and so is an order with a size named carton, destination, assortment or color.
 - By rule 12, a line is also refused if a name runs on after a closing apostrophe, as `Rock-'n'-Roll` does, or if one opens straight after `$`. Other quotes round a part of a name are taken for quoting, so `Saint-"Jean de Luz"` is Saint-Jean de Luz.
+- Names that differ only in their kinds of i are one name, so an order can't have both Kır and Kir as sizes or assortments, and as destinations or colors they add up. A dot above an i never counts, but other accents do.
 - Carton numbers have at most 18 digits, and run across the whole shipment, not for each destination. Leading zeros are kept, though 7 and 007 are one carton. New cartons count on from the highest, with no regard to a check digit, or take the lowest free numbers if that would need more digits.
 - Of two plans that take the same work, the one nearer to the order is preferred. So a faulty carton is held back, and not repacked, if the limits allow that.
 - Stock is used before a carton is opened for its garments. So if the stock can fill a whole carton, a faulty one may be held back and a new one packed.

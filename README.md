@@ -101,7 +101,9 @@ With `--make`, no plan has a thin carton, since it lists the garments that it ta
     limit size=L                  short=0            # only this size
     limit                         over=3%            # the whole shipment
 
-Put a name in quotes if it starts with `#`, or has a space, an apostrophe, a quotation mark or a backslash, as in `"L'Isle-d'Abeau"`. A line is refused if a quote would open straight after a letter or digit. A destination that ends in `=` and a whole number has to be wholly in quotes, since `ship B=50 C=1` is refused for having none. Define a name before you use it. Case doesn't matter in names. A comment at the end of a line starts with `#` and a space.
+Put a name in quotes if it starts with `#`, or has a space, an apostrophe, a quotation mark or a backslash, as in `"L'Isle-d'Abeau"`. A line is refused if a quote would open straight after a letter or digit. A destination that ends in `=` and a whole number has to be wholly in quotes, since `ship B=50 C=1` is refused for having none. Define a name before you use it. A comment at the end of a line starts with `#` and a space.
+
+Case doesn't matter in names, in the order, the packing list or the stock. Nothing says which language a name is in, so I, i, İ and ı count as one letter in every name. Kırmızı, KIRMIZI and Kirmizi are one color.
 
 A limit is a number of garments, or a percentage of those ordered. Every limit applies, and none overrides another. Shortages are counted for each color and size at each destination, and then added up. Surpluses are added up separately, so 4 too few S and 4 too many M is 4 short and 4 over.
 

@@ -16,13 +16,29 @@ pub fn check_garment_total(total: Int) -> Quantity {
   Quantity.of(total) else fail invalid("that makes more than {max_garments.with_commas()} garments")
 }
 
-// Names that people type. Two spellings that differ only in case are one name, and the first is
-// kept.
+const dot_above = '\u{307}'
+
+// Two spellings are one name if they have the same key. Turkish pairs I with ı and İ with i, and
+// nothing says which language a name is in, so all four are one letter.
+pub fn name_key(name: Str) -> Text {
+  usual = unicode.name_key(name)  // This turns İ into an i and a dot above.
+  if not usual.contains("ı") and not usual.contains("{dot_above}") { return usual }
+
+  var key = "", is_on_i = false
+  for char in unicode.nfd(usual.replace("ı", "i")).chars {
+    if unicode.category(char) is not :nonspacing_mark { is_on_i = char == 'i' }
+    if not (is_on_i and char == dot_above) { key.push_char(char) }
+  }
+
+  unicode.nfc(key)
+}
+
+// Names that people type. Of two spellings of one name, the first is kept.
 pub type Names { positions: Map<Text, Int> = Map(), pub readonly all: List<Text> = [] }
 
 pub fn Names.new() -> Names { Names {} }
 
-pub fn Names.position(self, typed: Str) -> Int? { @positions.get(unicode.name_key(typed)) }
+pub fn Names.position(self, typed: Str) -> Int? { @positions.get(name_key(typed)) }
 
 pub fn Names.find(self, typed: Str) -> Text? { @all[try @position(typed)] }
 
@@ -36,7 +52,7 @@ pub fn Names.add(edit self, typed: Str) -> Text {
     fail invalid("a name has a control character in it")
   }
 
-  @positions[unicode.name_key(name)] = @all.size
+  @positions[name_key(name)] = @all.size
   @all.push(name)
   name
 }

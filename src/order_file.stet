@@ -1,7 +1,7 @@
 // Reads an order. README.md describes the format.
 import unicode
 import ./garments { Garment, Pile, Quantity }
-import ./input { InputError, Names, check_garment_total, invalid, read_quantity }
+import ./input { InputError, Names, check_garment_total, invalid, name_key, read_quantity }
 import ./limits { Allowance, Limit, LimitIndex, Side }
 import ./order { Line, Order }
 import ./packing_list { fixed_headings }
@@ -72,7 +72,7 @@ fn Reader.read_sizes(edit self, words: [Text]) {
   for word in words {
     if @order.sizes.find(word) is some(size) { fail invalid("the size {size} is listed twice") }
     size = @order.sizes.add(word)
-    if fixed_headings.has(unicode.name_key(size)) {
+    if fixed_headings.has(name_key(size)) {
       fail invalid("a size can't be named {size}, which is another column of the packing list")
     }
   }

@@ -2,7 +2,7 @@
 import csv
 import unicode
 import ./garments { Garment, Pile }
-import ./input { InputError, Names, invalid, read_quantity }
+import ./input { InputError, Names, invalid, name_key, read_quantity }
 import ./order { Order }
 
 pub type Sheet { rows: csv.Reader, sizes: Map<Text, Int> }
@@ -15,9 +15,7 @@ pub fn Sheet.new(
   fixed_headings: [Text],
 ) -> Sheet {
   var rows = csv.named_reader(text, separator) catch e { fail malformed(e) }
-  rows.rename_columns(name => unicode.name_key(name_in(name, order.sizes))) catch e {
-    fail malformed(e)
-  }
+  rows.rename_columns(name => name_key(name_in(name, order.sizes))) catch e { fail malformed(e) }
 
   var sizes = Map<Text, Int>()
   for at, heading in rows.names {

@@ -1,9 +1,7 @@
 # Notes
 
 ## Open questions
-- What if the limits can only be kept by shipping a carton that's below `--min-fill`? The ticket forbids that plan, but rule 5 forbids NO PLAN, and holding the carton back would break rule 4. We keep the rules: the plan ships as few such cartons as the search can manage, and a warning names them.
-- Should `--min-fill` touch a shipment that's acceptable as it's packed? By rule 6 it doesn't, so its nearly empty cartons ship and are saved, with no warning.
-- Does `--min-fill` come before making less? We take it so: `--make` lists garments where that's the only way to do without a nearly empty carton.
+None.
 
 ## Rules that always hold
 1. Repacking never creates or loses a garment. For each color and size, what's packed, in stock and made adds up to what's shipped, held and loose.
@@ -13,7 +11,7 @@
 5. I'm never told NO PLAN when some packing keeps every limit, however narrowly.
 6. I'm never asked to change a shipment that's already acceptable.
 7. The saved list reads back as the same shipment.
-8. If I make what's listed and add it to my stock, the next run gets a plan without `--make`.
+8. If I make what's listed and add it to my stock, the next run gets a plan without `--make`, and with the same `--min-fill` that plan has no thin carton.
 9. No list works that's shorter than the least that the MAKE line gives.
 10. Nothing is made while a garment of the same color and size ends up held or loose, and the total is never more than would complete the order.
 11. The same files and options always get the same plan and the same garments to make, on any machine.
@@ -40,8 +38,11 @@
 - The plan under a list to make is the one that the next run gives, unless that one would leave some of them over. That's rare, and never happens when no fewer would do.
 - A list can be longer than the best one that the search found, if the next run couldn't fit that one.
 - A list to make is given even if it would take the stock past a billion. The next run then refuses the stock file until some of it is left out.
-- With `--min-fill N`, a plan ships no part-filled carton of fewer than N garments, old or new, except as the first open question says. That comes before saving work. A full carton may always ship.
-- Such a carton isn't faulty, and changes neither the totals nor the verdict. It's held back or opened, so it may be filled up in its own box. It may also be relabeled as an assortment that it's a full carton of.
+- With `--min-fill N`, a plan ships no part-filled carton of fewer than N garments, old or new, if it can do without. That comes before saving work. A full carton may always ship.
+- If the limits can only be kept by shipping such a thin carton, rules 4 and 5 come first. The plan ships as few as the search can manage, and a warning names them.
+- `--min-fill` doesn't touch a shipment that's acceptable as it's packed (rule 6). Its thin cartons ship and are saved, with no warning.
+- `--min-fill` comes before making less, so `--make` lists garments where that's the only way to do without a thin carton.
+- A thin carton isn't faulty, and changes neither the totals nor the verdict. It's held back or opened, so it may be filled up in its own box. It may also be relabeled as an assortment that it's a full carton of.
 - The least on the MAKE line takes no account of `--min-fill`, since a shorter list may still get a plan with a nearly empty carton (rule 9).
 - The search with fractions of cartons works in floats, and only an exact check may say NO PLAN. So an order that fractions miss by a rounding error may end UNDECIDED.
 - Each file or plan may have up to a billion garments, and a packing list or a plan up to a million cartons.

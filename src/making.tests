@@ -1,6 +1,8 @@
 import random
+import ./factory_worlds { factory_world }
 import ./large_worlds { mixed_up }
 import ./model
+import ./order_file
 import ./plan { Outcome, garments_in }
 import ./samples { cartons_of, navy, polos }
 import ./short_worlds { ordered_garments, packed_from, varied_order, with_sizes_short }
@@ -181,4 +183,49 @@ test "however soon the searches stop, a list leaves no thin carton, and no plan 
   }
 
   expect highest_least <= shortest
+}
+
+test "however many stores there are, only what their last cartons lack between them is made" {
+  var rng = random.new(u64(each(0..30))), lines = "sizes S M L\nassortment A Navy M=24\n"
+  var rows: List<Text> = ["0,Nowhere,A,Navy,,1,"], lacking = -1
+  (min_fill, spread) = (2 + rng.below(23), 2 + rng.below(24))
+
+  // At this effort, 60 stores are as hard as many thousands are at the usual one.
+  effort = each(0, 2_000, 20_000)
+  for store in 1..=60 {
+    (last, short) = (1 + rng.below(24), 24 - rng.below(spread))
+    lines.add("ship D{store} A=2\nlimit destination=D{store} short={short}\n")
+    rows.push("{2 * store},D{store},A,Navy,,24,\n{2 * store + 1},D{store},A,Navy,,{last},")
+    lacking += (if short == 24 { 0 } else { max(24 - short, min_fill) }) - last
+  }
+
+  order = order_file.parse(lines)
+  cartons = cartons_of(order, rows.map(row => row[..]))
+  match advise_or_make(order, cartons, Audit.of(order, cartons), Pile(), effort, min_fill) {
+    :change(proposal) => expect proposal.thin.is_empty() and lacking <= 0
+    :make(making) => {
+      expect making.made.total() == lacking
+      _ = check_list(order, cartons, Pile(), making, effort, min_fill)
+    }
+    else => panic("the cartons include a faulty one, and there's always an answer")
+  }
+}
+
+test "garments that are enough for full cartons are enough for any minimum fill" {
+  set_time_limit(120s)
+  var lists = 0
+  for seed in 0..20 {
+    (order, cartons) = factory_world(u64(seed))
+    audit = Audit.of(order, cartons)
+    for effort in [100_000, 1_000_000] {
+      :make(for_full) = advise_or_make(order, cartons, audit, Pile(), effort, 24) else continue
+      lists += 1
+      for min_fill in [18, 23] {
+        expect advise(order, cartons, audit, for_full.made, effort, min_fill) is :change(proposal)
+          and proposal.thin.is_empty()
+      }
+    }
+  }
+
+  expect lists > 20
 }

@@ -94,7 +94,7 @@ fn narrow(edit board: Board, at: Int, bound: Cost?) {
 }
 
 // Bisects for the first number from 0 at which `holds` becomes true, or returns `last`.
-fn first_true(last: Int, holds: fn(Int) -> Bool) -> Int {
+pub fn first_true(last: Int, holds: fn(Int) -> Bool) -> Int {
   if holds(0) { return 0 }  // This is by far the commonest answer.
 
   var low = 0, high = last

@@ -38,6 +38,12 @@ pub fn Variable.filled_up(self, amount: Int) -> Int {
   if 0 < rest < @min_fill { amount - rest + @min_fill } else { amount }
 }
 
+// Returns the greatest amount, from this one down, that leaves no thin carton.
+pub fn Variable.without_thin(self, amount: Int) -> Int {
+  rest = amount % @per_carton
+  if rest < @min_fill { amount - rest } else { amount }
+}
+
 // Packed cartons that each hold `amount` of a line. `in_place` of them are already marked for it.
 // Cartons with the same contents are of one `kind`, and can be relabeled for each other's lines.
 pub data Supply { amount: Int, kind: Int, in_place: Int }
@@ -100,6 +106,18 @@ pub fn Problem.ship_all_of(edit self, garments: Pile) {
 pub fn Problem.as_ordered(self) -> List<Int> { @variables.map(variable => variable.ordered) }
 
 pub fn Problem.can_leave_thin(self) -> Bool { @variables.any(variable => variable.min_fill > 1) }
+
+// Returns whether some line's part-filled carton is thin or not, depending on how much it holds.
+pub fn Problem.has_choice_of_fill(self) -> Bool {
+  @variables.any(variable => 1 < variable.min_fill < variable.per_carton)
+}
+
+// Returns the same problem, in which every part-filled carton is thin.
+pub fn Problem.in_full_cartons(self) -> Problem {
+  var strict = copy self
+  for edit variable in strict.variables { variable.min_fill = variable.per_carton }
+  strict
+}
 
 // Returns the variables whose amounts leave a thin carton.
 pub fn Problem.left_thin(self, amounts: [Int]) -> List<Int> {

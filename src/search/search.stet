@@ -50,10 +50,27 @@ pub fn solve_as_top_up(problem: Problem, without_stock: Problem, effort: Int) ->
   if not problem.lacking(fewest.amounts).is_empty() {
     if problem != without_stock { fewest = top_up.search(problem, effort) }
     if fewest.least > 0 { return :impossible }
-    if not problem.lacking(fewest.amounts).is_empty() { return :undecided }
+    if not problem.lacking(fewest.amounts).is_empty() {
+      return solve_in_full_cartons(problem, without_stock, effort)
+    }
   }
 
   :amounts(with_less_work(problem, fewest.amounts, effort))
+}
+
+// Full cartons are never thin, and the search for those alone may succeed where a wider one fails.
+// If it doesn't, that rules nothing out.
+fn solve_in_full_cartons(problem: Problem, without_stock: Problem, effort: Int) -> Answer {
+  if not problem.has_choice_of_fill() { return :undecided }
+
+  strict = problem.in_full_cartons()
+  var answer = solve_as_top_up(strict, without_stock.in_full_cartons(), effort)
+  if answer is :undecided { answer = solve(strict, effort) }
+  if answer is :amounts(amounts) and problem.left_thin(amounts).is_empty() {
+    return :amounts(with_less_work(problem, amounts, effort))
+  }
+
+  :undecided
 }
 
 // Improves amounts that break no rule.

@@ -1,6 +1,7 @@
 // Chooses amounts that keep every limit with no thin carton, and lack as few garments as possible.
 import random
 import ./board { Board, Range, exactly }
+import ./branch { first_true }
 import ./lacking { Lacking }
 import ./prices
 import ./problem { Problem }
@@ -22,6 +23,7 @@ pub fn search(problem: Problem, effort: Int) -> Fewest {
   var best = Best(problem)
   whole = Lacking(problem, best.ranges)
   if best.is_settled() or simplex.is_too_large(whole.goal.system, effort) {
+    if problem.can_leave_thin() { best.offer(trimmed(problem)) }
     best.search_neighborhoods(effort)
   } else {
     best.search_all(whole, effort)
@@ -148,6 +150,40 @@ fn toward_order(problem: Problem, amounts: [Int]) -> List<Int> {
   }
 
   board.amounts()
+}
+
+// Starts from the order, and cuts each line that lacks garments as far as the limits allow: first
+// to what's packed for it, and then further. Unlike neighborhoods, this gets to every line of a
+// very large order.
+fn trimmed(problem: Problem) -> List<Int> {
+  var board = Board(problem)
+  board.set_all(problem.as_ordered())
+  lines = List
+    .filled_by(problem.variables.size, at => at)
+    .sorted_by(at => problem.variables[at].unit_size)
+  for at in lines { trim(edit board, at, problem.variables[at].in_place()) }
+  for at in lines { trim(edit board, at, 0) }
+  board.amounts()
+}
+
+// Cuts no more than is lacking, except to leave no thin carton, and never below the `floor`.
+fn trim(edit board: Board, at: Int, floor: Int) {
+  (variable, start) = (board.problem.variables[at], board.ranges[at].low)
+  var overdrawn = 0
+  for (index, count) in variable.sums {
+    sum = board.problem.sums[index]
+    if sum.is_supply {
+      overdrawn = max(overdrawn, board.excess(sum.over_rules[0]).ceil_div(count))
+    }
+  }
+
+  low = variable.without_thin(max(start - overdrawn, 0)).clamp(min(floor, start), start)
+  amount = low + first_true(start - low, more => {
+    board.set(at, exactly(low + more))
+    variable.rules.all(rule => board.problem.rules[rule].side is :over or board.excess(rule) == 0)
+  })
+
+  board.set(at, exactly(variable.filled_up(amount)))
 }
 
 // Any more than this would mend no shortage or thin carton, or would lack more than `most_lacking`

@@ -1195,3 +1195,27 @@ test "I, i, İ and ı are one letter in the order, the packing list and the stoc
       == CommandResult { exit_code: 1, stdout }
   })
 }
+
+const five_destinations = embed "../test/cases/five_destinations/"
+const three_destinations = embed "../test/cases/three_destinations/"
+
+test "a minimum fill doesn't break up hundreds of rightly packed mixed cartons" with scenarios {
+  set_time_limit(120s)
+  (files, min_fill) = each((five_destinations, 6), (three_destinations, 24))
+  with_example(() => {
+    for (name, contents) in files { write_file(name, contents) }
+
+    // This packing of the same garments has no thin carton, and opens or holds back fewer than 70.
+    expect run_command("order.txt better.csv --brief") == accepted
+
+    result = run_command("order.txt packing.csv --brief --min-fill {min_fill} --out revised")
+    expect result.exit_code == 1 and result.stderr == ""
+    expect run_command("order.txt revised --brief") == accepted
+
+    last_line = result.stdout.cut_text("PLAN: ").1 else panic("there's a plan")
+    [held, _, opened, _] = last_line.words()
+        .filter_map(word => word.trim_chars(".").replace(",", "").to_int())
+      else panic("the line has four numbers")
+    expect held + opened < 100
+  })
+}

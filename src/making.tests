@@ -229,3 +229,18 @@ test "garments that are enough for full cartons are enough for any minimum fill"
 
   expect lists > 20
 }
+
+test "a minimum fill opens or holds back few of a factory's cartons, whatever has to be made" {
+  set_time_limit(120s)
+  (order, cartons) = factory_world(u64(each(0..12)))
+  advice =
+    advise_or_make(order, cartons, Audit.of(order, cartons), Pile(), 10_000_000, each(6, 18, 24))
+  plan = match advice {
+    :change(proposal) => proposal.plan
+    :make(making) => making.proposal.plan
+    else => panic("the cartons include a faulty one, and there's always an answer")
+  }
+
+  // Each line has at most one part-filled carton, and it may take another's garments.
+  expect plan.actions.count(action => action is :open | :hold) <= 2 * order.cartons.size
+}

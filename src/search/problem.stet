@@ -105,6 +105,14 @@ pub fn Problem.ship_all_of(edit self, garments: Pile) {
 
 pub fn Problem.as_ordered(self) -> List<Int> { @variables.map(variable => variable.ordered) }
 
+// Returns the variables of each destination.
+pub fn Problem.places(self) -> List<List<Int>> {
+  List
+    .filled_by(@variables.size, at => at)
+    .group_by(at => copy @variables[at].line.destination)
+    .values()
+}
+
 pub fn Problem.can_leave_thin(self) -> Bool { @variables.any(variable => variable.min_fill > 1) }
 
 // Returns whether some line's part-filled carton is thin or not, depending on how much it holds.

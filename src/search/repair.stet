@@ -11,8 +11,18 @@ const tries_per_jolt = 8
 
 data Move { variable: Int, amount: Int, merit: (F64, Int) }
 
-// Starts from the amounts on the board, and returns whether it has mended every rule.
-pub fn repair(edit board: Board, edit rng: random.Rng, effort: Int) -> Bool {
+// Whether a repair may leave thin cartons.
+pub type Thin = allowed | barred
+
+// Starts from the amounts on the board, less any barred cartons, and returns whether it has mended
+// every rule.
+pub fn repair(edit board: Board, edit rng: random.Rng, thin: Thin, effort: Int) -> Bool {
+  if thin is :barred {
+    for at in board.problem.left_thin(board.amounts()) {
+      board.set(at, exactly(board.problem.variables[at].without_thin(board.ranges[at].low)))
+    }
+  }
+
   deadline = board.effort + effort
   var weights = List.filled(board.problem.rules.size, 1.0)
   while board.broken_rules > 0 {
@@ -20,11 +30,11 @@ pub fn repair(edit board: Board, edit rng: random.Rng, effort: Int) -> Bool {
     for rule in 0..weights.size {
       if board.excess(rule) == 0 { continue }
       if board.effort >= deadline { return false }
-      if best_move(edit board, edit rng, weights, rule) is some(move) {
+      if best_move(edit board, edit rng, weights, rule, thin) is some(move) {
         board.set(move.variable, exactly(move.amount))
       } else {
         weights[rule] += 1.0
-        if rng.below(tries_per_jolt) == 0 { jolt(edit board, edit rng, rule) }
+        if rng.below(tries_per_jolt) == 0 { jolt(edit board, edit rng, rule, thin) }
       }
     }
   }
@@ -33,7 +43,13 @@ pub fn repair(edit board: Board, edit rng: random.Rng, effort: Int) -> Bool {
 }
 
 // Returns the move that removes the most harm for the work that it adds.
-fn best_move(edit board: Board, edit rng: random.Rng, weights: [F64], rule: Int) -> Move? {
+fn best_move(
+  edit board: Board,
+  edit rng: random.Rng,
+  weights: [F64],
+  rule: Int,
+  thin: Thin,
+) -> Move? {
   problem = board.problem
   direction = if problem.rules[rule].side is :short { 1 } else { -1 }
   var moves = List<Move>()
@@ -41,7 +57,7 @@ fn best_move(edit board: Board, edit rng: random.Rng, weights: [F64], rule: Int)
     variable = problem.variables[at]
     (start, cost, harm) = (board.ranges[at].low, board.cost, harm_near(board, weights, variable))
     for step in steps(variable, start, direction, board.excess(rule)) {
-      amount = (start + direction * step).clamp(0, variable.most)
+      amount = moved(variable, start, direction * step, thin)
       board.set(at, exactly(amount))
       gain = harm - harm_near(board, weights, variable)
       if gain <= 0.0 { continue }
@@ -57,11 +73,19 @@ fn best_move(edit board: Board, edit rng: random.Rng, weights: [F64], rule: Int)
 
 // Moves one of a rule's variables by a carton either way, since weights alone can go round in
 // circles.
-fn jolt(edit board: Board, edit rng: random.Rng, rule: Int) {
+fn jolt(edit board: Board, edit rng: random.Rng, rule: Int, thin: Thin) {
   at = rng.choice(board.problem.rules[rule].variables) else panic("every rule has a variable")
   variable = board.problem.variables[at]
   step = if rng.below(2) == 0 { variable.per_carton } else { -variable.per_carton }
-  board.set(at, exactly((board.ranges[at].low + step).clamp(0, variable.most)))
+  board.set(at, exactly(moved(variable, board.ranges[at].low, step, thin)))
+}
+
+// A step that would end on a barred amount goes on past it, if there are garments enough.
+fn moved(variable: Variable, start: Int, step: Int, thin: Thin) -> Int {
+  var amount = (start + step).clamp(0, variable.most)
+  if thin is :allowed { return amount }
+  if step > 0 { amount = min(variable.filled_up(amount), variable.most) }
+  variable.without_thin(amount)
 }
 
 fn sample(edit rng: random.Rng, variables: [Int]) -> List<Int> {

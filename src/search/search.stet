@@ -12,6 +12,7 @@ pub const usual_effort = 200_000_000
 
 const largest_neighborhood = 6
 const effort_per_neighborhood = 20_000
+const effort_per_mix = 200_000
 const quiet_passes_to_stop = 8
 
 // Only a search that has ruled out every choice answers `impossible`.
@@ -109,8 +110,9 @@ fn search_locally(
   var rng = random.new(1)  // The seed is fixed so that the same files always get the same plan.
   for start in starts {
     board.set_all(start)
-    if not repair(edit board, edit rng, effort / 8) { continue }
+    if not repair(edit board, edit rng, :allowed, effort / 8) { continue }
     remove_thin(edit board, edit rng, effort / 4)
+    if problem.can_leave_thin() { restore_mixes(edit board, effort / 4) }
     improve(edit board, edit rng, List.filled_by(start.size, at => at), effort / 4)
     solutions.push(Solution { amounts: board.amounts(), cost: board.cost })
   }
@@ -124,6 +126,37 @@ fn remove_thin(edit board: Board, edit rng: random.Rng, effort: Int) {
   }
 
   improve(edit board, edit rng, board.problem.left_thin(board.amounts()), effort)
+  if board.cost.thin == 0 { return }
+
+  // The rest may take more changes at once than a neighborhood has room for.
+  before = board.amounts()
+  if not repair(edit board, edit rng, :barred, effort) { board.set_all(before) }
+}
+
+// Amounts that were chosen only to avoid thin cartons may give up hundreds of packed mixes for
+// single sizes. Trading back changes all of a mix's sizes at once, which a drawn neighborhood
+// seldom does.
+fn restore_mixes(edit board: Board, effort: Int) {
+  (variables, places) = (board.problem.variables, board.problem.places())
+  deadline = board.effort + effort
+  var has_found = true
+  while has_found {
+    has_found = false
+    for lines in places {
+      for at in lines {
+        mix = variables[at]
+        if board.effort >= deadline { return }
+        if mix.unit_size == 1 or board.ranges[at].low == mix.in_place() { continue }
+
+        board.count_pass(lines.size)
+        singles = lines.filter(
+          other => variables[other].unit_size == 1 and mix.unit.overlap(variables[other].unit) > 0
+        )
+        searched = branch.search(edit board, [at] + singles, board.cost, effort_per_mix)
+        has_found = has_found or searched.has_found
+      }
+    }
+  }
 }
 
 // Lowers the cost by searching each of `firsts` with a few related variables, while the others stay

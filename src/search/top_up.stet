@@ -80,8 +80,8 @@ fn Best.search_from(edit self, whole: Lacking, goal: Goal, corner: Corner, effor
 // good is taken too, since it may leave room for the next.
 fn Best.search_neighborhoods(edit self, effort: Int) {
   problem = @problem
-  places = places_of(problem)
-    .flat_map(lines => lines.chunks(most_lines_per_place).map(chunk => copy chunk))
+  places =
+    problem.places().flat_map(lines => lines.chunks(most_lines_per_place).map(chunk => copy chunk))
   setup_effort =
     100 + 5 * problem.variables.sum(variable => variable.sums.size + variable.rules.size)
   var rng = random.new(1), spent = 0, round = 0
@@ -113,7 +113,7 @@ pub fn with_room(problem: Problem, take amounts: List<Int>, destinations: Int) -
     (variable.ordered - amounts[at]) * scarce.sum()
   })
 
-  cut = places_of(problem)
+  cut = problem.places()
     .map(lines => (lines.sum(at => more_on[at]), lines))
     .filter(place => place.0 > 0)
   for (_, lines) in cut.sorted().first_items(destinations) {
@@ -125,20 +125,12 @@ pub fn with_room(problem: Problem, take amounts: List<Int>, destinations: Int) -
   best.amounts
 }
 
-// Returns the variables of each destination.
-fn places_of(problem: Problem) -> List<List<Int>> {
-  List
-    .filled_by(problem.variables.size, at => at)
-    .group_by(at => copy problem.variables[at].line.destination)
-    .values()
-}
-
 // Moves each destination's amounts toward the order until they keep every limit.
 fn toward_order(problem: Problem, amounts: [Int]) -> List<Int> {
   ordered = problem.as_ordered()
   var board = Board(problem)
   board.set_all(ordered)
-  for lines in places_of(problem) {
+  for lines in problem.places() {
     for moved in 0..=100 {
       for at in lines {
         amount = ordered[at] + (amounts[at] - ordered[at]) * (100 - moved) / 100

@@ -82,11 +82,11 @@ With `--min-fill N`, a part-filled carton of fewer than N garments is *thin*, an
 
 A thin carton isn't faulty, so the totals and the verdict stay the same. It can still ship in two cases:
 - **The shipment is acceptable as it's packed.** Then there's no plan, and nothing is changed.
-- **No plan was found that keeps the limits without one.** You then get a plan with as few thin cartons as the search could manage, and not NO PLAN. The exit code is still 1, and a warning on standard error gives their numbers. On a large order with almost nothing to spare, or one with thousands of thin cartons to fill up, the search may miss a plan that has none.
+- **No plan was found that keeps the limits without one.** You then get a plan with as few thin cartons as the search could manage, and not NO PLAN. The exit code is still 1, and a warning on standard error gives their numbers. On a large order with almost nothing to spare, the search may miss a plan that has none. Before it gives up, it also tries with full cartons only.
 
 With `--make`, no plan has a thin carton, since it lists the garments that it takes to do without one. The least on the MAKE line is still that for any plan, so `MAKE: 2 garments, though as few as 0 might do.` can mean that a thin carton would save making them.
 
-`--min-fill` can double the time that the search takes for an order with single-size cartons.
+`--min-fill` can make the search take several times as long for an order with single-size cartons. With `--make` and almost nothing to spare, that can be over a minute.
 
 ## The order
 
@@ -144,7 +144,7 @@ Checked on every run: before a plan is shown, it's carried out on the numbers, i
 Before a list to make is shown, the usual search is run with that list in stock. It has to find a plan with no thin carton, or else another list is tried. With `--make`, the program also stops if the plan that it shows has a thin carton, or would hold back or leave loose any color and size that's made. It's proved that `--make` never skips these checks. They don't show that the garments are needed.
 
 Only tested:
-- Reading the files and the options, and passing the stock and `--min-fill` on to the search. Also that `--out` never names an input.
+- Reading the files and the options. That includes which spellings are one name, and that a name in the order is read as it was typed or else refused. Also passing the stock and `--min-fill` on to the search, and that `--out` never names an input.
 - The text of the revised list. It's read back with awkward names, both by the program and by an ordinary CSV reader.
 - That the saved list is the plan's own shipment, and that a plan changes only the cartons that it says it does.
 - Which assortment a faulty carton was meant to be, and which of several that fit equally an unlabeled one is counted as.
@@ -153,5 +153,5 @@ Only tested:
 - That a short size gets a clear answer. Drawn plain orders get a plan with just enough garments, and NO PLAN with one fewer. Other drawn orders are compared with an exact model of fractions of cartons. A script runs orders of the largest size above, though it allows them 30 seconds.
 - That a list is the shortest when it says so, and that none is shorter than the least it gives. Small shipments are compared with trying every packing, drawn plain orders with an exact model, and other drawn orders with searches of more and less effort. Those tests also check that a list is never more than would complete the order.
 - That a printed list, once it's in the stock file, gets a plan. A script does that for orders of the largest size, though it allows them three times as long.
-- That `--min-fill` keeps thin cartons out where it can, and never costs a shipment its plan. Small shipments are compared with trying every packing, for the fewest thin cartons and the shortest list that avoids them. Larger ones have none if no garment is missing, and a script runs orders of thousands of stores. But if garments are missing, the search can overlook a plan with no thin carton, even for nine destinations. `--make` then lists garments that aren't needed. [REVIEWS.md](REVIEWS.md) has examples.
-- That plans take little work. The search counts each carton that's changed, and three more for each that's filled by hand. It finds the least on the small shipments, but may not on a large one, and it may open more cartons than the fewest possible.
+- That `--min-fill` keeps thin cartons out where it can, and never costs a shipment its plan. Small shipments are compared with trying every packing, for the fewest thin cartons and the shortest list that avoids them. Larger ones have none if no garment is missing, and scripts run orders of thousands of stores. Drawn chains of stores are compared with an exact count of what to make, and drawn factory shipments that have enough for full cartons get no thin one with a smaller N. But if garments are missing, the search isn't sure to find a plan with no thin carton, or the shortest list for one. `--make` may then list garments that aren't needed.
+- That plans take little work. The search counts each carton that's changed, and three more for each that's filled by hand. It finds the least on the small shipments, but may not on a large one, and it may open more cartons than the fewest possible. With `--min-fill`, drawn factory shipments of one mix and its single sizes open or hold back at most two cartons for each line of the order. An order of several mixes that share sizes may take far more work with the option than without.

@@ -18,33 +18,29 @@ None.
 12. A name in the order is read as I typed it, apart from its quoting, or its line is refused.
 
 ## Other rules
+
+### The order
 - A limit names what it's counted by, so one "by size" is about that size across the whole order, unless it names destination or color too.
-- One single-size carton for each line of the order may ship part-filled, unless the order says `full-cartons-only`. A fixed mix always has to be exact.
 - Surpluses are limited only if the order says so. Otherwise any surplus of an ordered assortment may ship.
-- Each unlabeled carton is identified by itself, and not as whichever assortment would make the shipment acceptable. So if A and B have the same mix, and Leeds orders two of each under `limit assortment short=0`, four right but unlabeled cartons are NOT ACCEPTABLE until the plan relabels two. And an unlabeled part-filled carton can take the place of a later one that's rightly labeled, which is then called faulty.
-- A carton that's listed with nothing in it is held back, even if the plan takes a new carton.
-- An order is refused unless some limit on shortages covers every garment in it.
 - A percentage is rounded down to whole garments, so it allows nothing in a total where nothing was ordered.
+- By rule 12, a line is refused if a name runs on after a closing apostrophe, as `Rock-'n'-Roll` does, or if one opens straight after `$`. Other quotes round a part of a name are taken for quoting, so `Saint-"Jean de Luz"` is Saint-Jean de Luz.
+- Two spellings of one name, such as Kır and Kir, can't both be sizes or assortments, and as destinations or colors they add up. A dot above an i never counts, but other accents do.
+- No size may be named carton, destination, assortment or color.
+
+### The packed cartons
+- A destination, label or color that the order lacks makes a faulty carton. A faulty carton counts in the totals of the shipment as it's packed, at the destination that it's marked for.
 - A carton's label names its intended assortment, unless the contents don't fit it and do fit another. With no usable label, it's the assortment that fits, preferring one that its destination ordered, or else the nearest.
-- Faulty cartons count in the totals of the shipment as it's packed, at the destination that they're marked for.
-- A destination, label or color that the order lacks makes a faulty carton. A size column that it lacks is refused, and so is an order with a size named carton, destination, assortment or color.
-- By rule 12, a line is also refused if a name runs on after a closing apostrophe, as `Rock-'n'-Roll` does, or if one opens straight after `$`. Other quotes round a part of a name are taken for quoting, so `Saint-"Jean de Luz"` is Saint-Jean de Luz.
-- Names that differ only in their kinds of i are one name, so an order can't have both Kır and Kir as sizes or assortments, and as destinations or colors they add up. A dot above an i never counts, but other accents do.
-- Carton numbers have at most 18 digits, and run across the whole shipment, not for each destination. Leading zeros are kept, though 7 and 007 are one carton. New cartons count on from the highest, with no regard to a check digit, or take the lowest free numbers if that would need more digits.
+- Each carton is identified by itself, and not as whichever assortment would make the shipment acceptable. So if A and B have the same mix, and Leeds orders two of each under `limit assortment short=0`, four right but unlabeled cartons are NOT ACCEPTABLE until the plan relabels two. And an unlabeled part-filled carton can take the place of a later one that's rightly labeled, which is then called faulty.
+- Carton numbers have at most 18 digits, and run across the whole shipment, not for each destination. Leading zeros are kept, though 7 and 007 are one carton. New cartons take the lowest free numbers if counting on from the highest would need more digits.
+- Each file or plan may have up to a billion garments, and a packing list or a plan up to a million cartons. A list to make is given even if it would take the stock past a billion, and the next run then refuses the stock file until some of it is left out.
+
+### Plans
 - Of two plans that take the same work, the one nearer to the order is preferred. So a faulty carton is held back, and not repacked, if the limits allow that.
+- A carton that's listed with nothing in it is held back, even if the plan takes a new carton.
 - Stock is used before a carton is opened for its garments. So if the stock can fill a whole carton, a faulty one may be held back and a new one packed.
-- A color that the order lacks is one color in the packing list and the stock, whatever its case.
 - A search that would end UNDECIDED tries harder with `--make`, or with some stock. So either may find a plan that needs nothing made and no stock.
-- The plan under a list to make is the one that the next run gives, unless that one would leave some of them over. That's rare, and never happens when no fewer would do.
-- A list can be longer than the best one that the search found, if the next run couldn't fit that one.
-- A list to make is given even if it would take the stock past a billion. The next run then refuses the stock file until some of it is left out.
-- With `--min-fill N`, a plan ships no part-filled carton of fewer than N garments, old or new, if it can do without. That comes before saving work. A full carton may always ship.
-- If the limits can only be kept by shipping such a thin carton, rules 4 and 5 come first. The plan ships as few as the search can manage, and a warning names them.
-- `--min-fill` doesn't touch a shipment that's acceptable as it's packed (rule 6). Its thin cartons ship and are saved, with no warning.
-- `--min-fill` comes before making less, so `--make` lists garments where that's the only way to do without a thin carton.
-- A thin carton isn't faulty, and changes neither the totals nor the verdict. It's held back or opened, so it may be filled up in its own box. It may also be relabeled as an assortment that it's a full carton of.
-- The least on the MAKE line takes no account of `--min-fill`, since a shorter list may still get a plan with a nearly empty carton (rule 9).
-- The search with fractions of cartons works in floats, and only an exact check may say NO PLAN. So an order that fractions miss by a rounding error may end UNDECIDED.
-- Each file or plan may have up to a billion garments, and a packing list or a plan up to a million cartons.
-- `--out` can't name an input, and is left untouched if there's no plan, or if garments have to be made first.
+- Under `--min-fill`, a thin carton may be filled up in its own box, or relabeled as an assortment that it's a full carton of. An acceptable shipment's thin cartons are saved with no warning.
+- By rule 8, a list to make can be longer than the best one that the search found, if the next run couldn't fit that one. The plan under it is the one that the next run gives, unless that would leave some of the list over (rule 10). That's rare, and never happens when no fewer would do.
+
+### The saved list
 - A saved name counts as a formula if it starts with = or @, or with + or - and isn't written like a number. So -A1 gets an apostrophe, and -5 doesn't. Nor does `Navy;=A1`, though a spreadsheet that splits the list at semicolons would take its end for a formula.

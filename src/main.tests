@@ -9,29 +9,38 @@ const example_order: [u8] = embed "../example/order.txt"
 const example_packing: [u8] = embed "../example/packing.csv"
 const example_report: [u8] = embed "../example/report.txt"
 
-fn with_example(scene: fn()) {
-  scenarios.run(main, autostart: false, () => {
-    write_file("order", example_order)
-    write_file("packing", example_packing)
-    scene()
-  })
+// Runs a scene on a machine that has the program, and no files.
+fn with_program(scene: fn()) { scenarios.run(main, autostart: false, scene) }
+
+// Writes the files "order" and "packing". Each row ends with a count for each of the `sizes`.
+fn write_shipment(order: Str, rows: [Str], sizes: Str = "S,M,L") {
+  write_file("order", order)
+  write_file("packing", "carton,destination,assortment,color,{sizes}\n{rows.join("\n")}\n")
 }
 
-fn write_polos(limit: Str, rows: [Str]) {
-  write_file("order", "{polo_lines}\nlimit {limit}")
-  write_file("packing", "{heading}\n{rows.join("\n")}")
+fn write_example() {
+  write_file("order", example_order)
+  write_file("packing", example_packing)
 }
+
+fn write_world(world: World) {
+  write_file("order", world.order_text)
+  write_file("packing", world.packing_text)
+}
+
+fn polo_order(limit: Str) -> Text { "{polo_lines}\nlimit {limit}" }
 
 test "the example's whole report" with scenarios {
-  with_example(() => {
+  with_program(() => {
+    write_example()
     expect run_command("order packing")
       == CommandResult { exit_code: 1, stdout: example_report.utf8_lossy() }
   })
 }
 
 test "a shipment within its limits is acceptable" with scenarios {
-  with_example(() => {
-    write_polos("size short=5%", [
+  with_program(() => {
+    write_shipment(polo_order("size short=5%"), [
       "1-3,Leeds,,Navy,1,2,1", "4,Leeds,,Navy,,6,", "5,Leeds,,Navy,,5,", "6-7,Oslo,,Navy,1,2,1",
     ])
     expect run_command("order packing --brief")
@@ -40,8 +49,10 @@ test "a shipment within its limits is acceptable" with scenarios {
 }
 
 test "cartons can be emptied, and new ones packed" with scenarios {
-  with_example(() => {
-    write_polos("short=0", ["1-3,Leeds,,Navy,1,2,1", "4-5,Oslo,,Navy,1,2,1", "6-8,Leeds,,Navy,,4,"])
+  with_program(() => {
+    write_shipment(polo_order("short=0"), [
+      "1-3,Leeds,,Navy,1,2,1", "4-5,Oslo,,Navy,1,2,1", "6-8,Leeds,,Navy,,4,",
+    ])
     expect run_command("order packing --brief").stdout.ends_with("""
       Proposed changes
         carton  action  ship to  as     garments
@@ -52,7 +63,9 @@ test "cartons can be emptied, and new ones packed" with scenarios {
 
       """)
 
-    write_polos("short=0", ["1-3,Leeds,,Navy,1,2,1", "4-5,Oslo,,Navy,1,2,1", "6,Leeds,,Navy,,12,"])
+    write_shipment(polo_order("short=0"), [
+      "1-3,Leeds,,Navy,1,2,1", "4-5,Oslo,,Navy,1,2,1", "6,Leeds,,Navy,,12,",
+    ])
     expect run_command("order packing --brief").stdout.contains("""
       6       repack      Leeds    SOLID  take out Navy M=6
         7       new carton  Leeds    SOLID  put in Navy M=6
@@ -61,9 +74,9 @@ test "cartons can be emptied, and new ones packed" with scenarios {
 }
 
 test "when nothing can help, it says which garments are missing" with scenarios {
-  with_example(() => {
+  with_program(() => {
     // With only four S, a MIX carton is lost, and no other assortment can carry its L.
-    write_polos("short=1", [
+    write_shipment(polo_order("short=1"), [
       "1-3,Leeds,,Navy,1,2,1", "4-5,Leeds,,Navy,,6,", "6,Oslo,,Navy,1,2,1", "7,Oslo,,Navy,0,3,1",
     ])
     stdout = """
@@ -85,8 +98,8 @@ test "when nothing can help, it says which garments are missing" with scenarios 
 }
 
 test "it names a limit that too few garments were made for" with scenarios {
-  with_example(() => {
-    write_polos("destination color short=10%", ["1-5,Leeds,,Navy,1,2,1"])
+  with_program(() => {
+    write_shipment(polo_order("destination color short=10%"), ["1-5,Leeds,,Navy,1,2,1"])
     result = run_command("order packing --brief")
     expect result.exit_code == 3
     expect result.stdout.contains("""
@@ -102,9 +115,10 @@ fn refused(message: Str) -> CommandResult {
 }
 
 test "a file that's missing or wrong is refused, with no report" with scenarios {
-  with_example(() => {
+  with_program(() => {
+    write_example()
     expect run_command("order x") == refused("\"x\": no such file or folder")
-    write_polos("short=0", ["1,Leeds,MIX,,1,2,1"])
+    write_shipment(polo_order("short=0"), ["1,Leeds,MIX,,1,2,1"])
     expect run_command("order packing") == refused("packing list, line 2: a name is blank")
     write_file("order", "")
     expect run_command("order packing") == refused("order: no cartons are ordered")
@@ -112,7 +126,8 @@ test "a file that's missing or wrong is refused, with no report" with scenarios 
 }
 
 test "the saved packing list is acceptable as it stands" with scenarios {
-  with_example(() => {
+  with_program(() => {
+    write_example()
     expect run_command("order packing --out revised").exit_code == 1
     expect run_command("order revised --out again").exit_code == 0
     expect read_file("again") == read_file("revised")
@@ -124,8 +139,8 @@ test "new cartons get numbers that a packing list may have" with scenarios {
     (999_999_999_999_999_997, "999999999999999998 999999999999999999"),
     (999_999_999_999_999_998, "4 6"),
   )
-  with_example(() => {
-    write_polos("short=0", [
+  with_program(() => {
+    write_shipment(polo_order("short=0"), [
       "1-3,Leeds,,Navy,1,2,1",
       "5,Oslo,,Navy,1,2,1",
       "{highest},Leeds,,Navy,1,14,1",
@@ -137,8 +152,8 @@ test "new cartons get numbers that a packing list may have" with scenarios {
 }
 
 test "a shipping container code keeps the zeros that it starts with" with scenarios {
-  with_example(() => {
-    write_polos("short=100%", ["003401234500000017,Leeds,SOLID,Navy,1,2,1"])
+  with_program(() => {
+    write_shipment(polo_order("short=100%"), ["003401234500000017,Leeds,SOLID,Navy,1,2,1"])
     expect run_command("order packing --out revised").stdout.contains("003401234500000017  relabel")
     expect read_file("revised") is some(saved) and saved.contains("003401234500000017")
   })
@@ -158,16 +173,15 @@ const accepted = CommandResult {
 }
 
 test "codes are saved as they are" with scenarios {
-  with_example(() => {
-    write_file("order", coded_order)
-    write_file(
-      "packing",
-      """
-        carton,destination,assortment,color,08,10
-        007,0042,A1,001,2,4
-        008,0042,RED,@Red,6,
-        003401234500000017,0042,PACK-12,'70s Brown,,12
-        """,
+  with_program(() => {
+    write_shipment(
+      coded_order,
+      [
+        "007,0042,A1,001,2,4",
+        "008,0042,RED,@Red,6,",
+        "003401234500000017,0042,PACK-12,'70s Brown,,12",
+      ],
+      "08,10",
     )
     expect run_command("order packing --brief --out revised") == accepted
     expect read_file("revised")
@@ -180,7 +194,7 @@ test "codes are saved as they are" with scenarios {
 }
 
 test "a list that was saved with an apostrophe before every code still opens" with scenarios {
-  with_example(() => {
+  with_program(() => {
     write_file("order", coded_order)
     write_file(
       "earlier",
@@ -197,12 +211,13 @@ test "a list that was saved with an apostrophe before every code still opens" wi
 }
 
 test "nothing is saved over an input, or without a plan" with scenarios {
-  with_example(() => {
+  with_program(() => {
+    write_example()
     for name in ["order", "./packing"] {
       expect run_command("order packing --out {name}") == refused("--out would overwrite an input")
     }
 
-    write_polos("short=0", [])
+    write_shipment(polo_order("short=0"), [])
     expect run_command("order packing --out revised").exit_code == 3
     expect read_file("revised") is none
   })
@@ -244,13 +259,10 @@ fn check_by_hand(world: World, report: Str, saved: Str, unpacked: [Contents] = [
 
 test "the printed changes keep every garment, and give the saved list" with scenarios {
   var actions = Set<Text>(), actions_on_ranges = Set<Text>()
-  scenarios.run(
-    main,
-    autostart: false,
+  with_program(
     () => for seed in 0..world_count {
       world = World(u64(seed))
-      write_file("order", world.order_text)
-      write_file("packing", world.packing_text)
+      write_world(world)
       write_file("revised", "untouched")
       result = run_command("order packing --out revised")
       saved = read_file("revised") else panic("it was just written")
@@ -264,7 +276,7 @@ test "the printed changes keep every garment, and give the saved list" with scen
         }
         else => expect result.exit_code == 3 and changes.is_empty() and saved == "untouched"
       }
-    },
+    }
   )
 
   expect actions.keys().sorted() == ["empty", "hold back", "new carton", "relabel", "repack"]
@@ -300,9 +312,7 @@ fn numbers_shown(packing_text: Str) -> List<Text> {
 
 test "every carton number is printed and saved with the digits that it was given" with scenarios {
   width = each(3, 18)
-  scenarios.run(
-    main,
-    autostart: false,
+  with_program(
     () => for seed in 0..200 {
       world = World(u64(seed))
       write_file("order", world.order_text)
@@ -310,7 +320,7 @@ test "every carton number is printed and saved with the digits that it was given
         world.packing_text.lines()[1..].map(row => "0".repeat(width - row.find_or_end(',')) + row)
       expect numbers_shown("{heading}\n{padded_rows.join("\n")}")
         == numbers_shown(world.packing_text).map(number => number.pad_start(width, '0'))
-    },
+    }
   )
 }
 
@@ -344,24 +354,23 @@ test "a damaged file is refused or reported on, with no panic" (
 
 const towns: List<Text> = ["Bergen", "Cork", "Ghent", "Leeds", "Lyon", "Oslo", "Porto", "Turin"]
 
-// Runs an order of the same `lines` for eight towns. `packed` returns a town's runs of like
+// Writes an order of the same `lines` for eight towns. `packed` returns a town's runs of like
 // cartons, as how many there are and their row from the label on.
-fn run_for_towns(start: Str, lines: Str, packed: fn(Str) -> List<(Int, Text)>) -> CommandResult {
-  var order = "sizes S M L\n{start}\n", list = "{heading}\n", last = 0
+fn write_towns(start: Str, lines: Str, packed: fn(Str) -> List<(Int, Text)>) {
+  var order = "sizes S M L\n{start}\n", rows = List<Text>(), last = 0
   for town in towns {
     order.add("ship {town} {lines}\n")
     for (count, row) in packed(town) {
-      list.add("{last + 1}-{last + count},{town},{row}\n")
+      rows.push("{last + 1}-{last + count},{town},{row}")
       last += count
     }
   }
 
-  write_file("order", order)
-  write_file("packing", list)
-  run_command("order packing --brief")
+  write_shipment(order, rows.map(row => row[..]))
 }
 
-fn is_no_plan(result: CommandResult, faulty: Int, missing_rows: [Str]) -> Bool {
+fn gets_no_plan(faulty: Int, missing_rows: [Str]) -> Bool {
+  result = run_command("order packing --brief")
   result.exit_code == 3 and result.stdout.ends_with("""
     NOT ACCEPTABLE: {faulty} faulty cartons and 0 broken limits.
 
@@ -374,34 +383,37 @@ fn is_no_plan(result: CommandResult, faulty: Int, missing_rows: [Str]) -> Bool {
     """)
 }
 
-fn is_holding_48(result: CommandResult, shipped: Str) -> Bool {
+fn holds_back_48(shipped: Str) -> Bool {
+  result = run_command("order packing --brief")
   result.exit_code == 1
     and result.stdout.ends_with(
       "PLAN: hold back 48, relabel 0 and open 0. Then {shipped} cartons ship, and every limit holds.\n"
     )
 }
 
-fn run_with_navy_short(lacking: Int) -> CommandResult {
-  run_for_towns("assortment MIX Navy S=2 M=4 L=4\nlimit color short=3%", "MIX=200", _ => {
+fn write_navy_short(lacking: Int) {
+  write_towns("assortment MIX Navy S=2 M=4 L=4\nlimit color short=3%", "MIX=200", _ => {
     [(200 - lacking, "MIX,Navy,2,4,4"), (lacking, "MIX,Navy,,4,4")]
   })
 }
 
 test "a size that's too short for the mixed cartons gets NO PLAN" with scenarios {
-  with_example(() => {
-    expect is_no_plan(run_with_navy_short(8), 64, ["Navy   S        3200    3072      128"])
-    expect is_holding_48(run_with_navy_short(6), "1,552")
+  with_program(() => {
+    write_navy_short(8)
+    expect gets_no_plan(64, ["Navy   S        3200    3072      128"])
+    write_navy_short(6)
+    expect holds_back_48("1,552")
   })
 }
 
 // Each town lacks the S of three cartons in each color, except for Bergen's Navy.
-fn run_with_two_colors_short(in_bergen: Int) -> CommandResult {
+fn write_two_colors_short(in_bergen: Int) {
   start = """
     assortment Navy-MIX Navy S=3 M=5 L=4
     assortment White-MIX White S=3 M=5 L=4
     limit destination short=3%
     """
-  run_for_towns(start, "Navy-MIX=110 White-MIX=110", town => {
+  write_towns(start, "Navy-MIX=110 White-MIX=110", town => {
     lacking = if town == "Bergen" { in_bergen } else { 3 }
     [
       (110 - lacking, "Navy-MIX,Navy,3,5,4"),
@@ -413,12 +425,14 @@ fn run_with_two_colors_short(in_bergen: Int) -> CommandResult {
 }
 
 test "a destination that may be 79 short can do without only six cartons of 12" with scenarios {
-  with_example(() => {
-    expect is_no_plan(run_with_two_colors_short(4), 49, [
+  with_program(() => {
+    write_two_colors_short(4)
+    expect gets_no_plan(49, [
       "Navy   S        2640    2565       75",
       "White  S        2640    2568       72",
     ])
-    expect is_holding_48(run_with_two_colors_short(3), "1,712")
+    write_two_colors_short(3)
+    expect holds_back_48("1,712")
   })
 }
 
@@ -429,8 +443,8 @@ test "a size that's too short for any choice among several mixes gets NO PLAN" w
     assortment SOLID Navy M=24
     limit short=3%
     """
-  with_example(() => {
-    result = run_for_towns(start, "MIX=120 BIG=50 SOLID=5", _ => {
+  with_program(() => {
+    write_towns(start, "MIX=120 BIG=50 SOLID=5", _ => {
       [
         (109, "MIX,Navy,2,4,4"),
         (11, "MIX,Navy,,4,4"),
@@ -439,22 +453,19 @@ test "a size that's too short for any choice among several mixes gets NO PLAN" w
       ]
     })
 
-    expect is_no_plan(result, 88, ["Navy   S        3120    2944      176"])
+    expect gets_no_plan(88, ["Navy   S        3120    2944      176"])
   })
 }
 
 // Leeds orders `count` cartons of a mix of 2 S, 4 M and 4 L.
-fn write_mixes(count: Int, short: Str, rows: Str, stock: Str) {
-  write_file(
-    "order",
-    "sizes S M L\nassortment MIX Navy S=2 M=4 L=4\nship Leeds MIX={count}\nlimit short={short}\n",
-  )
-  write_file("packing", "{heading}\n{rows}\n")
-  write_file("stock", stock)
+fn mix_order(count: Int, short: Str) -> Text {
+  "sizes S M L\nassortment MIX Navy S=2 M=4 L=4\nship Leeds MIX={count}\nlimit short={short}\n"
 }
 
+// Nine cartons of the ten have to ship, and the ninth lacks its S.
 fn write_nine_of_ten(stock: Str) {
-  write_mixes(10, "10%", "1-8,Leeds,MIX,Navy,2,4,4\n9,Leeds,MIX,Navy,,4,4", stock)
+  write_shipment(mix_order(10, "10%"), ["1-8,Leeds,MIX,Navy,2,4,4", "9,Leeds,MIX,Navy,,4,4"])
+  write_file("stock", stock)
 }
 
 // Returns what comes before the verdict when no option is given.
@@ -463,7 +474,7 @@ fn usual_totals() -> Text {
 }
 
 test "stock goes into a carton, and changes no total" with scenarios {
-  with_example(() => {
+  with_program(() => {
     write_nine_of_ten("color,S,M\nNavy,1,\nRed,,5\nnavy,2,\n")
     stdout = usual_totals() + """
       NOT ACCEPTABLE: 1 faulty carton and 1 broken limit.
@@ -497,7 +508,7 @@ test "stock goes into a carton, and changes no total" with scenarios {
 }
 
 test "stock counts toward what's missing" with scenarios {
-  with_example(() => {
+  with_program(() => {
     write_nine_of_ten("color,S\nNavy,1\n")
     stdout = """
       Faulty cartons
@@ -529,7 +540,7 @@ test "stock counts toward what's missing" with scenarios {
 }
 
 test "a wrong stock file is refused with no report, and is never saved over" with scenarios {
-  with_example(() => {
+  with_program(() => {
     write_nine_of_ten("color,S,XL\nNavy,2,1\n")
     expect run_command("order packing --stock stock --brief")
       == refused("stock: the column \"xl\" isn't one of the order's sizes")
@@ -546,8 +557,7 @@ fn write_stocked(world: World, stock: Pile) -> Contents {
     text.add("{garment.color},{if garment.size == "S" { "{count}," } else { ",{count}" }}\n")
   }
 
-  write_file("order", world.order_text)
-  write_file("packing", world.packing_text)
+  write_world(world)
   write_file("stock", text)
   contents_of(stock)
 }
@@ -558,7 +568,7 @@ fn contents_of(pile: Pile) -> Contents {
 
 test "with stock, the printed changes keep every garment, and give the saved list" with scenarios {
   var plans = 0
-  with_example(
+  with_program(
     () => for seed in 0..600 {
       world = World(u64(seed))
       stock = write_stocked(world, small_stock(u64(seed)))
@@ -575,7 +585,7 @@ test "with stock, the printed changes keep every garment, and give the saved lis
 }
 
 test "what the stock lacks is made, and nothing is saved until it has been" with scenarios {
-  with_example(() => {
+  with_program(() => {
     write_nine_of_ten("color,S\nNavy,1\n")
     stdout = usual_totals() + """
       NOT ACCEPTABLE: 1 faulty carton and 1 broken limit.
@@ -615,32 +625,25 @@ test "what the stock lacks is made, and nothing is saved until it has been" with
 }
 
 test "it makes the size that fills cartons with the fewest garments" with scenarios {
-  with_example(() => {
-    write_file(
-      "order",
+  with_program(() => {
+    order = """
+      sizes S M L
+      assortment NAVY Navy S=1 M=3 L=2
+      assortment RED Red S=1 M=3 L=2
+      ship Cork NAVY=100 RED=100
+      ship Oslo NAVY=100 RED=100
+      limit destination short=2%
       """
-        sizes S M L
-        assortment NAVY Navy S=1 M=3 L=2
-        assortment RED Red S=1 M=3 L=2
-        ship Cork NAVY=100 RED=100
-        ship Oslo NAVY=100 RED=100
-        limit destination short=2%
-        """,
-    )
-    write_file(
-      "packing",
-      """
-        carton,destination,assortment,color,S,M,L
-        1-97,Cork,NAVY,Navy,1,3,2
-        98-100,Cork,NAVY,Navy,,3,2
-        101-196,Cork,RED,Red,1,3,2
-        197-200,Cork,RED,Red,1,,2
-        201-298,Oslo,NAVY,Navy,1,3,2
-        299-300,Oslo,NAVY,Navy,,3,2
-        301-396,Oslo,RED,Red,1,3,2
-        397-400,Oslo,RED,Red,1,,2
-        """,
-    )
+    write_shipment(order, [
+      "1-97,Cork,NAVY,Navy,1,3,2",
+      "98-100,Cork,NAVY,Navy,,3,2",
+      "101-196,Cork,RED,Red,1,3,2",
+      "197-200,Cork,RED,Red,1,,2",
+      "201-298,Oslo,NAVY,Navy,1,3,2",
+      "299-300,Oslo,NAVY,Navy,,3,2",
+      "301-396,Oslo,RED,Red,1,3,2",
+      "397-400,Oslo,RED,Red,1,,2",
+    ])
     stdout = """
       Faulty cartons
         carton   destination  assortment  status
@@ -671,29 +674,22 @@ test "it makes the size that fills cartons with the fewest garments" with scenar
 }
 
 test "it opens a good carton if that means making less" with scenarios {
-  with_example(() => {
-    write_file(
-      "order",
+  with_program(() => {
+    order = """
+      sizes S M L
+      assortment MIX Navy S=2 M=4 L=4
+      assortment ALL-M Navy M=24
+      assortment ALL-L Navy L=24
+      ship Leeds MIX=4 ALL-M=2 ALL-L=1
+      limit assortment short=10%
       """
-        sizes S M L
-        assortment MIX Navy S=2 M=4 L=4
-        assortment ALL-M Navy M=24
-        assortment ALL-L Navy L=24
-        ship Leeds MIX=4 ALL-M=2 ALL-L=1
-        limit assortment short=10%
-        """,
-    )
-    write_file(
-      "packing",
-      """
-        carton,destination,assortment,color,S,M,L
-        1-3,Leeds,MIX,Navy,2,4,4
-        4,Leeds,MIX,Navy,2,4,1
-        5,Leeds,ALL-M,Navy,,24,
-        6,Leeds,ALL-M,Navy,,15,
-        7,Leeds,ALL-L,Navy,,,24
-        """,
-    )
+    write_shipment(order, [
+      "1-3,Leeds,MIX,Navy,2,4,4",
+      "4,Leeds,MIX,Navy,2,4,1",
+      "5,Leeds,ALL-M,Navy,,24,",
+      "6,Leeds,ALL-M,Navy,,15,",
+      "7,Leeds,ALL-L,Navy,,,24",
+    ])
     stdout = """
       Faulty cartons
         carton  destination  assortment  status
@@ -725,8 +721,9 @@ test "it opens a good carton if that means making less" with scenarios {
 }
 
 test "nothing is made if the stock will do, or if the shipment is acceptable" with scenarios {
-  with_example(() => {
-    write_mixes(4, "0", "1-2,Leeds,MIX,Navy,2,4,4", "color,S,M,L\nNavy,4,9,8\n")
+  with_program(() => {
+    write_shipment(mix_order(4, "0"), ["1-2,Leeds,MIX,Navy,2,4,4"])
+    write_file("stock", "color,S,M,L\nNavy,4,9,8\n")
     stdout = """
       Broken limits
         where           ordered     found  allowed
@@ -744,14 +741,16 @@ test "nothing is made if the stock will do, or if the shipment is acceptable" wi
     expect run_command("order packing --stock stock --make --brief")
       == CommandResult { exit_code: 1, stdout }
 
-    write_mixes(10, "10%", "1-9,Leeds,MIX,Navy,2,4,4", "color,S,M,L\nNavy,2,4,4\n")
+    write_shipment(mix_order(10, "10%"), ["1-9,Leeds,MIX,Navy,2,4,4"])
+    write_file("stock", "color,S,M,L\nNavy,2,4,4\n")
     expect run_command("order packing --stock stock --make --brief") == accepted
   })
 }
 
 test "it makes enough to come within the limits, and not to complete the order" with scenarios {
-  with_example(() => {
-    expect run_with_navy_short(8).exit_code == 3
+  with_program(() => {
+    write_navy_short(8)
+    expect run_command("order packing --brief").exit_code == 3
     result = run_command("order packing --make")
     expect rows_under("Garments to make", result.stdout) == [["Navy", "S", "32"]]
     expect result.stdout.contains("color  size  packed  made  shipped  held  loose")
@@ -761,7 +760,7 @@ test "it makes enough to come within the limits, and not to complete the order" 
 
 test "once the printed list is in stock, the next run gives the printed plan" with scenarios {
   var lists = 0
-  with_example(
+  with_program(
     () => for seed in 0..600 {
       (world, stock) = (World(u64(seed)), small_stock(u64(seed)))
       had = write_stocked(world, stock)
@@ -788,28 +787,27 @@ test "once the printed list is in stock, the next run gives the printed plan" wi
   expect lists > 100
 }
 
-fn write_leeds(limits: Str, rows: [Str]) {
-  lines = """
+fn leeds_order(limits: Str) -> Text {
+  """
     sizes S M L
     assortment MIX Navy S=2 M=4 L=4
     assortment NAVY-M Navy M=24
     assortment WHITE-L White L=24
     ship Leeds MIX=10 NAVY-M=5 WHITE-L=5
+    {limits}
     """
-  write_file("order", "{lines}\n{limits}\n")
-  write_file("packing", "{heading}\n{rows.join("\n")}\n")
 }
 
 // Carton 10 is faulty, and carton 15 has only three garments.
 fn write_three_in_15(limits: Str = "limit short=12%") {
-  write_leeds(limits, [
+  write_shipment(leeds_order(limits), [
     "1-9,Leeds,MIX,Navy,2,4,4", "10,Leeds,MIX,Navy,,4,4", "11-14,Leeds,NAVY-M,Navy,,24,",
     "15,Leeds,NAVY-M,Navy,,3,", "16-20,Leeds,WHITE-L,White,,,24",
   ])
 }
 
 test "a thin carton is held back, and changes neither the totals nor the verdict" with scenarios {
-  with_example(() => {
+  with_program(() => {
     write_three_in_15()
     stdout = usual_totals() + """
       NOT ACCEPTABLE: 1 faulty carton and 0 broken limits.
@@ -848,7 +846,7 @@ test "a thin carton is held back, and changes neither the totals nor the verdict
 }
 
 test "a carton of exactly the minimum fill ships" with scenarios {
-  with_example(() => {
+  with_program(() => {
     write_three_in_15()
     stdout = """
       Faulty cartons
@@ -870,32 +868,25 @@ test "a carton of exactly the minimum fill ships" with scenarios {
 }
 
 test "a full carton ships, however few garments it holds" with scenarios {
-  with_example(() => {
-    write_file(
-      "order",
+  with_program(() => {
+    order = """
+      sizes S M L
+      assortment DUO Navy S=1 L=1
+      assortment SAMPLE Red M=3
+      assortment NAVY-M Navy M=24
+      ship Leeds DUO=4 SAMPLE=2 NAVY-M=10
+      ship Oslo NAVY-M=10
+      limit destination short=15%
       """
-        sizes S M L
-        assortment DUO Navy S=1 L=1
-        assortment SAMPLE Red M=3
-        assortment NAVY-M Navy M=24
-        ship Leeds DUO=4 SAMPLE=2 NAVY-M=10
-        ship Oslo NAVY-M=10
-        limit destination short=15%
-        """,
-    )
-    write_file(
-      "packing",
-      """
-        carton,destination,assortment,color,S,M,L
-        1-3,Leeds,DUO,Navy,1,,1
-        4,Leeds,DUO,Navy,1,,
-        5-6,Leeds,SAMPLE,Red,,3,
-        7-15,Leeds,NAVY-M,Navy,,24,
-        16,Leeds,NAVY-M,Navy,,5,
-        17-25,Oslo,NAVY-M,Navy,,24,
-        26,Oslo,,Navy,,1,
-        """,
-    )
+    write_shipment(order, [
+      "1-3,Leeds,DUO,Navy,1,,1",
+      "4,Leeds,DUO,Navy,1,,",
+      "5-6,Leeds,SAMPLE,Red,,3,",
+      "7-15,Leeds,NAVY-M,Navy,,24,",
+      "16,Leeds,NAVY-M,Navy,,5,",
+      "17-25,Oslo,NAVY-M,Navy,,24,",
+      "26,Oslo,,Navy,,1,",
+    ])
     stdout = """
       Faulty cartons
         carton  destination  assortment  status
@@ -918,8 +909,8 @@ test "a full carton ships, however few garments it holds" with scenarios {
 }
 
 test "a thin carton is held back, and not relabeled" with scenarios {
-  with_example(() => {
-    write_leeds("limit short=12%", [
+  with_program(() => {
+    write_shipment(leeds_order("limit short=12%"), [
       "1-10,Leeds,MIX,Navy,2,4,4", "11-14,Leeds,NAVY-M,Navy,,24,", "15,Leeds,WHITE-L,Navy,,3,",
       "16-20,Leeds,WHITE-L,White,,,24",
     ])
@@ -943,8 +934,8 @@ test "a thin carton is held back, and not relabeled" with scenarios {
 }
 
 test "a thin carton may be emptied into another" with scenarios {
-  with_example(() => {
-    write_leeds("limit short=12%\nlimit assortment=MIX short=0", [
+  with_program(() => {
+    write_shipment(leeds_order("limit short=12%\nlimit assortment=MIX short=0"), [
       "1-9,Leeds,MIX,Navy,2,4,4", "10,Leeds,MIX,Navy,2,1,4", "11-14,Leeds,NAVY-M,Navy,,24,",
       "15,Leeds,NAVY-M,Navy,,5,", "16-20,Leeds,WHITE-L,White,,,24",
     ])
@@ -973,8 +964,8 @@ test "a thin carton may be emptied into another" with scenarios {
 }
 
 test "a thin carton is held back from a plan with stock and garments to make" with scenarios {
-  with_example(() => {
-    write_leeds("limit short=12%\nlimit assortment=MIX short=0", [
+  with_program(() => {
+    write_shipment(leeds_order("limit short=12%\nlimit assortment=MIX short=0"), [
       "1-9,Leeds,MIX,Navy,2,4,4", "10,Leeds,MIX,Navy,,4,4", "11-15,Leeds,NAVY-M,Navy,,24,",
       "16-19,Leeds,WHITE-L,White,,,24", "20,Leeds,WHITE-L,White,,,2",
     ])
@@ -1009,7 +1000,7 @@ test "a thin carton is held back from a plan with stock and garments to make" wi
 }
 
 test "a minimum fill is a whole number from 1 to a billion" with scenarios {
-  with_example(() => {
+  with_program(() => {
     write_three_in_15()
     for wrong in [
       "0", "2.5", "-3", "six", "1e3", "1,000", "1000000001", "99999999999999999999", "",
@@ -1025,7 +1016,7 @@ test "a minimum fill is a whole number from 1 to a billion" with scenarios {
 }
 
 test "a thin carton is filled up from another's garments, though that's more work" with scenarios {
-  with_example(() => {
+  with_program(() => {
     // Holding carton 15 back would leave the shipment 34 short.
     write_three_in_15("limit short=31")
     stdout = run_command("order packing --brief --min-fill 6").stdout
@@ -1038,8 +1029,8 @@ test "a thin carton is filled up from another's garments, though that's more wor
 
 test "a thin carton ships with a warning if the limits need it, unless garments may be made"
     with scenarios {
-  with_example(() => {
-    write_polos("short=4", [
+  with_program(() => {
+    write_shipment(polo_order("short=4"), [
       "1-3,Leeds,,Navy,1,2,1", "4,Leeds,,Navy,,6,", "5,Leeds,,Navy,,2,", "6-7,Rome,,Navy,1,2,1",
     ])
     stderr = "cartons: warning: no plan was found that keeps both the limits and --min-fill, "
@@ -1056,8 +1047,8 @@ test "a thin carton ships with a warning if the limits need it, unless garments 
 }
 
 test "an acceptable shipment is left alone, thin cartons and all" with scenarios {
-  with_example(() => {
-    write_polos("short=6", [
+  with_program(() => {
+    write_shipment(polo_order("short=6"), [
       "1-3,Leeds,,Navy,1,2,1", "4,Leeds,,Navy,,6,", "5,Leeds,,Navy,,2,", "6-7,Oslo,,Navy,1,2,1",
     ])
     expect run_command("order packing --brief --min-fill 5 --out revised") == accepted
@@ -1069,7 +1060,7 @@ test "an acceptable shipment is left alone, thin cartons and all" with scenarios
 test "with a minimum fill, the printed changes give the saved list, and each thin carton is named"
     with scenarios {
   var plans = 0, warnings = 0
-  with_example(
+  with_program(
     () => for seed in 0..600 {
       world = World(u64(seed))
       stock = write_stocked(world, if seed % 3 == 0 { small_stock(u64(seed)) } else { Pile() })
@@ -1094,10 +1085,9 @@ test "with a minimum fill, the printed changes give the saved list, and each thi
 }
 
 test "a name with apostrophes is refused, unless it's in quotes" with scenarios {
-  with_example(() => {
+  with_program(() => {
     order = "sizes M\nassortment A Navy M=24\nship NAME A=5\nlimit short=0\n"
-    write_file("order", order.replace("NAME", "L'Isle-d'Abeau"))
-    write_file("packing", "carton,destination,assortment,color,M\n1-5,L'Isle-d'Abeau,A,Navy,24\n")
+    write_shipment(order.replace("NAME", "L'Isle-d'Abeau"), ["1-5,L'Isle-d'Abeau,A,Navy,24"], "M")
     expect run_command("order packing --brief")
       == refused("order, line 3: put a name that has an apostrophe or a quotation mark in quotes")
 
@@ -1107,20 +1097,17 @@ test "a name with apostrophes is refused, unless it's in quotes" with scenarios 
 }
 
 test "a ship line with no destination is refused" with scenarios {
-  with_example(() => {
-    write_file(
-      "order",
+  with_program(() => {
+    order = """
+      sizes M L
+      assortment A Navy M=24
+      assortment B Navy L=24
+      assortment C Navy M=12 L=12
+      ship Leeds A=100
+      ship B=50 C=1
+      limit short=2%
       """
-        sizes M L
-        assortment A Navy M=24
-        assortment B Navy L=24
-        assortment C Navy M=12 L=12
-        ship Leeds A=100
-        ship B=50 C=1
-        limit short=2%
-        """,
-    )
-    write_file("packing", "carton,destination,assortment,color,M\n1-100,Leeds,A,Navy,24\n")
+    write_shipment(order, ["1-100,Leeds,A,Navy,24"], "M")
     expect run_command("order packing --brief")
       == refused("order, line 6: expected a destination before B=50, or put that name in quotes")
   })
@@ -1128,27 +1115,24 @@ test "a ship line with no destination is refused" with scenarios {
 
 test "a destination in quotes may look like cartons, and a comment may have apostrophes"
     with scenarios {
-  with_example(() => {
-    write_file(
-      "order",
+  with_program(() => {
+    order = """
+      sizes M
+      assortment "Men's A" Navy M=24
+      ship "L'Isle-d'Abeau" "Men's A"=5   # the buyer's own depot, at L'Isle
+      ship "B=50" "Men's A"=1
+      ship 'New York' "Men's A"=2
+      limit destination="L'Isle-d'Abeau" short=0
+      limit short=2%
       """
-        sizes M
-        assortment "Men's A" Navy M=24
-        ship "L'Isle-d'Abeau" "Men's A"=5   # the buyer's own depot, at L'Isle
-        ship "B=50" "Men's A"=1
-        ship 'New York' "Men's A"=2
-        limit destination="L'Isle-d'Abeau" short=0
-        limit short=2%
-        """,
-    )
-    write_file(
-      "packing",
-      """
-        carton,destination,assortment,color,M
-        1-5,L'Isle-d'Abeau,Men's A,Navy,24
-        6,B=50,Men's A,Navy,24
-        7-8,New York,Men's A,Navy,24
-        """,
+    write_shipment(
+      order,
+      [
+        "1-5,L'Isle-d'Abeau,Men's A,Navy,24",
+        "6,B=50,Men's A,Navy,24",
+        "7-8,New York,Men's A,Navy,24",
+      ],
+      "M",
     )
     expect run_command("order packing --brief") == accepted
   })
@@ -1157,24 +1141,22 @@ test "a destination in quotes may look like cartons, and a comment may have apos
 const turkish_order = "sizes M\nassortment A Kırmızı M=24\nship İzmir A=5\nlimit short=0\n"
 
 test "a Turkish name is the same name in capitals" with scenarios {
-  with_example(() => {
-    write_file("order", turkish_order)
-    write_file("packing", "carton,destination,assortment,color,M\n1-5,İZMİR,A,KIRMIZI,24\n")
+  with_program(() => {
+    write_shipment(turkish_order, ["1-5,İZMİR,A,KIRMIZI,24"], "M")
     expect run_command("order packing --brief --make") == accepted
   })
 }
 
 test "I, i, İ and ı are one letter in the order, the packing list and the stock" with scenarios {
-  with_example(() => {
-    write_file("order", turkish_order)
-    write_file(
-      "packing",
-      """
-        carton,destination,assortment,color,M
-        1-2,izmir,A,Kirmizi,24
-        3-4,IZMIR,A,kırmızı,24
-        5,İZMİR,A,KIRMIZI,20
-        """,
+  with_program(() => {
+    write_shipment(
+      turkish_order,
+      [
+        "1-2,izmir,A,Kirmizi,24",
+        "3-4,IZMIR,A,kırmızı,24",
+        "5,İZMİR,A,KIRMIZI,20",
+      ],
+      "M",
     )
     write_file("stock", "color,M\nKIRMIZI,1\nKİRMİZİ,3\n")
     stdout = """
@@ -1202,7 +1184,7 @@ const three_destinations = embed "../test/cases/three_destinations/"
 test "a minimum fill doesn't break up hundreds of rightly packed mixed cartons" with scenarios {
   set_time_limit(120s)
   (files, min_fill) = each((five_destinations, 6), (three_destinations, 24))
-  with_example(() => {
+  with_program(() => {
     for (name, contents) in files { write_file(name, contents) }
 
     // This packing of the same garments has no thin carton, and opens or holds back fewer than 70.

@@ -1,0 +1,89 @@
+// The verdict, and the changes that are proposed.
+import server/scenarios { CommandResult, read_file, run_command, write_file }
+import /src/advice { advise }
+import /src/advice_report
+import /src/audit { Audit }
+import /src/large_worlds { mixed_up }
+import /src/main { with_program }
+import /src/packers { read_list, rows_under }
+import /src/packing_list
+import /src/small_worlds { World, world_count }
+import ./by_hand { check_by_hand }
+import ./helpers { polo_order, write_shipment, write_world }
+
+test "a shipment within its limits is acceptable" with scenarios {
+  with_program(() => {
+    write_shipment(polo_order("size short=5%"), [
+      "1-3,Leeds,,Navy,1,2,1", "4,Leeds,,Navy,,6,", "5,Leeds,,Navy,,5,", "6-7,Oslo,,Navy,1,2,1",
+    ])
+    expect run_command("order packing --brief")
+      == CommandResult { stdout: "ACCEPTABLE: every carton may ship, and every limit holds.\n" }
+  })
+}
+
+test "cartons can be emptied, and new ones packed" with scenarios {
+  with_program(() => {
+    write_shipment(polo_order("short=0"), [
+      "1-3,Leeds,,Navy,1,2,1", "4-5,Oslo,,Navy,1,2,1", "6-8,Leeds,,Navy,,4,",
+    ])
+    expect run_command("order packing --brief").stdout.ends_with("""
+      Proposed changes
+        carton  action  ship to  as     garments
+        6-7     repack  Leeds    SOLID  put in Navy M=2
+        8       empty                   take out Navy M=4
+
+      PLAN: hold back 0, relabel 0 and open 3. Then 7 cartons ship, and every limit holds.
+
+      """)
+
+    write_shipment(polo_order("short=0"), [
+      "1-3,Leeds,,Navy,1,2,1", "4-5,Oslo,,Navy,1,2,1", "6,Leeds,,Navy,,12,",
+    ])
+    expect run_command("order packing --brief").stdout.contains("""
+      6       repack      Leeds    SOLID  take out Navy M=6
+        7       new carton  Leeds    SOLID  put in Navy M=6
+      """)
+  })
+}
+
+test "the printed changes keep every garment, and give the saved list" with scenarios {
+  var actions = Set<Text>(), actions_on_ranges = Set<Text>()
+  with_program(
+    () => for seed in 0..world_count {
+      world = World(u64(seed))
+      write_world(world)
+      write_file("revised", "untouched")
+      result = run_command("order packing --out revised")
+      saved = read_file("revised") else panic("it was just written")
+      changes = rows_under("Proposed changes", result.stdout)
+      match result.exit_code {
+        0 => expect changes.is_empty() and read_list(saved) == read_list(world.packing_text)
+        1 => {
+          actions.extend(check_by_hand(world, result.stdout, saved).actions.values())
+          actions_on_ranges.extend(changes.filter(row => row[0].has('-')).map(row => row[1]))
+          expect run_command("order revised --brief").exit_code == 0
+        }
+        else => expect result.exit_code == 3 and changes.is_empty() and saved == "untouched"
+      }
+    }
+  )
+
+  expect actions.keys().sorted() == ["empty", "hold back", "new carton", "relabel", "repack"]
+  expect actions_on_ranges.size >= 3
+}
+
+test "a large shipment's printed changes keep every garment, and give the saved list" {
+  var new_ranges = 0
+  for seed in 0..100 {
+    world = mixed_up(u64(seed), is_short: seed % 2 == 0)
+    World { order, cartons, .. } = world
+    advice = advise(order, cartons, Audit.of(order, cartons), effort: 200_000)
+    :change(proposal) = advice else continue
+    report = advice_report.text(order, cartons, none, advice, false)
+    _ = check_by_hand(world, report, packing_list.format(proposal.outcome.shipped, order))
+    new_ranges += rows_under("Proposed changes", report)
+      .count(row => row[0].has('-') and row[1] == "new carton")
+  }
+
+  expect new_ranges > 10
+}

@@ -34,6 +34,22 @@ test "a file that's missing or wrong is refused, with no report" with scenarios 
   })
 }
 
+test "an order is refused if no limit on shortages covers one of its sizes" with scenarios {
+  with_program(() => {
+    order = """
+      sizes S M L
+      assortment MIX Navy S=2 M=4 L=4
+      ship Leeds MIX=2
+      limit size=S short=0
+      limit size=M short=0
+      limit over=3%
+      """
+    write_shipment(order, ["1-2,Leeds,MIX,Navy,2,4,4"])
+    expect run_command("order packing --brief")
+      == refused("order: no limit on shortages covers Navy L for Leeds")
+  })
+}
+
 // Changes one byte, or cuts the text off there.
 fn damaged(original: [u8], position: u16, new_byte: u8?) -> Text {
   var bytes = copy original

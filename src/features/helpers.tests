@@ -31,6 +31,11 @@ pub fn mix_order(count: Int, short: Str) -> Text {
   "sizes S M L\nassortment MIX Navy S=2 M=4 L=4\nship Leeds MIX={count}\nlimit short={short}\n"
 }
 
+// Leeds orders four cartons of 24 M.
+pub fn single_size_order(rules: Str) -> Text {
+  "sizes S M L\nassortment NAVY-M Navy M=24\nship Leeds NAVY-M=4\n{rules}\n"
+}
+
 // Nine cartons of the ten have to ship, and the ninth lacks its S.
 pub fn write_nine_of_ten(stock: Str) {
   write_shipment(mix_order(10, "10%"), ["1-8,Leeds,MIX,Navy,2,4,4", "9,Leeds,MIX,Navy,,4,4"])

@@ -6,8 +6,8 @@ import /src/packers { rows_under }
 import /src/small_worlds { World, small_stock }
 import ./by_hand { check_by_hand }
 import ./helpers {
-  accepted, contents_of, mix_order, usual_totals, write_navy_short, write_nine_of_ten,
-  write_shipment, write_stocked,
+  accepted, contents_of, mix_order, single_size_order, usual_totals, write_navy_short,
+  write_nine_of_ten, write_shipment, write_stocked,
 }
 
 test "what the stock lacks is made, and nothing is saved until it has been" with scenarios {
@@ -47,6 +47,36 @@ test "what the stock lacks is made, and nothing is saved until it has been" with
     expect run_command("order packing --stock stock --make --out revised")
       == CommandResult { exit_code: 5, stdout }
     expect read_file("revised") is none
+  })
+}
+
+test "stock of a color that the order lacks is passed over, with no warning" with scenarios {
+  with_program(() => {
+    write_shipment(single_size_order("limit short=5%\nfull-cartons-only"), [
+      "1-3,Leeds,NAVY-M,Navy,,24,", "4,Leeds,NAVY-M,Navy,,22,",
+    ])
+    write_file("stock", "color,M\nNavy Blue,100\n")
+    stdout = """
+      Faulty cartons
+        carton  destination  assortment  status
+        4       Leeds        NAVY-M      lacks Navy M=2
+
+      NOT ACCEPTABLE: 1 faulty carton and 0 broken limits.
+
+      Garments to make
+        color  size  make
+        Navy   M        2
+
+      Proposed changes
+        carton  action  ship to  as      garments
+        4       repack  Leeds    NAVY-M  put in Navy M=2
+
+      MAKE: 2 garments, and no fewer would do.
+      PLAN: hold back 0, relabel 0 and open 1. Then 4 cartons ship, and every limit holds.
+
+      """
+    expect run_command("order packing --brief --stock stock --make")
+      == CommandResult { exit_code: 5, stdout }
   })
 }
 

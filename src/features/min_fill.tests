@@ -5,7 +5,9 @@ import /src/main { with_program }
 import /src/packers { read_list, rows_under }
 import /src/small_worlds { World, small_stock }
 import ./by_hand { check_by_hand }
-import ./helpers { accepted, polo_order, usual_totals, write_shipment, write_stocked }
+import ./helpers {
+  accepted, polo_order, single_size_order, usual_totals, write_shipment, write_stocked,
+}
 
 fn leeds_order(limits: Str) -> Text {
   """
@@ -274,6 +276,67 @@ test "a thin carton ships with a warning if the limits need it, unless garments 
     result = run_command("order packing --min-fill 5 --make")
     expect result.exit_code == 5 and result.stderr == ""
     expect result.stdout.contains("\nMAKE: 2 garments, though as few as 0 might do.\n")
+  })
+}
+
+test "a thin carton that the limits need is relabeled, with a warning" with scenarios {
+  with_program(() => {
+    write_shipment(single_size_order("limit short=22"), [
+      "1-3,Leeds,NAVY-M,Navy,,24,", "4,Leeds,WHITE-L,Navy,,2,",
+    ])
+    stdout = """
+      Faulty cartons
+        carton  destination  assortment  status
+        4       Leeds        NAVY-M      wrongly labeled WHITE-L
+
+      NOT ACCEPTABLE: 1 faulty carton and 0 broken limits.
+
+      Proposed changes
+        carton  action   ship to  as      garments
+        4       relabel  Leeds    NAVY-M
+
+      PLAN: hold back 0, relabel 1 and open 0. Then 4 cartons ship, and every limit holds.
+
+      """
+    stderr = "cartons: warning: no plan was found that keeps both the limits and --min-fill, "
+      + "so this one ships 1 part-filled carton of fewer than 6 garments: 4\n"
+    expect run_command("order packing --brief --min-fill 6")
+      == CommandResult { exit_code: 1, stdout, stderr }
+  })
+}
+
+test "garments are made to fill up a thin carton, unless the shipment is acceptable"
+    with scenarios {
+  with_program(() => {
+    write_shipment(single_size_order("limit short=22"), [
+      "1-3,Leeds,NAVY-M,Navy,,24,", "4,Leeds,WHITE-L,Navy,,2,",
+    ])
+    stdout = """
+      Faulty cartons
+        carton  destination  assortment  status
+        4       Leeds        NAVY-M      wrongly labeled WHITE-L
+
+      NOT ACCEPTABLE: 1 faulty carton and 0 broken limits.
+
+      Garments to make
+        color  size  make
+        Navy   M        4
+
+      Proposed changes
+        carton  action  ship to  as      garments
+        4       repack  Leeds    NAVY-M  put in Navy M=4
+
+      MAKE: 4 garments, though as few as 0 might do.
+      PLAN: hold back 0, relabel 0 and open 1. Then 4 cartons ship, and every limit holds.
+
+      """
+    expect run_command("order packing --brief --min-fill 6 --make")
+      == CommandResult { exit_code: 5, stdout }
+
+    write_shipment(single_size_order("limit short=22"), [
+      "1-3,Leeds,NAVY-M,Navy,,24,", "4,Leeds,NAVY-M,Navy,,2,",
+    ])
+    expect run_command("order packing --brief --min-fill 6 --make") == accepted
   })
 }
 

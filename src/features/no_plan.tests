@@ -40,6 +40,38 @@ test "it names a limit that too few garments were made for" with scenarios {
   })
 }
 
+test "a spare carton of one size doesn't make up for a missing one of another" with scenarios {
+  with_program(() => {
+    order = """
+      sizes S M L
+      assortment NAVY-S Navy S=24
+      assortment NAVY-M Navy M=24
+      ship Leeds NAVY-S=5 NAVY-M=5
+      limit short=5%
+      """
+    write_shipment(order, ["1-4,Leeds,NAVY-S,Navy,24,,", "5-10,Leeds,NAVY-M,Navy,,24,"])
+    stdout = """
+      Broken limits
+        where           ordered     found  allowed
+        whole shipment      240  24 short  12 (5%)
+
+      NOT ACCEPTABLE: 0 faulty cartons and 1 broken limit.
+
+      Shortages that no repacking can mend
+        where           missing  allowed
+        whole shipment       24       12
+
+      Garments that would complete the order
+        color  size  ordered  packed  missing
+        Navy   S         120      96       24
+
+      NO PLAN: no way of packing these garments keeps every limit.
+
+      """
+    expect run_command("order packing --brief") == CommandResult { exit_code: 3, stdout }
+  })
+}
+
 fn gets_no_plan(faulty: Int, missing_rows: [Str]) -> Bool {
   result = run_command("order packing --brief")
   result.exit_code == 3 and result.stdout.ends_with("""

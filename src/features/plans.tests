@@ -9,7 +9,7 @@ import /src/packers { read_list, rows_under }
 import /src/packing_list
 import /src/small_worlds { World, world_count }
 import ./by_hand { check_by_hand }
-import ./helpers { polo_order, write_shipment, write_world }
+import ./helpers { polo_order, single_size_order, write_shipment, write_world }
 
 test "a shipment within its limits is acceptable" with scenarios {
   with_program(() => {
@@ -43,6 +43,67 @@ test "cartons can be emptied, and new ones packed" with scenarios {
       6       repack      Leeds    SOLID  take out Navy M=6
         7       new carton  Leeds    SOLID  put in Navy M=6
       """)
+  })
+}
+
+test "a carton that its destination didn't order is relabeled for one that did" with scenarios {
+  with_program(() => {
+    order = """
+      sizes S M L
+      assortment DUO Navy M=3 White M=3
+      assortment MIX Navy S=2 M=4 L=4
+      ship Leeds DUO=2 MIX=2
+      ship Oslo MIX=3
+      limit destination short=0 over=0
+      """
+    write_shipment(order, [
+      "1,Leeds,DUO,Navy,,3,", "1,Leeds,DUO,White,,3,", "2-3,Leeds,MIX,Navy,2,4,4",
+      "4-6,Oslo,MIX,Navy,2,4,4", "7,Oslo,DUO,Navy,,3,", "7,Oslo,DUO,White,,3,",
+    ])
+    stdout = """
+      Faulty cartons
+        carton  destination  assortment  status
+        7       Oslo         DUO         not ordered for this destination
+
+      Broken limits
+        where  ordered    found  allowed
+        Leeds       32  6 short        0
+        Oslo        30   6 over        0
+
+      NOT ACCEPTABLE: 1 faulty carton and 2 broken limits.
+
+      Proposed changes
+        carton  action   ship to  as   garments
+        7       relabel  Leeds    DUO
+
+      PLAN: hold back 0, relabel 1 and open 0. Then 7 cartons ship, and every limit holds.
+
+      """
+    expect run_command("order packing --brief") == CommandResult { exit_code: 1, stdout }
+  })
+}
+
+test "a line's second part-filled carton is emptied into its first" with scenarios {
+  with_program(() => {
+    write_shipment(single_size_order("limit short=5%"), [
+      "1-3,Leeds,NAVY-M,Navy,,24,", "4,Leeds,NAVY-M,Navy,,14,", "5,Leeds,NAVY-M,Navy,,8,",
+    ])
+    stdout = """
+      Faulty cartons
+        carton  destination  assortment  status
+        5       Leeds        NAVY-M      one part-filled carton too many, with 8 of 24
+
+      NOT ACCEPTABLE: 1 faulty carton and 0 broken limits.
+
+      Proposed changes
+        carton  action  ship to  as      garments
+        4       repack  Leeds    NAVY-M  put in Navy M=8
+        5       empty                    take out Navy M=8
+
+      PLAN: hold back 0, relabel 0 and open 2. Then 4 cartons ship, and every limit holds.
+
+      """
+    expect run_command("order packing --brief") == CommandResult { exit_code: 1, stdout }
   })
 }
 

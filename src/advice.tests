@@ -1,11 +1,12 @@
 import random
 import ./fraction_model { fractions_would_do }
 import ./garments { Garment, Pile }
-import ./large_worlds { mixed_up }
+import ./large_worlds { large_world }
 import ./model { Boxed }
 import ./samples { cartons_of, navy, polos }
 import ./short_worlds { ordered_garments, packed_from }
-import ./small_worlds { World, small_stock, world_count }
+import ./small_worlds { small_stock, small_world, world_count }
+import ./worlds { World }
 
 fn advice_on(limit_lines: Str, rows: [Str], effort: Int = search.usual_effort) -> Advice {
   order = polos(limit_lines)
@@ -23,8 +24,8 @@ fn boxes_of(order: Order, shipped: [Carton]) -> List<Boxed> {
 test "changes are proposed exactly when some packing would be acceptable" {
   var changed = 0, impossible = 0
   for seed in 0..world_count {
-    World { order, cartons, .. } = World(u64(seed))
-    match advise(order, cartons, Audit.of(order, cartons)) {
+    World { order, cartons, audit } = small_world(seed)
+    match advise(order, cartons, audit) {
       :ship_as_packed => expect model.is_acceptable(order, cartons, boxes_of(order, cartons))
       :change(proposal) => {
         numbers = (proposal.outcome.shipped + proposal.outcome.held).map(carton => carton.number)
@@ -47,9 +48,9 @@ test "changes are proposed exactly when some packing would be acceptable" {
 test "a large shipment that has a plan is never called impossible, however soon the search stops" {
   var changed = 0, undecided = 0
   for seed in 0..100 {
-    World { order, cartons, .. } = mixed_up(u64(seed), is_short: true)
+    World { order, cartons, audit } = large_world(seed, is_short: true)
     for effort in [0, 2_000, 200_000] {
-      advice = advise(order, cartons, Audit.of(order, cartons), effort: effort)
+      advice = advise(order, cartons, audit, effort: effort)
       expect advice is not :impossible(_)
       if advice is :change(_) { changed += 1 }
       if advice is :undecided { undecided += 1 }
@@ -61,9 +62,8 @@ test "a large shipment that has a plan is never called impossible, however soon 
 
 test "the search never gives up if no garment is missing" {
   for seed in 0..100 {
-    World { order, cartons, .. } = mixed_up(u64(seed), is_short: false)
-    expect advise(order, cartons, Audit.of(order, cartons), effort: 0) is :change(_)
-      | :ship_as_packed
+    World { order, cartons, audit } = large_world(seed, is_short: false)
+    expect advise(order, cartons, audit, effort: 0) is :change(_) | :ship_as_packed
   }
 }
 
@@ -99,8 +99,8 @@ test "a plan of millions of cartons is refused before it's built" {
 
 // This is a hundredth of the usual effort, which keeps the tests quick.
 fn advice_with(order: Order, made: Pile) -> Advice {
-  cartons = packed_from(order, made)
-  advise(order, cartons, Audit.of(order, cartons), effort: 2_000_000)
+  World { cartons, audit, .. } = packed_from(order, made)
+  advise(order, cartons, audit, effort: 2_000_000)
 }
 
 test "a plain order gets a plan with just enough garments, and NO PLAN with one fewer" {
@@ -137,8 +137,8 @@ test "the model of fractions agrees with a case that was worked by hand" {
 test "changes are proposed exactly when some packing of the cartons and the stock is acceptable" {
   var rescued = 0, impossible = 0
   for seed in 0..world_count {
-    World { order, cartons, .. } = World(u64(seed))
-    (audit, stock) = (Audit.of(order, cartons), small_stock(u64(seed)))
+    World { order, cartons, audit } = small_world(seed)
+    stock = small_stock(seed)
     all = model.with_loose(cartons, stock)
     match advise(order, cartons, audit, stock) {
       :ship_as_packed => expect model.is_acceptable(order, cartons, boxes_of(order, cartons))
@@ -168,9 +168,9 @@ test "a plan ships as few thin cartons as any packing that keeps the limits, and
   set_time_limit(120s)
   var avoided = 0, forced = 0
   for seed in 0..world_count {
-    World { order, cartons, .. } = World(u64(seed))
-    (audit, min_fill) = (Audit.of(order, cartons), 2 + seed / 2 % 3)
-    stock = if seed % 5 < 2 { small_stock(u64(seed)) } else { Pile() }
+    World { order, cartons, audit } = small_world(seed)
+    min_fill = 2 + seed / 2 % 3
+    stock = if seed % 5 < 2 { small_stock(seed) } else { Pile() }
     usual = advise(order, cartons, audit, stock)
     advice = advise(order, cartons, audit, stock, min_fill: min_fill)
     :change(before) = usual else {
@@ -199,8 +199,8 @@ test "a plan ships as few thin cartons as any packing that keeps the limits, and
 test "however soon the search stops, a minimum fill costs no plan, and rules none out" {
   var avoided = 0, forced = 0
   for seed in 0..100 {
-    World { order, cartons, .. } = mixed_up(u64(seed), is_short: true)
-    (audit, stock) = (Audit.of(order, cartons), navy([seed % 2]))
+    World { order, cartons, audit } = large_world(seed, is_short: true)
+    stock = navy([seed % 2])
     for effort in [0, 2_000, 20_000] {
       advice = advise(order, cartons, audit, stock, effort, 6)
       expect advice is not :impossible(_)
@@ -215,8 +215,8 @@ test "however soon the search stops, a minimum fill costs no plan, and rules non
 
 test "no thin carton ships if no garment is missing" {
   for seed in 0..100 {
-    World { order, cartons, .. } = mixed_up(u64(seed), is_short: false)
-    advice = advise(order, cartons, Audit.of(order, cartons), effort: 0, min_fill: 11)
+    World { order, cartons, audit } = large_world(seed, is_short: false)
+    advice = advise(order, cartons, audit, effort: 0, min_fill: 11)
     expect advice is :ship_as_packed or (advice is :change(proposal) and proposal.thin.is_empty())
   }
 }

@@ -1,6 +1,7 @@
 import ./model { Boxed }
 import ./samples { cartons_of, polos }
-import ./small_worlds { World, world_count }
+import ./small_worlds { small_world, world_count }
+import ./worlds { World }
 import ./totals { Scope }
 
 const exact = ["1-3,Leeds,MIX,Navy,1,2,1", "4-5,Leeds,SOLID,Navy,,6,", "6-7,Oslo,,Navy,1,2,1"]
@@ -96,13 +97,11 @@ test "a limit on one color counts that color, and no other" {
 test "the audit finds the same broken limits as the model" {
   var on_one_color = 0
   for seed in 0..world_count {
-    World { order, cartons, .. } = World(u64(seed))
-    result = Audit.of(order, cartons)
-    boxes =
-      List.filled_by(cartons.size, at => Boxed(result.findings[at].line, cartons[at].contents))
+    World { order, cartons, audit } = small_world(seed)
+    boxes = List.filled_by(cartons.size, at => Boxed(audit.findings[at].line, cartons[at].contents))
     expected = order.limits.flat_map(limit => model.breaches(order, limit, boxes))
-    expect result.breaches.size == expected.size
-    expect expected.all(breach => result.breaches.has(breach))
+    expect audit.breaches.size == expected.size
+    expect expected.all(breach => audit.breaches.has(breach))
     on_one_color += expected.count(breach => breach.limit.level.color is :only(_))
   }
 
@@ -112,14 +111,14 @@ test "the audit finds the same broken limits as the model" {
 test "a labeled shipment is acceptable exactly when the model says so" {
   var accepted = 0, refused = 0
   for seed in 0..world_count {
-    World { order, cartons, .. } = World(u64(seed))
+    World { order, cartons, audit } = small_world(seed)
     boxes = cartons.filter_map(carton => {
       Boxed(Line { destination: carton.destination, assortment: try carton.label }, carton.contents)
     })
 
     if boxes.size < cartons.size { continue }
     is_acceptable = model.is_acceptable(order, cartons, boxes)
-    expect Audit.of(order, cartons).is_acceptable() == is_acceptable
+    expect audit.is_acceptable() == is_acceptable
     if is_acceptable { accepted += 1 } else { refused += 1 }
   }
 

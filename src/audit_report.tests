@@ -1,7 +1,8 @@
 import ./model { Boxed }
 import ./packers { rows_under }
 import ./samples { cartons_of, polos }
-import ./small_worlds { World }
+import ./small_worlds { small_world }
+import ./worlds { World }
 import ./totals { Split }
 
 const titles: List<Text> = [
@@ -36,8 +37,7 @@ fn expected_rows(title: Str, order: Order, boxes: [Boxed]) -> List<Row> {
 
 test "the printed totals are the model's, at every level" {
   for seed in 0..300 {
-    World { order, cartons, .. } = World(u64(seed))
-    audit = Audit.of(order, cartons)
+    World { order, cartons, audit } = small_world(seed)
     boxes = List.filled_by(cartons.size, at => Boxed(audit.findings[at].line, cartons[at].contents))
     report = text(order, cartons, audit, false)
     for title in titles {

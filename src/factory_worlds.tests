@@ -2,15 +2,14 @@
 // of each of its sizes. A little more or less of each size was made.
 import random
 import ./garments { Pile }
-import ./order { Order }
 import ./order_file
-import ./packing_list { Carton }
 import ./short_worlds { ordered_garments, packed_from }
+import ./worlds { World }
 
 const mix: List<(Text, Int)> = [("XS", 2), ("S", 6), ("M", 8), ("L", 6), ("XL", 2)]
 
-pub fn factory_world(seed: u64) -> (Order, List<Carton>) {
-  var rng = random.new(seed), made = Pile()
+pub fn factory_world(seed: Int) -> World {
+  var rng = random.new(u64(seed)), made = Pile()
   var text = """
     sizes XS S M L XL
     limit destination color size short=5% over=5%
@@ -33,6 +32,5 @@ pub fn factory_world(seed: u64) -> (Order, List<Carton>) {
     made.add(garment, count * (950 + rng.below(70)) / 1000)
   }
 
-  cartons = packed_from(order, made)
-  (order, cartons)
+  packed_from(order, made)
 }

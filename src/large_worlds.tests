@@ -1,9 +1,8 @@
 // Generated shipments that are too large for the model, but are known to have a plan. Each starts
 // as a shipment that only just keeps its limits, and is then mixed up.
 import random
-import ./audit { Audit }
-import ./small_worlds { World }
 import ./totals { Level }
+import ./worlds { Files, World }
 
 const colors: List<Text> = ["Navy", "White"]
 const destinations: List<Text> = ["Leeds", "Oslo", "Rome", "Turku", "Vigo"]
@@ -32,9 +31,11 @@ const levels: List<(Text, Level)> = [
 
 data Packed { destination: Text, label: Text, counts: Counts }
 
+pub fn large_world(seed: Int, is_short: Bool) -> World { large_files(seed, is_short).world() }
+
 // Unless it `is_short`, the shipment has every garment that was ordered.
-pub fn mixed_up(seed: u64, is_short: Bool) -> World {
-  var rng = random.new(seed), text = "sizes S M L\n", cartons = List<Packed>()
+pub fn large_files(seed: Int, is_short: Bool) -> Files {
+  var rng = random.new(u64(seed)), text = "sizes S M L\n", cartons = List<Packed>()
   for (name, n) in mixes {
     text.add("assortment {name} Navy S={n[0]} M={n[1]} L={n[2]} White S={n[3]} M={n[4]} L={n[5]}\n")
   }
@@ -49,9 +50,9 @@ pub fn mixed_up(seed: u64, is_short: Bool) -> World {
     }
   }
 
-  text.add(tight_limits(edit rng, World.of(text + "limit short=0", rows_of(cartons))))
+  text.add(tight_limits(edit rng, Files(text + "limit short=0", rows_of(cartons)).world()))
   for _ in 0..1 + rng.below(20) { mix_up(edit rng, edit cartons) }
-  World.of(text, rows_of(cartons))
+  Files(text, rows_of(cartons))
 }
 
 // Leaves the last carton part-filled if it may be, and otherwise leaves it out.
@@ -64,11 +65,10 @@ fn cut_last(edit rng: random.Rng, edit cartons: List<Packed>) {
 }
 
 fn tight_limits(edit rng: random.Rng, world: World) -> Text {
-  packed = Audit.of(world.order, world.cartons).packed
   var text = ""
   for (words, level) in levels {
     if not words.is_empty() and rng.below(2) == 0 { continue }
-    totals = level.totals(world.order.lots(), packed).values()
+    totals = level.totals(world.order.lots(), world.audit.packed).values()
     text.add("limit {words} short={totals.map(total => total.short).max() else 0} over=0\n")
   }
 

@@ -1,12 +1,13 @@
 import random
 import ./factory_worlds { factory_world }
-import ./large_worlds { mixed_up }
+import ./large_worlds { large_world }
 import ./model
 import ./order_file
 import ./plan { Outcome, garments_in }
 import ./samples { cartons_of, navy, polos }
-import ./short_worlds { ordered_garments, packed_from, varied_order, with_sizes_short }
-import ./small_worlds { World, small_stock, world_count }
+import ./short_worlds { ordered_garments, packed_from, varied_world, with_sizes_short }
+import ./small_worlds { small_stock, small_world, world_count }
+import ./worlds { World }
 
 // Checks the rules that every list has to keep, and returns the next run's proposal.
 fn check_list(
@@ -42,9 +43,8 @@ test "a small shipment gets the usual plan, or else the shortest list that any p
   set_time_limit(120s)
   var lists = 0
   for seed in 0..world_count {
-    World { order, cartons, .. } = World(u64(seed))
-    audit = Audit.of(order, cartons)
-    stock = if seed % 3 == 0 { small_stock(u64(seed)) } else { Pile() }
+    World { order, cartons, audit } = small_world(seed)
+    stock = if seed % 3 == 0 { small_stock(seed) } else { Pile() }
     (advice, usual) =
       (advise_or_make(order, cartons, audit, stock), advise(order, cartons, audit, stock))
     if usual is not :impossible(_) {
@@ -66,9 +66,8 @@ test "however soon the searches stop, a list keeps the rules, and none is below 
   var unproved = 0, unlike_next = 0
   for seed in 0..60 {
     var rng = random.new(u64(seed)), shortest = Int.max_value(), highest_least = 0
-    order = varied_order(edit rng)
-    cartons = packed_from(order, with_sizes_short(edit rng, order))
-    (audit, stock) = (Audit.of(order, cartons), navy([seed % 2 * rng.below(40), seed % 2 * 9]))
+    World { order, cartons, audit } = varied_world(edit rng)
+    stock = navy([seed % 2 * rng.below(40), seed % 2 * 9])
     for effort in [0, 1_000, 10_000, 100_000, 1_000_000] {
       match advise_or_make(order, cartons, audit, stock, effort) {
         :make(making) => {
@@ -97,8 +96,7 @@ test "however soon the searches stop, a list keeps the rules, and none is below 
 test "a shipment that has a plan is never told that something must be made" {
   var beyond_usual = 0
   for seed in 0..100 {
-    World { order, cartons, .. } = mixed_up(u64(seed), is_short: true)
-    audit = Audit.of(order, cartons)
+    World { order, cartons, audit } = large_world(seed, is_short: true)
     for effort in [3_000, 10_000, 30_000] {
       advice = advise_or_make(order, cartons, audit, Pile(), effort)
       usual = advise(order, cartons, audit, Pile(), effort)
@@ -115,8 +113,8 @@ test "a plain order gets the shortest list, and is told so" {
   var rng = random.new(u64(each(0..100)))
   order = short_worlds.plain_order(edit rng)
   garments = with_sizes_short(edit rng, order)
-  cartons = packed_from(order, garments)
-  advice = advise_or_make(order, cartons, Audit.of(order, cartons), Pile(), 2_000_000)
+  World { cartons, audit, .. } = packed_from(order, garments)
+  advice = advise_or_make(order, cartons, audit, Pile(), 2_000_000)
   expected = short_worlds.fewest_to_make(order, garments)
   :make(making) = advice else {
     expect advice is :change(_) and expected == 0
@@ -138,9 +136,9 @@ test "a small shipment gets the shortest list that leaves no thin carton, and a 
   set_time_limit(120s)
   var longer = 0, only_to_fill = 0
   for seed in 0..world_count {
-    World { order, cartons, .. } = World(u64(seed))
-    (audit, min_fill) = (Audit.of(order, cartons), 2 + seed / 2 % 3)
-    stock = if seed % 5 < 2 { small_stock(u64(seed)) } else { Pile() }
+    World { order, cartons, audit } = small_world(seed)
+    min_fill = 2 + seed / 2 % 3
+    stock = if seed % 5 < 2 { small_stock(seed) } else { Pile() }
     advice = advise_or_make(order, cartons, audit, stock, min_fill: min_fill)
     usual = advise(order, cartons, audit, stock, min_fill: min_fill)
     if usual is :ship_as_packed or (usual is :change(proposal) and proposal.thin.is_empty()) {
@@ -162,9 +160,8 @@ test "a small shipment gets the shortest list that leaves no thin carton, and a 
 
 test "however soon the searches stop, a list leaves no thin carton, and no plan is below its least" {
   var rng = random.new(u64(each(0..60))), shortest = Int.max_value(), highest_least = 0
-  order = varied_order(edit rng)
-  cartons = packed_from(order, with_sizes_short(edit rng, order))
-  (audit, stock) = (Audit.of(order, cartons), navy([rng.below(2) * rng.below(40)]))
+  World { order, cartons, audit } = varied_world(edit rng)
+  stock = navy([rng.below(2) * rng.below(40)])
   for effort in [0, 1_000, 10_000, 100_000] {
     for min_fill in [1, 9, 24] {
       match advise_or_make(order, cartons, audit, stock, effort, min_fill) {
@@ -215,8 +212,7 @@ test "garments that are enough for full cartons are enough for any minimum fill"
   set_time_limit(120s)
   var lists = 0
   for seed in 0..20 {
-    (order, cartons) = factory_world(u64(seed))
-    audit = Audit.of(order, cartons)
+    World { order, cartons, audit } = factory_world(seed)
     for effort in [100_000, 1_000_000] {
       :make(for_full) = advise_or_make(order, cartons, audit, Pile(), effort, 24) else continue
       lists += 1
@@ -232,9 +228,8 @@ test "garments that are enough for full cartons are enough for any minimum fill"
 
 test "a minimum fill opens or holds back few of a factory's cartons, whatever has to be made" {
   set_time_limit(120s)
-  (order, cartons) = factory_world(u64(each(0..12)))
-  advice =
-    advise_or_make(order, cartons, Audit.of(order, cartons), Pile(), 10_000_000, each(6, 18, 24))
+  World { order, cartons, audit } = factory_world(each(0..12))
+  advice = advise_or_make(order, cartons, audit, Pile(), 10_000_000, each(6, 18, 24))
   plan = match advice {
     :change(proposal) => proposal.plan
     :make(making) => making.proposal.plan

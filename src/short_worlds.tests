@@ -8,11 +8,12 @@ import ./order_file
 import ./packing_list { Carton }
 import ./samples { sizes }
 import ./totals { Level }
+import ./worlds { World }
 
 const colors: List<Text> = ["Navy", "White", "Red", "Olive"]
 
 // Fills the lines in turn while the garments last, and puts the rest in one carton.
-pub fn packed_from(order: Order, take made: Pile) -> List<Carton> {
+pub fn packed_from(take order: Order, take made: Pile) -> World {
   var cartons = List<Carton>()
   for line, count in order.cartons {
     mix = order.mixes[line.assortment]
@@ -29,7 +30,8 @@ pub fn packed_from(order: Order, take made: Pile) -> List<Carton> {
     }
   }
 
-  cartons + [Carton { number: CartonNumber(0), destination: "D0", label: none, contents: made }]
+  cartons.push(Carton { number: CartonNumber(0), destination: "D0", label: none, contents: made })
+  World(order, cartons)
 }
 
 pub fn ordered_garments(order: Order) -> Pile {
@@ -176,6 +178,21 @@ pub fn with_sizes_short(edit rng: random.Rng, order: Order) -> Pile {
   }
 
   made
+}
+
+// An order of any kind, with some sizes short.
+pub fn varied_world(edit rng: random.Rng) -> World {
+  order = varied_order(edit rng)
+  made = with_sizes_short(edit rng, order)
+  packed_from(order, made)
+}
+
+// A plain order, with garments that are only just enough.
+pub fn just_enough_world(seed: Int) -> World {
+  var rng = random.new(u64(seed))
+  order = plain_order(edit rng)
+  (enough, _) = either_side_of_enough(edit rng, order)
+  packed_from(order, enough)
 }
 
 // Mixes of one or two colors and single sizes, under limits of any kind.

@@ -1,21 +1,9 @@
 // Generated shipments that are small enough to try every way of packing them.
 import random
 import ./garments { Garment, Pile }
-import ./order { Order }
-import ./order_file
-import ./packing_list { Carton }
-import ./samples { heading }
+import ./worlds { Files, World }
 
 pub const world_count = 2000
-
-pub data World { order_text: Text, packing_text: Text, order: Order, cartons: List<Carton> }
-
-// `rows` have columns for S, M and L.
-pub fn World.of(take order_text: Text, rows: [Text]) -> World {
-  order = order_file.parse(order_text)
-  packing_text = "{heading}\n{rows.join("\n")}"
-  World { cartons: packing_list.parse(packing_text, order), order, order_text, packing_text }
-}
 
 // A mix has numbers of S and M in each color.
 data Mix { name: Text, navy: [Int; 2] = [0, 0], white: [Int; 2] = [0, 0] }
@@ -41,9 +29,11 @@ const two_color_mixes: List<Mix> = [
 const destinations: List<Text> = ["Leeds", "Oslo"]
 const allowances: List<Text> = ["0", "1", "2", "3", "10%", "25%", "33.33%", "50%"]
 
-// Half of the worlds are all Navy, so that their lines often compete for the same garments.
-pub fn World.new(seed: u64) -> World {
-  var rng = random.new(seed), text = "sizes S M L\n", rows = List<Text>(), number = 0
+pub fn small_world(seed: Int) -> World { small_files(seed).world() }
+
+// Those of even seeds are all Navy, so that their lines often compete for the same garments.
+pub fn small_files(seed: Int) -> Files {
+  var rng = random.new(u64(seed)), text = "sizes S M L\n", rows = List<Text>(), number = 0
   mixes = if seed % 2 == 0 { navy_mixes } else { two_color_mixes }
   for mix in mixes {
     text.add("assortment {mix.name} Navy S={mix.navy[0]} M={mix.navy[1]}")
@@ -71,12 +61,12 @@ pub fn World.new(seed: u64) -> World {
   }
 
   if rng.below(4) == 0 { text.add("full-cartons-only") }
-  World.of(text, rows)
+  Files(text, rows)
 }
 
 // Returns a few loose garments to go with a world.
-pub fn small_stock(seed: u64) -> Pile {
-  var rng = random.new(seed + world_count), stock = Pile()
+pub fn small_stock(seed: Int) -> Pile {
+  var rng = random.new(u64(seed + world_count)), stock = Pile()
   for _ in 0..rng.below(5) {
     color = pick(edit rng, ["Navy", "Navy", "Navy", "White", "White", "Red"])
     stock.add(Garment { color, size: pick(edit rng, ["S", "M"]) }, 1 + rng.below(2))

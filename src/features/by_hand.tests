@@ -1,16 +1,16 @@
 // Checks a printed plan by carrying it out.
 import /src/packers { Contents, Floor, count_in, garments_in, read_list, rows_under }
-import /src/small_worlds { World }
+import /src/worlds { Files }
 
 // Has the packers follow a report, and checks what they end up with against the saved list and the
 // rest of the report. `unpacked` has the garments of each column between packed and shipped.
-pub fn check_by_hand(world: World, report: Str, saved: Str, unpacked: [Contents] = []) -> Floor {
-  floor = packers.follow(report, world.packing_text, packers.together(unpacked))
+pub fn check_by_hand(files: Files, report: Str, saved: Str, unpacked: [Contents] = []) -> Floor {
+  floor = packers.follow(report, files.packing, packers.together(unpacked))
   expect floor.shipping == read_list(saved)
   expect floor.loose.all((_, count) => count > 0)
 
   var balance = List<List<Text>>()
-  sources = [garments_in(read_list(world.packing_text))] + unpacked
+  sources = [garments_in(read_list(files.packing))] + unpacked
   for garment, total in packers.together(sources) {
     (shipped, held) = (count_in(floor.shipping, garment), count_in(floor.held, garment))
     loose = floor.loose.get(garment) else 0

@@ -3,7 +3,7 @@ import server/scenarios { CommandResult, run_command, write_file }
 import /src/garments { Pile }
 import /src/packers { Contents }
 import /src/samples { polo_lines }
-import /src/small_worlds { World }
+import /src/worlds { Files }
 
 pub const accepted = CommandResult {
   stdout: "ACCEPTABLE: every carton may ship, and every limit holds.\n",
@@ -65,19 +65,19 @@ pub fn write_navy_short(lacking: Int) {
   })
 }
 
-pub fn write_world(world: World) {
-  write_file("order", world.order_text)
-  write_file("packing", world.packing_text)
+pub fn write_files(files: Files) {
+  write_file("order", files.order)
+  write_file("packing", files.packing)
 }
 
 // Writes a small world's files and its stock, and returns the stock as the packers count it.
-pub fn write_stocked(world: World, stock: Pile) -> Contents {
+pub fn write_stocked(files: Files, stock: Pile) -> Contents {
   var text = "color,S,M\n"
   for garment, count in stock.counts {
     text.add("{garment.color},{if garment.size == "S" { "{count}," } else { ",{count}" }}\n")
   }
 
-  write_world(world)
+  write_files(files)
   write_file("stock", text)
   contents_of(stock)
 }

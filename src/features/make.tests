@@ -3,7 +3,7 @@ import server/scenarios { CommandResult, read_file, run_command, write_file }
 import /src/garments { Pile }
 import /src/main { with_program }
 import /src/packers { rows_under }
-import /src/small_worlds { World, small_stock }
+import /src/small_worlds { small_files, small_stock }
 import ./by_hand { check_by_hand }
 import ./helpers {
   accepted, contents_of, mix_order, single_size_order, usual_totals, write_navy_short,
@@ -218,8 +218,8 @@ test "once the printed list is in stock, the next run gives the printed plan" wi
   var lists = 0
   with_program(
     () => for seed in 0..600 {
-      (world, stock) = (World(u64(seed)), small_stock(u64(seed)))
-      had = write_stocked(world, stock)
+      (files, stock) = (small_files(seed), small_stock(seed))
+      had = write_stocked(files, stock)
       result = run_command("order packing --stock stock --make")
       expect result.exit_code is 0 | 1 | 5
       if result.exit_code != 5 { continue }
@@ -232,10 +232,10 @@ test "once the printed list is in stock, the next run gives the printed plan" wi
         )
       }
 
-      _ = write_stocked(world, stock.plus(made))
+      _ = write_stocked(files, stock.plus(made))
       expect run_command("order packing --stock stock --out revised").exit_code == 1
       saved = read_file("revised") else panic("a plan is saved")
-      _ = check_by_hand(world, result.stdout, saved, [had, contents_of(made)])
+      _ = check_by_hand(files, result.stdout, saved, [had, contents_of(made)])
       lists += 1
     }
   )

@@ -3,7 +3,7 @@ import server/scenarios { CommandResult, read_file, run_command, write_file }
 import /src/garments { Pile }
 import /src/main { with_program }
 import /src/packers { read_list, rows_under }
-import /src/small_worlds { World, small_stock }
+import /src/small_worlds { small_files, small_stock }
 import ./by_hand { check_by_hand }
 import ./helpers {
   accepted, polo_order, single_size_order, usual_totals, write_shipment, write_stocked,
@@ -345,12 +345,12 @@ test "with a minimum fill, the printed changes give the saved list, and each thi
   var plans = 0, warnings = 0
   with_program(
     () => for seed in 0..600 {
-      world = World(u64(seed))
-      stock = write_stocked(world, if seed % 3 == 0 { small_stock(u64(seed)) } else { Pile() })
+      files = small_files(seed)
+      stock = write_stocked(files, if seed % 3 == 0 { small_stock(seed) } else { Pile() })
       result = run_command("order packing --stock stock --min-fill 3 --out revised")
       if result.exit_code != 1 { continue }
       saved = read_file("revised") else panic("a plan is saved")
-      _ = check_by_hand(world, result.stdout, saved, [stock])
+      _ = check_by_hand(files, result.stdout, saved, [stock])
 
       // No carton holds more than three, so every part-filled one is thin.
       again = run_command("order revised")

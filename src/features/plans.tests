@@ -2,14 +2,14 @@
 import server/scenarios { CommandResult, read_file, run_command, write_file }
 import /src/advice { advise }
 import /src/advice_report
-import /src/audit { Audit }
-import /src/large_worlds { mixed_up }
+import /src/large_worlds { large_files }
 import /src/main { with_program }
 import /src/packers { read_list, rows_under }
 import /src/packing_list
-import /src/small_worlds { World, world_count }
+import /src/small_worlds { small_files, world_count }
+import /src/worlds { World }
 import ./by_hand { check_by_hand }
-import ./helpers { polo_order, single_size_order, write_shipment, write_world }
+import ./helpers { polo_order, single_size_order, write_files, write_shipment }
 
 test "a shipment within its limits is acceptable" with scenarios {
   with_program(() => {
@@ -111,16 +111,16 @@ test "the printed changes keep every garment, and give the saved list" with scen
   var actions = Set<Text>(), actions_on_ranges = Set<Text>()
   with_program(
     () => for seed in 0..world_count {
-      world = World(u64(seed))
-      write_world(world)
+      files = small_files(seed)
+      write_files(files)
       write_file("revised", "untouched")
       result = run_command("order packing --out revised")
       saved = read_file("revised") else panic("it was just written")
       changes = rows_under("Proposed changes", result.stdout)
       match result.exit_code {
-        0 => expect changes.is_empty() and read_list(saved) == read_list(world.packing_text)
+        0 => expect changes.is_empty() and read_list(saved) == read_list(files.packing)
         1 => {
-          actions.extend(check_by_hand(world, result.stdout, saved).actions.values())
+          actions.extend(check_by_hand(files, result.stdout, saved).actions.values())
           actions_on_ranges.extend(changes.filter(row => row[0].has('-')).map(row => row[1]))
           expect run_command("order revised --brief").exit_code == 0
         }
@@ -136,12 +136,12 @@ test "the printed changes keep every garment, and give the saved list" with scen
 test "a large shipment's printed changes keep every garment, and give the saved list" {
   var new_ranges = 0
   for seed in 0..100 {
-    world = mixed_up(u64(seed), is_short: seed % 2 == 0)
-    World { order, cartons, .. } = world
-    advice = advise(order, cartons, Audit.of(order, cartons), effort: 200_000)
+    files = large_files(seed, is_short: seed % 2 == 0)
+    World { order, cartons, audit } = files.world()
+    advice = advise(order, cartons, audit, effort: 200_000)
     :change(proposal) = advice else continue
     report = advice_report.text(order, cartons, none, advice, false)
-    _ = check_by_hand(world, report, packing_list.format(proposal.outcome.shipped, order))
+    _ = check_by_hand(files, report, packing_list.format(proposal.outcome.shipped, order))
     new_ranges += rows_under("Proposed changes", report)
       .count(row => row[0].has('-') and row[1] == "new carton")
   }

@@ -3,7 +3,7 @@ import server/scenarios { read_file, run_command, write_file }
 import /src/main { with_program, write_example }
 import /src/packers { rows_under }
 import /src/samples { heading }
-import /src/small_worlds { World }
+import /src/small_worlds { small_files }
 import ./helpers { accepted, polo_order, refused, write_shipment }
 
 test "the saved packing list is acceptable as it stands" with scenarios {
@@ -115,12 +115,12 @@ test "every carton number is printed and saved with the digits that it was given
   width = each(3, 18)
   with_program(
     () => for seed in 0..200 {
-      world = World(u64(seed))
-      write_file("order", world.order_text)
+      files = small_files(seed)
+      write_file("order", files.order)
       padded_rows =
-        world.packing_text.lines()[1..].map(row => "0".repeat(width - row.find_or_end(',')) + row)
+        files.packing.lines()[1..].map(row => "0".repeat(width - row.find_or_end(',')) + row)
       expect numbers_shown("{heading}\n{padded_rows.join("\n")}")
-        == numbers_shown(world.packing_text).map(number => number.pad_start(width, '0'))
+        == numbers_shown(files.packing).map(number => number.pad_start(width, '0'))
     }
   )
 }

@@ -1,7 +1,7 @@
 // Loose garments, from --stock.
 import server/scenarios { CommandResult, read_file, run_command }
 import /src/main { with_program }
-import /src/small_worlds { World, small_stock }
+import /src/small_worlds { small_files, small_stock }
 import ./by_hand { check_by_hand }
 import ./helpers { accepted, refused, usual_totals, write_nine_of_ten, write_stocked }
 
@@ -86,12 +86,12 @@ test "with stock, the printed changes keep every garment, and give the saved lis
   var plans = 0
   with_program(
     () => for seed in 0..600 {
-      world = World(u64(seed))
-      stock = write_stocked(world, small_stock(u64(seed)))
+      files = small_files(seed)
+      stock = write_stocked(files, small_stock(seed))
       result = run_command("order packing --stock stock --out revised")
       if result.exit_code != 1 { continue }
       saved = read_file("revised") else panic("a plan is saved")
-      _ = check_by_hand(world, result.stdout, saved, [stock])
+      _ = check_by_hand(files, result.stdout, saved, [stock])
       expect run_command("order revised --brief") == accepted
       plans += 1
     }

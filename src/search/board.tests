@@ -2,7 +2,8 @@ import random
 import /src/audit { Audit }
 import /src/plan { garments_in }
 import /src/repack
-import /src/small_worlds { World, world_count }
+import /src/small_worlds { small_world, world_count }
+import /src/worlds { World }
 
 fn near_order(problem: Problem, edit rng: random.Rng) -> List<Int> {
   problem.variables.map(variable => max(variable.ordered + 1 - rng.below(4), 0))
@@ -10,8 +11,8 @@ fn near_order(problem: Problem, edit rng: random.Rng) -> List<Int> {
 
 test "the board's figures are those of the real cartons" {
   for seed in 0..world_count {
-    World { order, cartons, .. } = World(u64(seed))
-    findings = Audit.of(order, cartons).findings
+    World { order, cartons, audit } = small_world(seed)
+    findings = audit.findings
     min_fill = 1 + seed / 2 % 4
     problem = Problem(order, cartons, findings, min_fill: min_fill)
     var board = Board(problem), rng = random.new(u64(seed))
@@ -31,9 +32,9 @@ test "the board's figures are those of the real cartons" {
 
     plan = repack.plan_for(order, cartons, findings, problem.targets(board.amounts()))
     outcome = plan.carry_out(cartons) else panic("the plan lacks garments")
-    audit = Audit.of(order, outcome.shipped)
-    parts = audit.packed.filter(lot => order.fit(lot.pile, lot.assortment) is :part)
-    expect board.broken_rules == audit.breaches.size
+    after = Audit.of(order, outcome.shipped)
+    parts = after.packed.filter(lot => order.fit(lot.pile, lot.assortment) is :part)
+    expect board.broken_rules == after.breaches.size
     expect board.cost.thin == parts.count(lot => lot.pile.total() < min_fill)
     expect board.cost.work == 3 * plan.repacked.size - plan.actions.count(action => action is :keep)
   }
@@ -41,8 +42,8 @@ test "the board's figures are those of the real cartons" {
 
 test "ranges never look worse than a choice within them" {
   for seed in 0..world_count {
-    World { order, cartons, .. } = World(u64(seed))
-    problem = Problem(order, cartons, Audit.of(order, cartons).findings, min_fill: 1 + seed / 2 % 4)
+    World { order, cartons, audit } = small_world(seed)
+    problem = Problem(order, cartons, audit.findings, min_fill: 1 + seed / 2 % 4)
     var board = Board(problem), rng = random.new(u64(seed))
     board.set_all(near_order(problem, edit rng))
     (cost, broken_rules) = (board.cost, board.broken_rules)

@@ -1,21 +1,20 @@
-import random
-import /src/audit { Audit }
-import /src/large_worlds { mixed_up }
+import /src/large_worlds { large_world }
 import /src/model
-import /src/short_worlds { either_side_of_enough, packed_from, plain_order }
-import /src/small_worlds { World, world_count }
+import /src/short_worlds { just_enough_world }
+import /src/small_worlds { small_world, world_count }
+import /src/worlds { World }
 import ./board { Board }
 import ./search { usual_effort }
 
 fn is_ruled_out(world: World) -> Bool {
-  World { order, cartons, .. } = world
-  solve(Problem(order, cartons, Audit.of(order, cartons).findings), usual_effort) is :impossible
+  World { order, cartons, audit } = world
+  solve(Problem(order, cartons, audit.findings), usual_effort) is :impossible
 }
 
 test "a small shipment is only ruled out if no packing keeps its limits" {
   var ruled_out = 0
   for seed in 0..world_count {
-    world = World(u64(seed))
+    world = small_world(seed)
     if not is_ruled_out(world) { continue }
     possible = model.possible_shipments(world.order, world.cartons)
     expect not possible.any(shipment => model.keeps_limits(world.order, shipment))
@@ -26,14 +25,12 @@ test "a small shipment is only ruled out if no packing keeps its limits" {
 }
 
 test "a large shipment that only just has a plan is never ruled out" {
-  expect not is_ruled_out(mixed_up(u64(each(0..300)), is_short: true))
+  expect not is_ruled_out(large_world(each(0..300), is_short: true))
 }
 
 test "a plain order's corner is in whole cartons, and so breaks no rule" {
-  var rng = random.new(u64(each(150..300)))
-  order = plain_order(edit rng)
-  cartons = packed_from(order, either_side_of_enough(edit rng, order).0)
-  problem = Problem(order, cartons, Audit.of(order, cartons).findings)
+  World { order, cartons, audit } = just_enough_world(each(150..300))
+  problem = Problem(order, cartons, audit.findings)
   :near(amounts) = solve(problem, usual_effort) else panic("this order has a plan")
   var board = Board(problem)
   board.set_all(amounts)

@@ -1,20 +1,20 @@
-import /src/audit { Audit }
 import /src/garments { Pile }
 import /src/limits
 import /src/model
 import /src/order { Order }
 import /src/plan { on_hand }
-import /src/short_worlds { packed_from, varied_order, with_sizes_short }
-import /src/small_worlds { World, small_stock, world_count }
+import /src/short_worlds { varied_world }
+import /src/small_worlds { small_stock, small_world, world_count }
+import /src/worlds { World }
 import ./search { usual_effort }
 
 test "on a small order, it lacks the fewest garments that any packing does, and knows it" {
   set_time_limit(120s)
   var short = 0
   for seed in 0..world_count {
-    World { order, cartons, .. } = World(u64(seed))
-    stock = small_stock(u64(seed))
-    problem = Problem(order, cartons, Audit.of(order, cartons).findings, stock)
+    World { order, cartons, audit } = small_world(seed)
+    stock = small_stock(seed)
+    problem = Problem(order, cartons, audit.findings, stock)
     fewest = search(problem, usual_effort)
     expected = model.fewest_to_make(order, on_hand(cartons, stock))
     expect fewest.least == expected and problem.lacking(fewest.amounts).total() == expected
@@ -28,8 +28,8 @@ test "with no thin carton, it lacks the fewest garments that any such packing do
   set_time_limit(120s)
   var longer = 0
   for seed in 0..world_count {
-    World { order, cartons, .. } = World(u64(seed))
-    (findings, min_fill) = (Audit.of(order, cartons).findings, 2 + seed / 2 % 3)
+    World { order, cartons, audit } = small_world(seed)
+    (findings, min_fill) = (audit.findings, 2 + seed / 2 % 3)
     problem = Problem(order, cartons, findings, min_fill: min_fill)
     fewest = search(problem, usual_effort)
     expected = model.fewest_to_make(order, on_hand(cartons, Pile()), min_fill)
@@ -46,11 +46,6 @@ fn leaves_thin(order: Order, problem: Problem, amounts: [Int], min_fill: Int) ->
     .any((line, count) => { 0 < count % order.mixes[line.assortment].total() < min_fill })
 }
 
-fn short_problem(edit rng: random.Rng, order: Order, min_fill: Int = 1) -> Problem {
-  cartons = packed_from(order, with_sizes_short(edit rng, order))
-  Problem(order, cartons, Audit.of(order, cartons).findings, min_fill: min_fill)
-}
-
 // This counts the garments themselves, and not the search's sums.
 fn keeps_limits(order: Order, problem: Problem, amounts: [Int]) -> Bool {
   shipped = List.filled_by(amounts.size, at => {
@@ -62,9 +57,9 @@ fn keeps_limits(order: Order, problem: Problem, amounts: [Int]) -> Bool {
 
 test "wherever it stops, its amounts keep every limit, and none lack fewer than its least" {
   var rng = random.new(u64(each(0..60)))
-  order = varied_order(edit rng)
+  World { order, cartons, audit } = varied_world(edit rng)
   min_fill = each(1, 9, 24)
-  problem = short_problem(edit rng, order, min_fill)
+  problem = Problem(order, cartons, audit.findings, min_fill: min_fill)
   answers = [0, 3_000, 100_000, 3_000_000].map(effort => search(problem, effort))
   for answer in answers {
     lacking = problem.lacking(answer.amounts).total()
@@ -79,7 +74,8 @@ test "neighborhoods alone come near the fewest" {
   var fewest = 0, found = 0, to_complete = 0
   for seed in 0..20 {
     var rng = random.new(u64(seed))
-    problem = short_problem(edit rng, varied_order(edit rng))
+    World { order, cartons, audit } = varied_world(edit rng)
+    problem = Problem(order, cartons, audit.findings)
     var best = Best(problem)
     to_complete += best.lacking
     best.search_neighborhoods(2_000_000)
@@ -92,8 +88,8 @@ test "neighborhoods alone come near the fewest" {
 
 test "amounts with more room keep every limit, and lack no more than the order" {
   var rng = random.new(u64(each(0..60)))
-  order = varied_order(edit rng)
-  problem = short_problem(edit rng, order)
+  World { order, cartons, audit } = varied_world(edit rng)
+  problem = Problem(order, cartons, audit.findings)
   roomy = with_room(problem, search(problem, 100_000).amounts, each(1, 4))
   expect keeps_limits(order, problem, roomy)
   expect problem.lacking(roomy).total() <= problem.lacking(problem.as_ordered()).total()

@@ -2,9 +2,10 @@
 import ./audit { Audit }
 import ./carton_number { CartonNumber }
 import ./garments { Pile, max_garments }
+import ./job { Job }
 import ./order { Line, Order, is_full }
 import ./packing_list { Carton, max_cartons }
-import ./plan { Outcome, Plan, on_hand }
+import ./plan { Outcome, Plan }
 import ./repack
 import ./search/problem { Problem }
 import ./search/search { Answer }
@@ -16,21 +17,21 @@ pub data Proposal { amounts: List<Int>, plan: Plan, outcome: Outcome, thin: List
 
 // Carrying out the plan gives its outcome, which is acceptable. The printed changes and the saved
 // list tell cartons apart only by their numbers.
-pub spec fn Proposal.works(self, order: Order, cartons: [Carton], stock: Pile) -> Bool {
-  @plan.actions.size == cartons.size
-    and @plan.carry_out(cartons, stock) is some(outcome)
+pub spec fn Proposal.works(self, job: Job) -> Bool {
+  @plan.actions.size == job.cartons.size
+    and @plan.carry_out(job.cartons, job.stock) is some(outcome)
     and identical(outcome, @outcome)
-    and Audit.of(order, outcome.shipped).is_acceptable()
+    and Audit.of(job.order, outcome.shipped).is_acceptable()
     and @outcome.has_distinct_numbers()
 }
 
-// Each carton that ships has at least `min_fill` garments or is full, unless it's listed as thin.
-pub spec fn Proposal.lists_all_thin(self, order: Order, min_fill: Int) -> Bool {
+// Each carton that ships has at least the minimum fill or is full, unless it's listed as thin.
+pub spec fn Proposal.lists_all_thin(self, job: Job) -> Bool {
   every at, carton in @outcome.shipped {
-    carton.contents.total() >= min_fill
+    carton.contents.total() >= job.min_fill
       or is_full(
         carton.contents,
-        order.mixes[Audit.of(order, @outcome.shipped).findings[at].line.assortment],
+        job.order.mixes[Audit.of(job.order, @outcome.shipped).findings[at].line.assortment],
       )
       or @thin.has(carton.number)
   }
@@ -53,79 +54,53 @@ pub data TooManyCartons {}
 // With the stock, it has more garments than one may.
 pub data TooManyGarments {}
 
-// `audit` is the audit of these cartons. With no clock or fresh seed to depend on, the same files
-// and options always get the same plan.
-pub fn advise(
-  order: Order,
-  cartons: [Carton],
-  audit: Audit,
-  stock: Pile = Pile(),
-  effort: Int = search.usual_effort,
-  min_fill: Int = 1,
-) -> Advice uses nothing {
-  claim (succeeds and result is :ship_as_packed) == audit.is_acceptable()
+// With no clock or fresh seed to depend on, the same files and options always get the same plan.
+pub fn advise(job: Job) -> Advice uses nothing {
+  claim (succeeds and result is :ship_as_packed) == job.audit.is_acceptable()
   claim if succeeds { result is not :make(_) }
-  claim if succeeds and result is :change(proposal) { proposal.works(order, cartons, stock) }
-  claim if succeeds and result is :change(proposal) { proposal.lists_all_thin(order, min_fill) }
+  claim if succeeds and result is :change(proposal) { proposal.works(job) }
+  claim if succeeds and result is :change(proposal) { proposal.lists_all_thin(job) }
 
-  if audit.is_acceptable() { return :ship_as_packed }
+  if job.audit.is_acceptable() { return :ship_as_packed }
 
-  too_few = shortfalls(order, on_hand(cartons, stock))
+  too_few = shortfalls(job.order, job.on_hand())
   if not too_few.is_empty() { return :impossible(too_few) }
 
-  problem = Problem(order, cartons, audit.findings, stock, min_fill)
-  answer = choose_amounts(problem, stock, min_fill, effort, (pile, fill) => {
-    Problem(order, cartons, audit.findings, pile, fill)
-  })
-
-  match answer {
-    :amounts(amounts) => :change(propose(order, cartons, audit, stock, min_fill, problem, amounts))
+  problem = Problem(job)
+  match choose_amounts(job, problem) {
+    :amounts(amounts) => :change(propose(job, problem, amounts))
     :impossible => :impossible([])
     :undecided => :undecided
   }
 }
 
 // A thin carton is better than no plan, so the minimum fill never costs a shipment its plan.
-// `problem_with` gives the same problem with another stock and minimum fill.
-fn choose_amounts(
-  problem: Problem,
-  stock: Pile,
-  min_fill: Int,
-  effort: Int,
-  problem_with: fn(Pile, Int) -> Problem,
-) -> Answer {
+fn choose_amounts(job: Job, problem: Problem) -> Answer {
+  effort = job.effort
   answer = search.solve(problem, effort)
   should_try_harder = match answer {
     :amounts(amounts) => not problem.left_thin(amounts).is_empty()
     :impossible => false
-    :undecided => not stock.is_empty()
+    :undecided => not job.stock.is_empty()
   }
 
   if not should_try_harder { return answer }
 
-  with_no_thin = search.solve_as_top_up(problem, problem_with(Pile(), min_fill), effort)
+  with_no_thin = search.solve_as_top_up(problem, Problem(job.without_stock()), effort)
   if with_no_thin is :amounts(_) or not problem.can_leave_thin() { return with_no_thin }
   if answer is :amounts(_) { return answer }
 
-  with_any = search.solve_as_top_up(problem_with(stock, 1), problem_with(Pile(), 1), effort)
+  any_fill = job.with_any_fill()
+  with_any = search.solve_as_top_up(Problem(any_fill), Problem(any_fill.without_stock()), effort)
   :amounts(amounts) = with_any else return with_any
   :amounts(search.with_less_work(problem, amounts, effort))
 }
 
 // Turns amounts that break none of the problem's rules into a plan, and checks it.
-pub fn propose(
-  order: Order,
-  cartons: [Carton],
-  audit: Audit,
-  stock: Pile,
-  min_fill: Int,
-  problem: Problem,
-  take amounts: List<Int>,
-) -> Proposal {
-  claim if succeeds {
-    result.works(order, cartons, stock) and result.lists_all_thin(order, min_fill)
-  }
+pub fn propose(job: Job, problem: Problem, take amounts: List<Int>) -> Proposal {
+  claim if succeeds { result.works(job) and result.lists_all_thin(job) }
 
+  Job { order, cartons, audit, stock, min_fill, .. } = job
   targets = problem.targets(amounts)
   if carton_count(order, targets) > max_cartons { fail TooManyCartons {} }
   if targets.values().sum() > max_garments { fail TooManyGarments {} }

@@ -1,6 +1,7 @@
 import random
 import ./fraction_model { fractions_would_do }
 import ./garments { Garment, Pile }
+import ./job { usual_effort }
 import ./large_worlds { large_world }
 import ./model { Boxed }
 import ./samples { cartons_of, navy, polos }
@@ -8,10 +9,10 @@ import ./short_worlds { ordered_garments, packed_from }
 import ./small_worlds { small_stock, small_world, world_count }
 import ./worlds { World }
 
-fn advice_on(limit_lines: Str, rows: [Str], effort: Int = search.usual_effort) -> Advice {
+fn advice_on(limit_lines: Str, rows: [Str], effort: Int = usual_effort) -> Advice {
   order = polos(limit_lines)
-  cartons = cartons_of(order, rows)
-  advise(order, cartons, Audit.of(order, cartons), effort: effort)
+  world = World(order, cartons_of(order, rows))
+  advise(world.job(effort: effort))
 }
 
 const leeds = "1-3,Leeds,MIX,Navy,1,2,1\n4-5,Leeds,SOLID,Navy,,6,"
@@ -24,8 +25,9 @@ fn boxes_of(order: Order, shipped: [Carton]) -> List<Boxed> {
 test "changes are proposed exactly when some packing would be acceptable" {
   var changed = 0, impossible = 0
   for seed in 0..world_count {
-    World { order, cartons, audit } = small_world(seed)
-    match advise(order, cartons, audit) {
+    world = small_world(seed)
+    World { order, cartons, .. } = world
+    match advise(world.job()) {
       :ship_as_packed => expect model.is_acceptable(order, cartons, boxes_of(order, cartons))
       :change(proposal) => {
         numbers = (proposal.outcome.shipped + proposal.outcome.held).map(carton => carton.number)
@@ -48,9 +50,9 @@ test "changes are proposed exactly when some packing would be acceptable" {
 test "a large shipment that has a plan is never called impossible, however soon the search stops" {
   var changed = 0, undecided = 0
   for seed in 0..100 {
-    World { order, cartons, audit } = large_world(seed, is_short: true)
+    world = large_world(seed, is_short: true)
     for effort in [0, 2_000, 200_000] {
-      advice = advise(order, cartons, audit, effort: effort)
+      advice = advise(world.job(effort: effort))
       expect advice is not :impossible(_)
       if advice is :change(_) { changed += 1 }
       if advice is :undecided { undecided += 1 }
@@ -62,8 +64,8 @@ test "a large shipment that has a plan is never called impossible, however soon 
 
 test "the search never gives up if no garment is missing" {
   for seed in 0..100 {
-    World { order, cartons, audit } = large_world(seed, is_short: false)
-    expect advise(order, cartons, audit, effort: 0) is :change(_) | :ship_as_packed
+    world = large_world(seed, is_short: false)
+    expect advise(world.job(effort: 0)) is :change(_) | :ship_as_packed
   }
 }
 
@@ -99,8 +101,8 @@ test "a plan of millions of cartons is refused before it's built" {
 
 // This is a hundredth of the usual effort, which keeps the tests quick.
 fn advice_with(order: Order, made: Pile) -> Advice {
-  World { cartons, audit, .. } = packed_from(order, made)
-  advise(order, cartons, audit, effort: 2_000_000)
+  world = packed_from(order, made)
+  advise(world.job(effort: 2_000_000))
 }
 
 test "a plain order gets a plan with just enough garments, and NO PLAN with one fewer" {
@@ -137,14 +139,15 @@ test "the model of fractions agrees with a case that was worked by hand" {
 test "changes are proposed exactly when some packing of the cartons and the stock is acceptable" {
   var rescued = 0, impossible = 0
   for seed in 0..world_count {
-    World { order, cartons, audit } = small_world(seed)
+    world = small_world(seed)
+    World { order, cartons, .. } = world
     stock = small_stock(seed)
     all = model.with_loose(cartons, stock)
-    match advise(order, cartons, audit, stock) {
+    match advise(world.job(stock)) {
       :ship_as_packed => expect model.is_acceptable(order, cartons, boxes_of(order, cartons))
       :change(proposal) => {
         expect model.is_acceptable(order, all, boxes_of(order, proposal.outcome.shipped))
-        if advise(order, cartons, audit) is :impossible(_) { rescued += 1 }
+        if advise(world.job()) is :impossible(_) { rescued += 1 }
       }
       :impossible(_) => {
         possible = model.possible_shipments(order, all)
@@ -160,19 +163,20 @@ test "changes are proposed exactly when some packing of the cartons and the stoc
 
 test "a plan that the stock would take past a billion garments is refused" {
   order = polos("assortment BIG Navy L=500000000\nship Rome BIG=1\nlimit short=0")
-  cartons = cartons_of(order, ["1-2,Rome,BIG,Navy,,,500000000"])
-  expect advise(order, cartons, Audit.of(order, cartons), navy([5, 22, 5])) fails TooManyGarments {}
+  world = World(order, cartons_of(order, ["1-2,Rome,BIG,Navy,,,500000000"]))
+  expect advise(world.job(navy([5, 22, 5]))) fails TooManyGarments {}
 }
 
 test "a plan ships as few thin cartons as any packing that keeps the limits, and lists them" {
   set_time_limit(120s)
   var avoided = 0, forced = 0
   for seed in 0..world_count {
-    World { order, cartons, audit } = small_world(seed)
+    world = small_world(seed)
+    World { order, cartons, .. } = world
     min_fill = 2 + seed / 2 % 3
     stock = if seed % 5 < 2 { small_stock(seed) } else { Pile() }
-    usual = advise(order, cartons, audit, stock)
-    advice = advise(order, cartons, audit, stock, min_fill: min_fill)
+    usual = advise(world.job(stock))
+    advice = advise(world.job(stock, min_fill))
     :change(before) = usual else {
       expect advice == usual
       continue
@@ -199,12 +203,12 @@ test "a plan ships as few thin cartons as any packing that keeps the limits, and
 test "however soon the search stops, a minimum fill costs no plan, and rules none out" {
   var avoided = 0, forced = 0
   for seed in 0..100 {
-    World { order, cartons, audit } = large_world(seed, is_short: true)
+    world = large_world(seed, is_short: true)
     stock = navy([seed % 2])
     for effort in [0, 2_000, 20_000] {
-      advice = advise(order, cartons, audit, stock, effort, 6)
+      advice = advise(world.job(stock, 6, effort))
       expect advice is not :impossible(_)
-      if advise(order, cartons, audit, stock, effort) is :change(_) { expect advice is :change(_) }
+      if advise(world.job(stock, effort: effort)) is :change(_) { expect advice is :change(_) }
       :change(proposal) = advice else continue
       if proposal.thin.is_empty() { avoided += 1 } else { forced += 1 }
     }
@@ -215,8 +219,8 @@ test "however soon the search stops, a minimum fill costs no plan, and rules non
 
 test "no thin carton ships if no garment is missing" {
   for seed in 0..100 {
-    World { order, cartons, audit } = large_world(seed, is_short: false)
-    advice = advise(order, cartons, audit, effort: 0, min_fill: 11)
+    world = large_world(seed, is_short: false)
+    advice = advise(world.job(min_fill: 11, effort: 0))
     expect advice is :ship_as_packed or (advice is :change(proposal) and proposal.thin.is_empty())
   }
 }

@@ -10,6 +10,7 @@ import ./audit { Audit }
 import ./audit_report
 import ./garments { Pile, max_garments }
 import ./input { InputError }
+import ./job { Job }
 import ./making { advise_or_make }
 import ./order { Order }
 import ./order_file
@@ -104,12 +105,8 @@ fn run(options: Options) -> Advice {
 
   audit = Audit.of(order, cartons)
   io.write_stdout(audit_report.text(order, cartons, audit, options.brief))
-  advice = if options.make {
-    advise_or_make(order, cartons, audit, stock else Pile(), min_fill: options.min_fill)
-  } else {
-    advise(order, cartons, audit, stock else Pile(), min_fill: options.min_fill)
-  }
-
+  job = Job { order, cartons, audit, stock: stock else Pile(), min_fill: options.min_fill }
+  advice = if options.make { advise_or_make(job) } else { advise(job) }
   io.write_stdout(advice_report.text(order, cartons, stock, advice, options.brief))
   if advice is :change(proposal) and not proposal.thin.is_empty() {
     io.print_error("cartons: {advice_report.thin_warning(proposal.thin, options.min_fill)}")

@@ -74,6 +74,6 @@ test "a damaged file is refused or reported on, with no panic" (
   cartons = packing_list.parse(packing_text, order) catch _ { return }
   audit = Audit.of(order, cartons)
   expect audit_report.text(order, cartons, audit, false).contains("ACCEPTABLE")
-  advice = advise(order, cartons, audit)
+  advice = advise(Job { order, cartons, audit })
   expect advice_report.text(order, cartons, none, advice, false).is_empty() == audit.is_acceptable()
 }

@@ -1,5 +1,7 @@
 // What the generators of shipments give to tests.
 import ./audit { Audit }
+import ./garments { Pile }
+import ./job { Job, usual_effort }
 import ./order { Order }
 import ./order_file
 import ./packing_list { Carton }
@@ -10,6 +12,15 @@ pub data World { order: Order, cartons: List<Carton>, audit: Audit }
 
 pub fn World.new(take order: Order, take cartons: List<Carton>) -> World {
   World { audit: Audit.of(order, cartons), order, cartons }
+}
+
+pub fn World.job(
+  self,
+  take stock: Pile = Pile(),
+  min_fill: Int = 1,
+  effort: Int = usual_effort,
+) -> Job {
+  Job { order: @order, cartons: @cartons, audit: @audit, stock, min_fill, effort }
 }
 
 // The texts of an order and its packing list.

@@ -2,6 +2,7 @@
 import server/scenarios { CommandResult, read_file, run_command, write_file }
 import /src/advice { advise }
 import /src/advice_report
+import /src/job { Job }
 import /src/large_worlds { large_files }
 import /src/main { with_program }
 import /src/packers { read_list, rows_under }
@@ -138,7 +139,7 @@ test "a large shipment's printed changes keep every garment, and give the saved 
   for seed in 0..100 {
     files = large_files(seed, is_short: seed % 2 == 0)
     World { order, cartons, audit } = files.world()
-    advice = advise(order, cartons, audit, effort: 200_000)
+    advice = advise(Job { order, cartons, audit, effort: 200_000 })
     :change(proposal) = advice else continue
     report = advice_report.text(order, cartons, none, advice, false)
     _ = check_by_hand(files, report, packing_list.format(proposal.outcome.shipped, order))

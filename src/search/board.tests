@@ -11,10 +11,10 @@ fn near_order(problem: Problem, edit rng: random.Rng) -> List<Int> {
 
 test "the board's figures are those of the real cartons" {
   for seed in 0..world_count {
-    World { order, cartons, audit } = small_world(seed)
-    findings = audit.findings
+    world = small_world(seed)
+    World { order, cartons, .. } = world
     min_fill = 1 + seed / 2 % 4
-    problem = Problem(order, cartons, findings, min_fill: min_fill)
+    problem = Problem(world.job(min_fill: min_fill))
     var board = Board(problem), rng = random.new(u64(seed))
     for _ in 0..3 { board.set_all(near_order(problem, edit rng)) }
 
@@ -30,7 +30,7 @@ test "the board's figures are those of the real cartons" {
       continue
     }
 
-    plan = repack.plan_for(order, cartons, findings, problem.targets(board.amounts()))
+    plan = repack.plan_for(order, cartons, world.audit.findings, problem.targets(board.amounts()))
     outcome = plan.carry_out(cartons) else panic("the plan lacks garments")
     after = Audit.of(order, outcome.shipped)
     parts = after.packed.filter(lot => order.fit(lot.pile, lot.assortment) is :part)
@@ -42,8 +42,8 @@ test "the board's figures are those of the real cartons" {
 
 test "ranges never look worse than a choice within them" {
   for seed in 0..world_count {
-    World { order, cartons, audit } = small_world(seed)
-    problem = Problem(order, cartons, audit.findings, min_fill: 1 + seed / 2 % 4)
+    world = small_world(seed)
+    problem = Problem(world.job(min_fill: 1 + seed / 2 % 4))
     var board = Board(problem), rng = random.new(u64(seed))
     board.set_all(near_order(problem, edit rng))
     (cost, broken_rules) = (board.cost, board.broken_rules)

@@ -1,15 +1,12 @@
+import /src/job { usual_effort }
 import /src/large_worlds { large_world }
 import /src/model
 import /src/short_worlds { just_enough_world }
 import /src/small_worlds { small_world, world_count }
 import /src/worlds { World }
 import ./board { Board }
-import ./search { usual_effort }
 
-fn is_ruled_out(world: World) -> Bool {
-  World { order, cartons, audit } = world
-  solve(Problem(order, cartons, audit.findings), usual_effort) is :impossible
-}
+fn is_ruled_out(world: World) -> Bool { solve(Problem(world.job()), usual_effort) is :impossible }
 
 test "a small shipment is only ruled out if no packing keeps its limits" {
   var ruled_out = 0
@@ -29,8 +26,8 @@ test "a large shipment that only just has a plan is never ruled out" {
 }
 
 test "a plain order's corner is in whole cartons, and so breaks no rule" {
-  World { order, cartons, audit } = just_enough_world(each(150..300))
-  problem = Problem(order, cartons, audit.findings)
+  world = just_enough_world(each(150..300))
+  problem = Problem(world.job())
   :near(amounts) = solve(problem, usual_effort) else panic("this order has a plan")
   var board = Board(problem)
   board.set_all(amounts)

@@ -3,12 +3,10 @@
 // Any acceptable shipment has some full cartons on each line of the order, and perhaps one
 // part-filled carton. So it's described by one amount for each line, and since any carton can be
 // opened, it can be made whenever the garments on hand are enough.
-import /src/audit { Finding }
 import /src/garments { Garment, Pile, PileKey }
+import /src/job { Job }
 import /src/limits { LimitIndex, Side }
 import /src/order { Line, Order }
-import /src/packing_list { Carton }
-import /src/plan { on_hand }
 import /src/totals { Cell, Level, Lot, Scope }
 
 // One line's amount. It counts garments if the line may have a part-filled carton, and otherwise
@@ -72,16 +70,10 @@ pub type Problem {
   pub readonly rules: List<Rule> = [],
 }
 
-pub fn Problem.new(
-  order: Order,
-  cartons: [Carton],
-  findings: [Finding],
-  stock: Pile = Pile(),
-  min_fill: Int = 1,
-) -> Problem {
-  inventory = Inventory(cartons, findings, stock)
+pub fn Problem.new(job: Job) -> Problem {
+  (order, inventory) = (job.order, Inventory(job))
   var problem = Problem {
-    variables: order.cartons.keys().map(line => inventory.variable(order, line, min_fill)),
+    variables: order.cartons.keys().map(line => inventory.variable(order, line, job.min_fill)),
     packed_of_kind: inventory.packed_of_kind,
     on_hand: inventory.garments,
   }
@@ -233,9 +225,10 @@ type Inventory {
   single_size_counts: Map<Garment, Set<Int>> = Map(),
 }
 
-fn Inventory.new(cartons: [Carton], findings: [Finding], stock: Pile) -> Inventory {
-  var inventory = Inventory { garments: on_hand(cartons, stock) }
-  for at, carton in cartons {
+fn Inventory.new(job: Job) -> Inventory {
+  findings = job.audit.findings
+  var inventory = Inventory { garments: job.on_hand() }
+  for at, carton in job.cartons {
     kind = inventory.kinds.get_or_insert(carton.contents.key(), inventory.packed_of_kind.size)
     inventory.packed_of_kind.grow_to(kind + 1, 0)
     inventory.packed_of_kind[kind] += 1

@@ -7,9 +7,6 @@ import ./problem { Problem }
 import ./repair { repair }
 import ./top_up
 
-// This is a few seconds' work.
-pub const usual_effort = 200_000_000
-
 const largest_neighborhood = 6
 const effort_per_neighborhood = 20_000
 const effort_per_mix = 200_000

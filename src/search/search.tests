@@ -1,7 +1,7 @@
 import random
+import /src/job { usual_effort }
 import /src/short_worlds { just_enough_world, varied_world }
 import /src/small_worlds { small_world, world_count }
-import /src/worlds { World }
 import ./board { Cost, exactly }
 
 // Tries every amount of each variable from `first` on.
@@ -22,8 +22,8 @@ fn cheapest(edit board: Board, first: Int) -> Cost? {
 test "on a small order, the search finds the least work" {
   min_fill = each(1, 3)
   for seed in 0..world_count {
-    World { order, cartons, audit } = small_world(seed)
-    problem = Problem(order, cartons, audit.findings, min_fill: min_fill)
+    world = small_world(seed)
+    problem = Problem(world.job(min_fill: min_fill))
     var board = Board(problem), found: Cost? = none
     if solve(problem, usual_effort) is :amounts(amounts) {
       board.set_all(amounts)
@@ -36,8 +36,8 @@ test "on a small order, the search finds the least work" {
 
 test "the local search alone finds amounts whenever there are some" {
   for seed in 0..600 {
-    World { order, cartons, audit } = small_world(seed)
-    problem = Problem(order, cartons, audit.findings)
+    world = small_world(seed)
+    problem = Problem(world.job())
     var board = Board(problem), solutions = List<Solution>()
     search_locally(problem, usual_starts(problem), 200_000, edit solutions)
     expect solutions.is_empty() == (cheapest(edit board, 0) is none)
@@ -52,8 +52,8 @@ test "a plain order that the local search can't mend still gets amounts" {
   effort = 40_000
   var rescued = 0
   for seed in 0..150 {
-    World { order, cartons, audit } = just_enough_world(seed)
-    problem = Problem(order, cartons, audit.findings)
+    world = just_enough_world(seed)
+    problem = Problem(world.job())
     var solutions = List<Solution>()
     search_locally(problem, usual_starts(problem), effort, edit solutions)
     if solutions.is_empty() { rescued += 1 }
@@ -71,12 +71,11 @@ test "a list that was made with no stock is always fitted again, where the usual
   var rescued = 0
   for seed in 0..60 {
     var rng = random.new(u64(seed))
-    World { order, cartons, audit } = varied_world(edit rng)
-    findings = audit.findings
-    without_stock = Problem(order, cartons, findings)
+    world = varied_world(edit rng)
+    without_stock = Problem(world.job())
     for effort in [2_000, 200_000] {
       made = without_stock.lacking(top_up.search(without_stock, effort).amounts)
-      problem = Problem(order, cartons, findings, made)
+      problem = Problem(world.job(made))
       if solve(problem, effort) is :undecided { rescued += 1 }
 
       :amounts(amounts) =

@@ -1,22 +1,21 @@
 import /src/garments { Pile }
+import /src/job { usual_effort }
 import /src/limits
 import /src/model
 import /src/order { Order }
 import /src/plan { on_hand }
 import /src/short_worlds { varied_world }
 import /src/small_worlds { small_stock, small_world, world_count }
-import /src/worlds { World }
-import ./search { usual_effort }
 
 test "on a small order, it lacks the fewest garments that any packing does, and knows it" {
   set_time_limit(120s)
   var short = 0
   for seed in 0..world_count {
-    World { order, cartons, audit } = small_world(seed)
+    world = small_world(seed)
     stock = small_stock(seed)
-    problem = Problem(order, cartons, audit.findings, stock)
+    problem = Problem(world.job(stock))
     fewest = search(problem, usual_effort)
-    expected = model.fewest_to_make(order, on_hand(cartons, stock))
+    expected = model.fewest_to_make(world.order, on_hand(world.cartons, stock))
     expect fewest.least == expected and problem.lacking(fewest.amounts).total() == expected
     if expected > 0 { short += 1 }
   }
@@ -28,14 +27,14 @@ test "with no thin carton, it lacks the fewest garments that any such packing do
   set_time_limit(120s)
   var longer = 0
   for seed in 0..world_count {
-    World { order, cartons, audit } = small_world(seed)
-    (findings, min_fill) = (audit.findings, 2 + seed / 2 % 3)
-    problem = Problem(order, cartons, findings, min_fill: min_fill)
+    world = small_world(seed)
+    min_fill = 2 + seed / 2 % 3
+    problem = Problem(world.job(min_fill: min_fill))
     fewest = search(problem, usual_effort)
-    expected = model.fewest_to_make(order, on_hand(cartons, Pile()), min_fill)
+    expected = model.fewest_to_make(world.order, on_hand(world.cartons, Pile()), min_fill)
     expect fewest.least == expected and problem.lacking(fewest.amounts).total() == expected
-    expect not leaves_thin(order, problem, fewest.amounts, min_fill)
-    if expected > search(Problem(order, cartons, findings), usual_effort).least { longer += 1 }
+    expect not leaves_thin(world.order, problem, fewest.amounts, min_fill)
+    if expected > search(Problem(world.job()), usual_effort).least { longer += 1 }
   }
 
   expect longer > 50
@@ -57,14 +56,14 @@ fn keeps_limits(order: Order, problem: Problem, amounts: [Int]) -> Bool {
 
 test "wherever it stops, its amounts keep every limit, and none lack fewer than its least" {
   var rng = random.new(u64(each(0..60)))
-  World { order, cartons, audit } = varied_world(edit rng)
+  world = varied_world(edit rng)
   min_fill = each(1, 9, 24)
-  problem = Problem(order, cartons, audit.findings, min_fill: min_fill)
+  problem = Problem(world.job(min_fill: min_fill))
   answers = [0, 3_000, 100_000, 3_000_000].map(effort => search(problem, effort))
   for answer in answers {
     lacking = problem.lacking(answer.amounts).total()
-    expect keeps_limits(order, problem, answer.amounts)
-    expect not leaves_thin(order, problem, answer.amounts, min_fill)
+    expect keeps_limits(world.order, problem, answer.amounts)
+    expect not leaves_thin(world.order, problem, answer.amounts, min_fill)
     expect answers.all(other => other.least <= lacking)
     expect lacking <= problem.lacking(problem.as_ordered()).total()
   }
@@ -74,8 +73,8 @@ test "neighborhoods alone come near the fewest" {
   var fewest = 0, found = 0, to_complete = 0
   for seed in 0..20 {
     var rng = random.new(u64(seed))
-    World { order, cartons, audit } = varied_world(edit rng)
-    problem = Problem(order, cartons, audit.findings)
+    world = varied_world(edit rng)
+    problem = Problem(world.job())
     var best = Best(problem)
     to_complete += best.lacking
     best.search_neighborhoods(2_000_000)
@@ -88,9 +87,9 @@ test "neighborhoods alone come near the fewest" {
 
 test "amounts with more room keep every limit, and lack no more than the order" {
   var rng = random.new(u64(each(0..60)))
-  World { order, cartons, audit } = varied_world(edit rng)
-  problem = Problem(order, cartons, audit.findings)
+  world = varied_world(edit rng)
+  problem = Problem(world.job())
   roomy = with_room(problem, search(problem, 100_000).amounts, each(1, 4))
-  expect keeps_limits(order, problem, roomy)
+  expect keeps_limits(world.order, problem, roomy)
   expect problem.lacking(roomy).total() <= problem.lacking(problem.as_ordered()).total()
 }

@@ -7,6 +7,7 @@ import ./order { Line, Order, is_full }
 import ./packing_list { Carton, max_cartons }
 import ./plan { Outcome, Plan }
 import ./repack
+import ./search/local
 import ./search/problem { Problem }
 import ./search/search { Answer }
 import ./shortfall { Shortfall, shortfalls }
@@ -93,7 +94,7 @@ fn choose_amounts(job: Job, problem: Problem) -> Answer {
   any_fill = job.with_any_fill()
   with_any = search.solve_as_top_up(Problem(any_fill), Problem(any_fill.without_stock()), effort)
   :amounts(amounts) = with_any else return with_any
-  :amounts(search.with_less_work(problem, amounts, effort))
+  :amounts(local.with_less_work(problem, amounts, effort))
 }
 
 // Turns amounts that break none of the problem's rules into a plan, and checks it.

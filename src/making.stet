@@ -5,8 +5,8 @@
 import ./advice { Advice, Making, Proposal, advise, propose }
 import ./garments { Pile }
 import ./job { Job }
+import ./search/local
 import ./search/problem { Problem }
-import ./search/search
 import ./search/top_up
 import ./shortfall { shortfalls }
 
@@ -129,5 +129,5 @@ fn easier_than(job: Job, problem: Problem, fewest: [Int]) -> List<List<Int>> {
 fn with_less_work(job: Job, made: Pile, amounts: List<Int>) -> List<Int> {
   var problem = Problem(job.after_making(made))
   problem.ship_all_of(made)
-  search.with_less_work(problem, amounts, job.effort)
+  local.with_less_work(problem, amounts, job.effort)
 }

@@ -38,8 +38,8 @@ test "the local search alone finds amounts whenever there are some" {
   for seed in 0..600 {
     world = small_world(seed)
     problem = Problem(world.job())
-    var board = Board(problem), solutions = List<Solution>()
-    search_locally(problem, usual_starts(problem), 200_000, edit solutions)
+    solutions = local.search(problem, local.usual_starts(problem), 200_000)
+    var board = Board(problem)
     expect solutions.is_empty() == (cheapest(edit board, 0) is none)
     for solution in solutions {
       board.set_all(solution.amounts)
@@ -54,9 +54,7 @@ test "a plain order that the local search can't mend still gets amounts" {
   for seed in 0..150 {
     world = just_enough_world(seed)
     problem = Problem(world.job())
-    var solutions = List<Solution>()
-    search_locally(problem, usual_starts(problem), effort, edit solutions)
-    if solutions.is_empty() { rescued += 1 }
+    if local.search(problem, local.usual_starts(problem), effort).is_empty() { rescued += 1 }
 
     :amounts(amounts) = solve(problem, effort) else panic("this order has a plan")
     var board = Board(problem)

@@ -7,9 +7,8 @@ import ./order { Line, Order, is_full }
 import ./packing_list { Carton, max_cartons }
 import ./plan { Outcome, Plan }
 import ./repack
-import ./search/local
+import ./search/fallbacks { choose_amounts }
 import ./search/problem { Problem }
-import ./search/search { Answer }
 import ./shortfall { Shortfall, shortfalls }
 
 // `amounts` is the search's choice that the plan carries out. `thin` has the cartons that it ships
@@ -73,28 +72,6 @@ pub fn advise(job: Job) -> Advice uses nothing {
     :impossible => :impossible([])
     :undecided => :undecided
   }
-}
-
-// A thin carton is better than no plan, so the minimum fill never costs a shipment its plan.
-fn choose_amounts(job: Job, problem: Problem) -> Answer {
-  effort = job.effort
-  answer = search.solve(problem, effort)
-  should_try_harder = match answer {
-    :amounts(amounts) => not problem.left_thin(amounts).is_empty()
-    :impossible => false
-    :undecided => not job.stock.is_empty()
-  }
-
-  if not should_try_harder { return answer }
-
-  with_no_thin = search.solve_as_top_up(problem, Problem(job.without_stock()), effort)
-  if with_no_thin is :amounts(_) or not problem.can_leave_thin() { return with_no_thin }
-  if answer is :amounts(_) { return answer }
-
-  any_fill = job.with_any_fill()
-  with_any = search.solve_as_top_up(Problem(any_fill), Problem(any_fill.without_stock()), effort)
-  :amounts(amounts) = with_any else return with_any
-  :amounts(local.with_less_work(problem, amounts, effort))
 }
 
 // Turns amounts that break none of the problem's rules into a plan, and checks it.

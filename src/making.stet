@@ -86,6 +86,10 @@ fn propose_with_no_thin(job: Job, problem: Problem, take amounts: List<Int>) -> 
   proposal
 }
 
+// A list to make, and amounts that ship it all. `next_amounts` are those that the next run chooses
+// with the list in stock. An empty list needs no next run, and has none.
+data Candidate { made: Pile, amounts: List<Int>, next_amounts: List<Int>? }
+
 // Returns garments to make, and amounts that ship them all. Those are the next run's own amounts,
 // unless it would leave some over and then can't fit a shorter list.
 fn shortest_list(job: Job, problem: Problem, fewest: [Int]) -> (Pile, List<Int>) {
@@ -93,28 +97,47 @@ fn shortest_list(job: Job, problem: Problem, fewest: [Int]) -> (Pile, List<Int>)
     advise(next_run(job, result.0)) is :change(next) and next.thin.is_empty()
   }
 
-  var amounts = copy fewest, checked: (Pile, List<Int>)? = none, easier = List<List<Int>>()
-  for tries in 0..destinations_with_room.size + 3 {
-    made = problem.lacking(amounts)
-    if made.is_empty() { return (made, with_less_work(job, made, amounts)) }
-    if checked is not none and tries >= most_tries { break }
+  var (list, tries) = first_that_fits(job, problem, fewest)
+  while list.next_amounts is some(next_amounts) {
+    used = problem.lacking(next_amounts)
+    if used == list.made { return (list.made, next_amounts) }
 
-    if advise(job.after_making(made)) is :change(proposal) and proposal.thin.is_empty() {
-      if problem.lacking(proposal.amounts) == made { return (made, proposal.amounts) }
-
-      // That plan leaves some of them over, so it has a shorter list of its own.
-      checked = (made, amounts)
-      amounts = proposal.amounts
-    } else if checked is not none {
-      break
-    } else {
-      if tries == 0 { easier = easier_than(job, problem, fewest) }
-      amounts = copy easier[tries]
-    }
+    // The next run would leave some of the list over, so what it uses is a shorter list to try.
+    // An empty one takes no run to try.
+    if tries >= most_tries and not used.is_empty() { break }
+    list = try_list(job, problem, next_amounts) else break
+    tries += 1
   }
 
-  (made, shipping_all) = checked else panic("the whole order always gets a plan")
-  (made, with_less_work(job, made, shipping_all))
+  (list.made, with_less_work(job, list.made, list.amounts))
+}
+
+// Tries ever easier lists until the next run can fit one. Returns that, and how many were tried.
+fn first_that_fits(job: Job, problem: Problem, fewest: [Int]) -> (Candidate, Int) {
+  claim if succeeds and not result.0.made.is_empty() {
+    advise(next_run(job, result.0.made)) is :change(next) and next.thin.is_empty()
+  }
+
+  var tries = 1
+  if try_list(job, problem, fewest) is some(list) { return (list, tries) }
+  for amounts in easier_than(job, problem, fewest) {
+    tries += 1
+    if try_list(job, problem, amounts) is some(list) { return (list, tries) }
+  }
+
+  panic("the whole order always gets a plan")
+}
+
+// Lists what these amounts lack, unless the next run would get no plan with it, or a thin carton.
+fn try_list(job: Job, problem: Problem, amounts: [Int]) -> Candidate? {
+  claim if succeeds and result is some(list) and not list.made.is_empty() {
+    advise(next_run(job, list.made)) is :change(next) and next.thin.is_empty()
+  }
+
+  made = problem.lacking(amounts)
+  if made.is_empty() { return Candidate { made, amounts, next_amounts: none } }
+  :change(next) = advise(job.after_making(made)) else return none
+  if next.thin.is_empty() { Candidate { made, amounts, next_amounts: next.amounts } } else { none }
 }
 
 // Returns other amounts to try, from those that lack the least. The next run is sure to fit the

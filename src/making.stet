@@ -7,7 +7,7 @@ import ./garments { Pile }
 import ./job { Job }
 import ./search/local
 import ./search/problem { Problem }
-import ./search/top_up
+import ./search/top_up { Fewest }
 import ./shortfall { shortfalls }
 
 // A list that leaves no room to spare can be too hard to fit. Easier ones give this many
@@ -46,20 +46,13 @@ pub fn advise_or_make(job: Job) -> Advice uses nothing {
 
   problem = Problem(job)
   fewest = top_up.search(problem, job.effort)
-  var least = fewest.least
-  if least > 0 and problem.can_leave_thin() {
-    // The next run would ship a thin carton if it had to, so a shorter list may get a plan too.
-    least = top_up.search(Problem(job.with_any_fill()), job.effort).least
-  }
 
-  for shortfall in shortfalls(job.order, job.on_hand()) {
-    least = max(least, shortfall.missing - shortfall.allowed)
-  }
-
-  if least == 0 and fewest.least == 0 {
+  // The usual advice is only worth asking for if a plan might need nothing made.
+  var has_no_plan = false
+  if fewest.least == 0 {
     usual = advise(job)
     if usual is :change(proposal) and proposal.thin.is_empty() { return usual }
-    if usual is :impossible(_) { least = 1 }
+    has_no_plan = usual is :impossible(_)
   }
 
   (made, amounts) = shortest_list(job, problem, fewest.amounts)
@@ -67,6 +60,8 @@ pub fn advise_or_make(job: Job) -> Advice uses nothing {
 
   proposal = propose_with_no_thin(job.after_making(made), problem, amounts)
   if not proposal.outcome.leaves_none_of(made) { panic("all that's made ships") }
+
+  least = least_to_make(job, problem, fewest, has_no_plan)
   if made.total() < least { panic("no list is shorter than the least") }
   :make(Making { made, least, proposal })
 }
@@ -84,6 +79,22 @@ fn propose_with_no_thin(job: Job, problem: Problem, take amounts: List<Int>) -> 
   proposal = propose(job, problem, amounts)
   if not proposal.thin.is_empty() { panic("a list's amounts leave no thin carton") }
   proposal
+}
+
+// Returns the least for the MAKE line, which is the highest of three bounds. No shorter list gets
+// any plan, even one with a thin carton.
+fn least_to_make(job: Job, problem: Problem, fewest: Fewest, has_no_plan: Bool) -> Int {
+  // `fewest` allows no thin carton, but the next run would ship one if it had to.
+  by_search = if fewest.least > 0 and problem.can_leave_thin() {
+    top_up.search(Problem(job.with_any_fill()), job.effort).least
+  } else {
+    fewest.least
+  }
+
+  too_few = shortfalls(job.order, job.on_hand())
+  by_shortfalls = too_few.map(shortfall => shortfall.missing - shortfall.allowed).max() else 0
+  by_usual_advice = if has_no_plan { 1 } else { 0 }
+  max(by_search, max(by_shortfalls, by_usual_advice))
 }
 
 // A list to make, and amounts that ship it all. `next_amounts` are those that the next run chooses

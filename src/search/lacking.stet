@@ -24,48 +24,20 @@ pub fn Lacking.new(problem: Problem, ranges: [Range]) -> Lacking {
   free = List.filled_by(ranges.size, at => at).filter(at => ranges[at].low < ranges[at].high)
   steps = problem.variables.map(step_of)
   tops = List.filled_by(ranges.size, at => ranges[at].high - ranges[at].high % steps[at])
-  var builder = Builder(free.map(at => (tops[at] - ranges[at].low) / steps[at]))
-  var gaps = problem.sums.map(sum => Formula { constant: sum.target })
-  for at, variable in problem.variables {
-    for (sum, count) in variable.sums { gaps[sum].constant -= count * tops[at] }
+  var draft = Draft {
+    problem,
+    builder: Builder(free.map(at => (tops[at] - ranges[at].low) / steps[at])),
+    gaps: gaps_at(problem, tops),
   }
 
-  // Lines with the same unit draw on the supply as one, so the search can settle their total first.
-  var alike = Map<Terms, List<Int>>(), totals = List<Int>()
-  for unknown, at in free {
-    sums = problem.variables[at].sums.map(((sum, count)) => (sum, count * steps[at]))
-    alike.get_or_insert(sums.filter(((sum, _)) => problem.sums[sum].is_supply), []).push(unknown)
-    for (sum, count) in sums {
-      if not problem.sums[sum].is_supply { gaps[sum].terms.push((unknown, count)) }
-    }
-  }
+  for unknown, at in free { draft.add_cut(unknown, problem.variables[at]) }
+  totals = draft.add_supply_totals()
+  for unknown, at in free { draft.forbid_thin(unknown, problem.variables[at], tops[at]) }
+  draft.add_limits()
+  costs = draft.add_costs()
 
-  for supplies, unknowns in alike {
-    total = total_of(edit builder, unknowns)
-    totals.push(total)
-    for (sum, count) in supplies { gaps[sum].terms.push((total, count)) }
-  }
-
-  var destinations = Map<Int, Text>()
-  for unknown, at in free {
-    variable = problem.variables[at]
-    destinations[unknown] = variable.line.destination
-    if variable.min_fill > steps[at] {
-      cartons = forbid_thin(edit builder, variable, unknown, tops[at])
-      destinations[cartons] = variable.line.destination
-    }
-  }
-
-  add_limits(edit builder, problem, gaps, edit destinations)
-  places = destinations.keys().group_by(unknown => copy destinations[unknown]).values()
-
-  var costs: Terms = []
-  for at, sum in problem.sums {
-    if sum.is_supply and gaps[at].constant < 0 { costs.push((lack(edit builder, gaps[at]), 1)) }
-  }
-
-  goal = Goal { system: builder.system(), costs, leading: totals }
-  Lacking { goal, places, tops, steps, free }
+  goal = Goal { system: draft.builder.system(), costs, leading: totals }
+  Lacking { goal, places: draft.places(), tops, steps, free }
 }
 
 // If every part-filled carton would be thin, the search does far better by counting whole ones.
@@ -80,6 +52,55 @@ pub fn Lacking.amounts(self, values: [Int]) -> List<Int> {
   amounts
 }
 
+// A goal that's being built.
+type Draft {
+  problem: read Problem,
+  builder: Builder,
+  gaps: List<Formula>,                   // How far each sum is below its target.
+  alike: Map<Terms, List<Int>> = Map(),  // The cuts, by what one step saves of each supply.
+  destinations: Map<Int, Text> = Map(),  // For each unknown that's about just one.
+}
+
+// Returns how far each sum is below its target with these amounts.
+fn gaps_at(problem: Problem, amounts: [Int]) -> List<Formula> {
+  var gaps = problem.sums.map(sum => Formula { constant: sum.target })
+  for at, variable in problem.variables {
+    for (sum, count) in variable.sums { gaps[sum].constant -= count * amounts[at] }
+  }
+
+  gaps
+}
+
+// Each step that a variable is cut widens the gaps of its sums. A supply's gap gets its terms
+// later, from the totals.
+fn Draft.add_cut(edit self, cut: Int, variable: Variable) {
+  var supplies: Terms = []
+  for (sum, count) in variable.sums {
+    per_step = count * step_of(variable)
+    if @problem.sums[sum].is_supply {
+      supplies.push((sum, per_step))
+    } else {
+      @gaps[sum].terms.push((cut, per_step))
+    }
+  }
+
+  @alike.get_or_insert(supplies, []).push(cut)
+  @destinations[cut] = variable.line.destination
+}
+
+// Lines with the same unit draw on the supply as one, so the search can settle their total first.
+// Returns the unknown for each total.
+fn Draft.add_supply_totals(edit self) -> List<Int> {
+  var totals = List<Int>()
+  for supplies, cuts in @alike {
+    total = total_of(edit @builder, cuts)
+    totals.push(total)
+    for (sum, count) in supplies { @gaps[sum].terms.push((total, count)) }
+  }
+
+  totals
+}
+
 // Returns an unknown that's at most the sum of these. The costs will raise it as far as that helps.
 fn total_of(edit builder: Builder, unknowns: [Int]) -> Int {
   if unknowns is [only] { return only }
@@ -90,45 +111,43 @@ fn total_of(edit builder: Builder, unknowns: [Int]) -> Int {
   total
 }
 
-// Says that a line's cartons have no more room to spare than its last one may. Returns an unknown
-// for how many fewer there are than at the `top` of its range.
-fn forbid_thin(edit builder: Builder, variable: Variable, cut: Int, top: Int) -> Int {
-  fewer = builder.unknown(top.ceil_div(variable.per_carton))
+// Says that a line's cartons have no more room to spare than its last one may. That takes an
+// unknown for how many fewer there are than at the `top` of its range.
+fn Draft.forbid_thin(edit self, cut: Int, variable: Variable, top: Int) {
+  if variable.min_fill <= step_of(variable) { return }  // No step can leave a thin carton.
+
+  fewer = @builder.unknown(top.ceil_div(variable.per_carton))
   room_at_top = (-top).floor_mod(variable.per_carton)
   more_room: Terms = [(cut, 1), (fewer, -variable.per_carton)]
-  builder.add(negated(more_room), room_at_top)
-  builder.add(more_room, variable.per_carton - variable.min_fill - room_at_top)
-  fewer
+  @builder.add(negated(more_room), room_at_top)
+  @builder.add(more_room, variable.per_carton - variable.min_fill - room_at_top)
+  @destinations[fewer] = variable.line.destination
 }
 
-fn add_limits(
-  edit builder: Builder,
-  problem: Problem,
-  gaps: [Formula],
-  edit destinations: Map<Int, Text>,
-) {
+fn Draft.add_limits(edit self) {
+  problem = @problem
   var loads = List.filled(problem.rules.size, List<Formula>())
   for at, sum in problem.sums {
     if sum.is_supply { continue }
-    shortage = shortage_of(edit builder, problem, sum, gaps[at])
+    shortage = shortage_of(edit @builder, problem, sum, @gaps[at])
     if shortage.terms is [(unknown, _)] {
-      destinations[unknown] = destinations[gaps[at].terms[0].0]
+      @destinations[unknown] = @destinations[@gaps[at].terms[0].0]
     }
 
     surplus = Formula {
-      terms: shortage.terms + negated(gaps[at].terms),
-      constant: shortage.constant - gaps[at].constant,
+      terms: shortage.terms + negated(@gaps[at].terms),
+      constant: shortage.constant - @gaps[at].constant,
     }
 
     for rule in sum.short_rules { loads[rule].push(shortage) }
-    if shortage != gaps[at] {
+    if shortage != @gaps[at] {
       for rule in sum.over_rules { loads[rule].push(surplus) }
     }
   }
 
   for at, rule in problem.rules {
-    if loads[at].sum(load => builder.highest(load)) > rule.allowed {
-      builder.limit(loads[at], rule.allowed)
+    if loads[at].sum(load => @builder.highest(load)) > rule.allowed {
+      @builder.limit(loads[at], rule.allowed)
     }
   }
 }
@@ -143,6 +162,16 @@ fn shortage_of(edit builder: Builder, problem: Problem, sum: Sum, gap: Formula) 
   }
 
   builder.shortage(gap, widest)
+}
+
+// Each garment that's lacking costs 1.
+fn Draft.add_costs(edit self) -> Terms {
+  var costs: Terms = []
+  for at, sum in @problem.sums {
+    if sum.is_supply and @gaps[at].constant < 0 { costs.push((lack(edit @builder, @gaps[at]), 1)) }
+  }
+
+  costs
 }
 
 // Returns an unknown for how far a supply's gap is below 0.
@@ -160,4 +189,9 @@ fn lack(edit builder: Builder, gap: Formula) -> Int {
   }
 
   lacked
+}
+
+// Returns the unknowns of each destination.
+fn Draft.places(self) -> List<List<Int>> {
+  @destinations.keys().group_by(unknown => copy @destinations[unknown]).values()
 }

@@ -13,13 +13,7 @@ const cut_reach = 1e13
 // A proposal that `terms` can't be as low as they are at the corner. In whole numbers, `split` is
 // either at most `below` or more, and each side has weights that should show it. The last weight is
 // for that side's own inequality.
-pub data Cut {
-  terms: List<(Int, Int)>,
-  split: List<(Int, Int)>,
-  below: Int,
-  if_below: Weights,
-  if_above: Weights,
-}
+pub data Cut { terms: Terms, split: Terms, below: Int, if_below: Weights, if_above: Weights }
 
 pub fn Corner.cut_at(edit self, unknown: Int) -> Cut? {
   (down, up) = @distances_to_whole(unknown)
@@ -66,7 +60,7 @@ pub fn Corner.cut_at(edit self, unknown: Int) -> Cut? {
 fn reach(factors: [F64]) -> F64 { factors.sum(factor => factor.abs()) }
 
 // Turns factors of the scaled unknowns into the nearest terms of the real ones.
-fn Corner.whole_terms(self, factors: [F64]) -> List<(Int, Int)> {
+fn Corner.whole_terms(self, factors: [F64]) -> Terms {
   List
     .filled_by(factors.size, at => (at, (factors[at] / @scales[at]).round().to_int_clamped()))
     .filter(term => term.1 != 0)

@@ -4,7 +4,7 @@
 // It stands at a corner, where as many inequalities are tight as there are unknowns, and keeps
 // swapping one of them for an inequality that's broken.
 import random
-import ./inequalities { Bounds, Inequality, System, Weights }
+import ./inequalities { Bounds, Inequality, System, Terms, Weights }
 
 part gomory
 
@@ -43,17 +43,17 @@ pub fn is_too_large(system: System, effort: Int) -> Bool {
   size * size > effort * floats_per_effort / max(size, 1)
 }
 
-// Some factors of a list's items, by their positions.
-type Terms = List<(Int, F64)>
+// Some factors of a list's items, by their positions. Unlike a system's Terms, they aren't exact.
+type FloatTerms = List<(Int, F64)>
 
-fn sum_at(terms: Terms, values: [F64]) -> F64 {
+fn sum_at(terms: FloatTerms, values: [F64]) -> F64 {
   var sum = 0.0
   for (at, factor) in terms { sum += factor * values[at] }
   sum
 }
 
 // An inequality on the scaled unknowns, divided by its `length`.
-data Row { terms: Terms, most: F64, length: F64 }
+data Row { terms: FloatTerms, most: F64, length: F64 }
 
 fn Row.new(inequality: Inequality, scales: [F64]) -> Row {
   scaled = inequality.terms.map(((unknown, factor)) => (unknown, F64(factor) * scales[unknown]))
@@ -98,7 +98,7 @@ fn Corner.start(system: System, tolerance: F64, arbitrary_cost: F64) -> Corner {
 
 // Returns a corner that will settle where the `costs` are least. It's
 // to make many swaps, so it puts up with as much rounding error as whole numbers allow.
-pub fn Corner.new(system: System, costs: [(Int, Int)]) -> Corner {
+pub fn Corner.new(system: System, costs: Terms) -> Corner {
   var corner = Corner.start(system, least_excess, tie_breaking / F64(2 * system.highs.size + 1))
   for (unknown, cost) in costs {
     corner.costs[unknown] += F64(cost.abs()) * corner.scales[unknown]

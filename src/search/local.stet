@@ -28,8 +28,11 @@ pub fn search(problem: Problem, starts: [List<Int>], effort: Int) -> List<Soluti
   for start in starts {
     board.set_all(start)
     if not repair(edit board, edit rng, :allowed, effort / 8) { continue }
-    remove_thin(edit board, edit rng, effort / 4)
-    if problem.can_leave_thin() { restore_mixes(edit board, effort / 4) }
+    if problem.can_leave_thin() {
+      remove_thin(edit board, edit rng, effort / 4)
+      restore_mixes(edit board, effort / 4)
+    }
+
     improve(edit board, edit rng, List.filled_by(start.size, at => at), effort / 4)
     solutions.push(Solution { amounts: board.amounts(), cost: board.cost })
   }

@@ -23,7 +23,7 @@ pub fn search(problem: Problem, effort: Int) -> Fewest {
   var best = Best(problem)
   whole = Lacking(problem, best.ranges)
   if best.is_settled() or simplex.is_too_large(whole.goal.system, effort) {
-    if problem.can_leave_thin() { best.offer(trimmed(problem)) }
+    if starts_trimmed(problem) { best.offer(trimmed(problem)) }
     best.search_neighborhoods(effort)
   } else {
     best.search_all(whole, effort)
@@ -31,6 +31,15 @@ pub fn search(problem: Problem, effort: Int) -> Fewest {
 
   Fewest { amounts: best.amounts, least: min(best.least, best.lacking) }
 }
+
+// On a very large order, the neighborhoods' effort runs out before most lines have had a turn. With
+// a minimum fill, that would have garments made for a shipment that only needs its last cartons
+// evened out, so the search starts from the trimmed order.
+//
+// Trimming is sound for any order, and would often shorten other large orders' lists too. They go
+// without it only so that a run with no minimum fill keeps the list and the plan that it always
+// got.
+fn starts_trimmed(problem: Problem) -> Bool { problem.can_leave_thin() }
 
 // The best amounts so far, which keep every limit.
 type Best {

@@ -4,8 +4,8 @@ import ./garments { Garment, Pile }
 import ./job { usual_effort }
 import ./large_worlds { large_world }
 import ./model { Boxed }
-import ./samples { cartons_of, navy, polos }
-import ./short_worlds { ordered_garments, packed_from }
+import ./samples { cartons_of, navy, ordered_garments, polos }
+import ./short_worlds { packed_from }
 import ./small_worlds { small_stock, small_world, world_count }
 import ./worlds { World }
 

@@ -3,7 +3,8 @@
 import random
 import ./garments { Pile }
 import ./order_file
-import ./short_worlds { ordered_garments, packed_from }
+import ./samples { ordered_garments }
+import ./short_worlds { packed_from }
 import ./worlds { World }
 
 const mix: List<(Text, Int)> = [("XS", 2), ("S", 6), ("M", 8), ("L", 6), ("XL", 2)]

@@ -4,9 +4,10 @@ import ./factory_worlds { factory_world }
 import ./large_worlds { large_world }
 import ./model
 import ./order_file
+import ./plain_model
 import ./plan { Outcome, garments_in }
-import ./samples { cartons_of, navy, polos }
-import ./short_worlds { ordered_garments, packed_from, varied_world, with_sizes_short }
+import ./samples { cartons_of, navy, ordered_garments, polos }
+import ./short_worlds { packed_from, varied_world, with_sizes_short }
 import ./small_worlds { small_stock, small_world, world_count }
 import ./worlds { World }
 
@@ -104,7 +105,7 @@ test "a plain order gets the shortest list, and is told so" {
   world = packed_from(order, garments)
   job = world.job(effort: 2_000_000)
   advice = advise_or_make(job)
-  expected = short_worlds.fewest_to_make(order, garments)
+  expected = plain_model.fewest_to_make(order, garments)
   :make(making) = advice else {
     expect advice is :change(_) and expected == 0
     return

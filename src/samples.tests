@@ -30,3 +30,9 @@ pub fn polos(limits: Str = "limit short=0 over=0") -> Order {
 pub fn cartons_of(order: Order, rows: [Str]) -> List<Carton> {
   packing_list.parse("{heading}\n{rows.join("\n")}", order)
 }
+
+pub fn ordered_garments(order: Order) -> Pile {
+  var ordered = Pile()
+  for lot in order.lots() { ordered.add_all(lot.pile) }
+  ordered
+}

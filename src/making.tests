@@ -52,34 +52,57 @@ test "a small shipment gets the usual plan, or else the shortest list that any p
   expect lists > 400
 }
 
-test "however soon the searches stop, a list keeps the rules, and none is below another's least" {
-  var unproved = 0, unlike_next = 0
-  for seed in 0..60 {
-    var rng = random.new(u64(seed)), shortest = Int.max_value(), highest_least = 0
-    world = varied_world(edit rng)
-    stock = navy([seed % 2 * rng.below(40), seed % 2 * 9])
-    for effort in [0, 1_000, 10_000, 100_000, 1_000_000] {
-      job = world.job(stock, effort: effort)
-      match advise_or_make(job) {
-        :make(making) => {
-          if check_list(job, making) != making.proposal { unlike_next += 1 }
+// How many lists weren't known to be the shortest, and how many had another plan than the next run.
+data Imperfect { unproved: Int = 0, unlike_next: Int = 0 }
 
-          if making.least < making.made.total() { unproved += 1 }
-          shortest = min(shortest, making.made.total())
-          highest_least = max(highest_least, making.least)
-        }
-        :change(proposal) => {
-          expect proposal.plan.carry_out(world.cartons, stock) == proposal.outcome
-          shortest = 0
-        }
-        else => panic("the cartons include a faulty one, and there's always an answer")
+// The jobs differ only in their effort and minimum fill. Each answer has to keep the rules, and
+// none may need fewer garments than another's least.
+fn check_answers_agree(jobs: [Job], edit imperfect: Imperfect) {
+  var shortest = Int.max_value(), highest_least = 0
+  for job in jobs {
+    match advise_or_make(job) {
+      :make(making) => {
+        if check_list(job, making) != making.proposal { imperfect.unlike_next += 1 }
+        if making.least < making.made.total() { imperfect.unproved += 1 }
+        shortest = min(shortest, making.made.total())
+        highest_least = max(highest_least, making.least)
       }
+      :change(proposal) => {
+        expect proposal.plan.carry_out(job.cartons, job.stock) == proposal.outcome
+        expect proposal.thin.is_empty()
+        shortest = 0
+      }
+      else => panic("the cartons include a faulty one, and there's always an answer")
     }
-
-    expect highest_least <= shortest
   }
 
-  expect unproved > 50 and unlike_next > 5
+  expect highest_least <= shortest
+}
+
+test "however soon the searches stop, a list keeps the rules, and none is below another's least" {
+  var imperfect = Imperfect {}
+  for seed in 0..60 {
+    var rng = random.new(u64(seed))
+    world = varied_world(edit rng)
+    has_stock = seed % 2 == 1
+    stock = if has_stock { navy([rng.below(40), 9]) } else { Pile() }
+    jobs = [0, 1_000, 10_000, 100_000, 1_000_000].map(effort => world.job(stock, effort: effort))
+    check_answers_agree(jobs, edit imperfect)
+  }
+
+  expect imperfect.unproved > 50 and imperfect.unlike_next > 5
+}
+
+test "however soon the searches stop, a list leaves no thin carton, and no plan is below its least" {
+  var rng = random.new(u64(each(0..60))), imperfect = Imperfect {}
+  world = varied_world(edit rng)
+  has_stock = rng.below(2) == 1
+  stock = if has_stock { navy([rng.below(40)]) } else { Pile() }
+  jobs = [0, 1_000, 10_000, 100_000].flat_map(effort => {
+    [1, 9, 24].map(min_fill => world.job(stock, min_fill, effort))
+  })
+
+  check_answers_agree(jobs, edit imperfect)
 }
 
 test "a shipment that has a plan is never told that something must be made" {
@@ -145,31 +168,6 @@ test "a small shipment gets the shortest list that leaves no thin carton, and a 
   }
 
   expect longer > 50 and only_to_fill > 20
-}
-
-test "however soon the searches stop, a list leaves no thin carton, and no plan is below its least" {
-  var rng = random.new(u64(each(0..60))), shortest = Int.max_value(), highest_least = 0
-  world = varied_world(edit rng)
-  stock = navy([rng.below(2) * rng.below(40)])
-  for effort in [0, 1_000, 10_000, 100_000] {
-    for min_fill in [1, 9, 24] {
-      job = world.job(stock, min_fill, effort)
-      match advise_or_make(job) {
-        :make(making) => {
-          _ = check_list(job, making)
-          shortest = min(shortest, making.made.total())
-          highest_least = max(highest_least, making.least)
-        }
-        :change(proposal) => {
-          expect proposal.thin.is_empty()
-          shortest = 0
-        }
-        else => panic("the cartons include a faulty one, and there's always an answer")
-      }
-    }
-  }
-
-  expect highest_least <= shortest
 }
 
 test "however many stores there are, only what their last cartons lack between them is made" {

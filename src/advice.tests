@@ -6,7 +6,7 @@ import ./large_worlds { large_world }
 import ./model { Boxed }
 import ./samples { cartons_of, navy, ordered_garments, polos }
 import ./short_worlds { packed_from }
-import ./small_worlds { small_stock, small_world, world_count }
+import ./small_worlds { occasional_stock, small_min_fill, small_stock, small_world, world_count }
 import ./worlds { World }
 
 fn advice_on(limit_lines: Str, rows: [Str], effort: Int = usual_effort) -> Advice {
@@ -173,8 +173,8 @@ test "a plan ships as few thin cartons as any packing that keeps the limits, and
   for seed in 0..world_count {
     world = small_world(seed)
     World { order, cartons, .. } = world
-    min_fill = 2 + seed / 2 % 3
-    stock = if seed % 5 < 2 { small_stock(seed) } else { Pile() }
+    min_fill = small_min_fill(seed)
+    stock = occasional_stock(seed, stocked: 2, out_of: 5)
     usual = advise(world.job(stock))
     advice = advise(world.job(stock, min_fill))
     :change(before) = usual else {
@@ -204,6 +204,8 @@ test "however soon the search stops, a minimum fill costs no plan, and rules non
   var avoided = 0, forced = 0
   for seed in 0..100 {
     world = large_world(seed, is_short: true)
+
+    // Every other world has one garment in stock, since a search only tries harder with some.
     stock = navy([seed % 2])
     for effort in [0, 2_000, 20_000] {
       advice = advise(world.job(stock, 6, effort))

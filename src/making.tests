@@ -8,7 +8,7 @@ import ./plain_model
 import ./plan { Outcome, garments_in }
 import ./samples { cartons_of, navy, ordered_garments, polos }
 import ./short_worlds { packed_from, varied_world, with_sizes_short }
-import ./small_worlds { small_stock, small_world, world_count }
+import ./small_worlds { occasional_stock, small_min_fill, small_world, world_count }
 import ./worlds { World }
 
 // Checks the rules that every list has to keep, and returns the next run's proposal.
@@ -34,7 +34,7 @@ test "a small shipment gets the usual plan, or else the shortest list that any p
   var lists = 0
   for seed in 0..world_count {
     world = small_world(seed)
-    stock = if seed % 3 == 0 { small_stock(seed) } else { Pile() }
+    stock = occasional_stock(seed, stocked: 1, out_of: 3)
     job = world.job(stock)
     (advice, usual) = (advise_or_make(job), advise(job))
     if usual is not :impossible(_) {
@@ -150,8 +150,8 @@ test "a small shipment gets the shortest list that leaves no thin carton, and a 
   var longer = 0, only_to_fill = 0
   for seed in 0..world_count {
     world = small_world(seed)
-    min_fill = 2 + seed / 2 % 3
-    stock = if seed % 5 < 2 { small_stock(seed) } else { Pile() }
+    min_fill = small_min_fill(seed)
+    stock = occasional_stock(seed, stocked: 2, out_of: 5)
     job = world.job(stock, min_fill)
     (advice, usual) = (advise_or_make(job), advise(job))
     if usual is :ship_as_packed or (usual is :change(proposal) and proposal.thin.is_empty()) {

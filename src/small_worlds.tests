@@ -26,6 +26,8 @@ const two_color_mixes: List<Mix> = [
   Mix { name: "WHITE-S", white: [2, 0] },
 ]
 
+const largest_carton = 3
+
 const destinations: List<Text> = ["Leeds", "Oslo"]
 const allowances: List<Text> = ["0", "1", "2", "3", "10%", "25%", "33.33%", "50%"]
 
@@ -73,6 +75,19 @@ pub fn small_stock(seed: Int) -> Pile {
   }
 
   stock
+}
+
+// Returns a stock for some of the seeds, and none for the rest. If `out_of` is odd, both kinds of
+// world get their share.
+pub fn occasional_stock(seed: Int, stocked: Int, out_of: Int) -> Pile {
+  if seed % out_of < stocked { small_stock(seed) } else { Pile() }
+}
+
+// Returns a minimum fill from `lowest` to one more than any carton holds. The two kinds of world
+// come by turns, so each fill is kept for two seeds, and meets both.
+pub fn small_min_fill(seed: Int, lowest: Int = 2) -> Int {
+  highest = largest_carton + 1
+  lowest + seed / 2 % (highest - lowest + 1)
 }
 
 fn limit_line(edit rng: random.Rng, side: Str, may_narrow: Bool) -> Text {

@@ -1,9 +1,8 @@
 // Thin cartons, which --min-fill keeps out of a plan.
 import server/scenarios { CommandResult, read_file, run_command, write_file }
-import /src/garments { Pile }
 import /src/main { with_program }
 import /src/packers { read_list, rows_under }
-import /src/small_worlds { small_files, small_stock }
+import /src/small_worlds { occasional_stock, small_files }
 import ./by_hand { check_by_hand }
 import ./helpers {
   accepted, polo_order, single_size_order, usual_totals, write_shipment, write_stocked,
@@ -346,7 +345,7 @@ test "with a minimum fill, the printed changes give the saved list, and each thi
   with_program(
     () => for seed in 0..600 {
       files = small_files(seed)
-      stock = write_stocked(files, if seed % 3 == 0 { small_stock(seed) } else { Pile() })
+      stock = write_stocked(files, occasional_stock(seed, stocked: 1, out_of: 3))
       result = run_command("order packing --stock stock --min-fill 3 --out revised")
       if result.exit_code != 1 { continue }
       saved = read_file("revised") else panic("a plan is saved")

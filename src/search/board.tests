@@ -2,7 +2,7 @@ import random
 import /src/audit { Audit }
 import /src/plan { garments_in }
 import /src/repack
-import /src/small_worlds { small_world, world_count }
+import /src/small_worlds { small_min_fill, small_world, world_count }
 import /src/worlds { World }
 
 fn near_order(problem: Problem, edit rng: random.Rng) -> List<Int> {
@@ -13,7 +13,7 @@ test "the board's figures are those of the real cartons" {
   for seed in 0..world_count {
     world = small_world(seed)
     World { order, cartons, .. } = world
-    min_fill = 1 + seed / 2 % 4
+    min_fill = small_min_fill(seed, lowest: 1)
     problem = Problem(world.job(min_fill: min_fill))
     var board = Board(problem), rng = random.new(u64(seed))
     for _ in 0..3 { board.set_all(near_order(problem, edit rng)) }
@@ -43,7 +43,7 @@ test "the board's figures are those of the real cartons" {
 test "ranges never look worse than a choice within them" {
   for seed in 0..world_count {
     world = small_world(seed)
-    problem = Problem(world.job(min_fill: 1 + seed / 2 % 4))
+    problem = Problem(world.job(min_fill: small_min_fill(seed, lowest: 1)))
     var board = Board(problem), rng = random.new(u64(seed))
     board.set_all(near_order(problem, edit rng))
     (cost, broken_rules) = (board.cost, board.broken_rules)

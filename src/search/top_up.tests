@@ -5,7 +5,7 @@ import /src/model
 import /src/order { Order }
 import /src/plan { on_hand }
 import /src/short_worlds { varied_world }
-import /src/small_worlds { small_stock, small_world, world_count }
+import /src/small_worlds { small_min_fill, small_stock, small_world, world_count }
 
 test "on a small order, it lacks the fewest garments that any packing does, and knows it" {
   set_time_limit(120s)
@@ -28,7 +28,7 @@ test "with no thin carton, it lacks the fewest garments that any such packing do
   var longer = 0
   for seed in 0..world_count {
     world = small_world(seed)
-    min_fill = 2 + seed / 2 % 3
+    min_fill = small_min_fill(seed)
     problem = Problem(world.job(min_fill: min_fill))
     fewest = search(problem, usual_effort)
     expected = model.fewest_to_make(world.order, on_hand(world.cartons, Pile()), min_fill)

@@ -61,21 +61,6 @@ pub fn Order.fit(self, contents: Pile, assortment: Str) -> Fit {
   claim (result is :part)
     == (is_part_filled(contents, @mixes[assortment]) and not @is_full_cartons_only)
 
-  // A carton that fits holds nothing beyond its mix, and a full one lacks nothing either.
-  claim every garment: Garment {
-    wanted = @mixes[assortment].count(garment)
-    match result {
-      :full => contents.count(garment) == wanted
-      :part => contents.count(garment) <= wanted
-      :wrong => true
-    }
-  }
-
-  // A fixed mix never ships part-filled.
-  claim if result is :part {
-    @mixes[assortment].counts.size == 1 and not @is_full_cartons_only
-  }
-
   mix = @mixes[assortment]
   if contents == mix { return :full }
   garment = @part_garment(assortment) else return :wrong

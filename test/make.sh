@@ -2,27 +2,21 @@
 # Tops up short shipments at the largest sizes that README.md gives, with the built program,
 # $PROGRAM. The times are tripled here, since other scripts run alongside.
 set -eu
+. "$(dirname "$0")/helpers/checks.sh"
 
 # Runs the case named $1, which has $2 seconds to print a MAKE line that starts with $3. Then adds
 # the list to the stock, and expects a plan whose saved list is acceptable.
 expect_list() {
-  code=0
-  timeout "$2" "$PROGRAM" order packing.csv --stock stock.csv --make --brief > out || code=$?
-  if [ "$code" != 5 ] || ! grep -q "^MAKE: $3" out; then
-    echo "$1: expected 'MAKE: $3', but got exit code $code: $(tail -n 2 out)"
-    exit 1
-  fi
+  echo "$1"
+  expect_exit_within "$2" 5 order packing.csv --stock stock.csv --make --brief
+  grep -q "^MAKE: $3" out || { echo "expected 'MAKE: $3', but got: $(tail -n 2 out)"; exit 1; }
 
   awk '/^Garments to make/ { getline; is_listed = 1; next }
     /^$/ { is_listed = 0 }
     is_listed { printf "%s", $1; for (s = 1; s <= 6; s++) printf ",%d", $2 == "S" s ? $3 : 0; print "" }
   ' out >> stock.csv
-  code=0
-  "$PROGRAM" order packing.csv --stock stock.csv --brief --out revised.csv > out || code=$?
-  if [ "$code" != 1 ] || ! "$PROGRAM" order revised.csv --brief > again; then
-    echo "$1: the next run gave exit code $code: $(tail -n 1 out)"
-    exit 1
-  fi
+  expect_exit 1 order packing.csv --stock stock.csv --brief --out revised.csv
+  expect_revised_is_acceptable
 }
 
 sizes=S1,S2,S3,S4,S5,S6

@@ -1,17 +1,17 @@
 #!/bin/sh
 # Keeps thin cartons out of very large shipments, with the built program, $PROGRAM.
 set -eu
+. "$(dirname "$0")/helpers/checks.sh"
 
 # Runs the case named $1 with the options $2. It has to end with the words $3 and give no warning,
 # and its saved list has to be acceptable, with no carton of fewer than $4 garments.
 expect_plan() {
-  timeout 120 "$PROGRAM" $2 order packing.csv --brief --out revised.csv > out 2> err || true
-  if ! tail -n 1 out | grep -qF "$3" || [ -s err ]; then
-    echo "$1: expected '$3', but got: $(tail -n 1 out) $(cut -c 1-200 err)"
-    exit 1
-  fi
-
-  "$PROGRAM" order revised.csv --brief > again
+  echo "$1"
+  expect_exit 1 $2 order packing.csv --brief --out revised.csv
+  tail -n 1 out > plan
+  expect_text plan "$3"
+  expect_no_warning
+  expect_revised_is_acceptable
   awk -F , -v least="$4" 'NR > 1 && $5 + 0 < least + 0 { print "too few in " $0; exit 1 }' revised.csv
 }
 

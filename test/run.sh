@@ -1,22 +1,7 @@
 #!/bin/sh
 # Tests the output and exit codes of the built program, $PROGRAM. It runs in an empty folder.
 set -eu
-
-# Runs a command, saves what it prints in the files out and err, and checks its exit code.
-expect_exit() {
-  expected_code=$1
-  shift
-  code=0
-  "$@" > out 2> err || code=$?
-  if [ "$code" != "$expected_code" ]; then
-    echo "$*: expected exit code $expected_code, but got $code: $(cat err)"
-    exit 1
-  fi
-}
-
-expect_text() {
-  grep -qF -- "$2" "$1" || { echo "expected '$2' in $1, but got: $(cat "$1")"; exit 1; }
-}
+. "$(dirname "$0")/helpers/checks.sh"
 
 cat > order <<'END'
 sizes S M
@@ -27,15 +12,15 @@ END
 heading=carton,destination,assortment,color,S,M
 
 printf '%s\n' $heading 1-2,Leeds,MIX,Navy,1,2 > exact.csv
-expect_exit 0 "$PROGRAM" order exact.csv
+expect_exit 0 order exact.csv
 expect_text out 'every limit holds'
 
 printf '%s\n' $heading 1,Leeds,MIX,Navy,2,1 2,Leeds,MIX,Navy,0,3 > swapped.csv
-expect_exit 1 "$PROGRAM" order swapped.csv
+expect_exit 1 order swapped.csv
 expect_text out 'NOT ACCEPTABLE: 2 faulty cartons'
 
-expect_exit 2 "$PROGRAM" order missing
+expect_exit 2 order missing
 expect_text err 'no such file or folder'
 
-expect_exit 0 "$PROGRAM" --help
+expect_exit 0 --help
 expect_text out usage

@@ -1,22 +1,12 @@
 #!/bin/sh
 # Plans large shipments with the built program, $PROGRAM. It runs in an empty folder.
 set -eu
-
-expect_exit() {
-  expected_code=$1
-  shift
-  code=0
-  timeout 120 "$PROGRAM" "$@" > out || code=$?
-  if [ "$code" != "$expected_code" ]; then
-    echo "$*: expected exit code $expected_code, but got $code: $(tail -n 1 out)"
-    exit 1
-  fi
-}
+. "$(dirname "$0")/helpers/checks.sh"
 
 expect_working_plan() {
   expect_exit 1 order packing.csv --out revised.csv
   tail -n 1 out > plan
-  expect_exit 0 order revised.csv --brief
+  expect_revised_is_acceptable
 }
 
 heading=carton,destination,color,S,M
@@ -32,11 +22,11 @@ END
 printf '%s\n' $heading 1-600000,Leeds,Navy,400,600 600001-800000,Oslo,Navy,401,599 \
   800001-1000000,Oslo,Navy,399,601 > packing.csv
 expect_working_plan
-grep -qF 'hold back 0, relabel 100,000 and open 400,000' plan
+expect_text plan 'hold back 0, relabel 100,000 and open 400,000'
 
 printf '%s\n' $heading 1-2000000000,Leeds,Navy,1,1 > packing.csv
-expect_exit 2 order packing.csv 2> err
-grep -qF 'more than 1,000,000 cartons' err
+expect_exit 2 order packing.csv
+expect_text err 'more than 1,000,000 cartons'
 
 # 900 order lines, with cartons that are misdirected, short or wrongly mixed.
 awk -v heading=$heading 'BEGIN {

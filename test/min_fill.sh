@@ -2,6 +2,7 @@
 # Keeps thin cartons out of very large shipments, with the built program, $PROGRAM.
 set -eu
 . "$(dirname "$0")/helpers/checks.sh"
+. "$(dirname "$0")/helpers/shipments.sh"
 
 # Runs the case named $1 with the options $2. It has to end with the words $3 and give no warning,
 # and its saved list has to be acceptable, with no carton of fewer than $4 garments.
@@ -15,23 +16,6 @@ expect_plan() {
   awk -F , -v least="$4" 'NR > 1 && $5 + 0 < least + 0 { print "too few in " $0; exit 1 }' revised.csv
 }
 
-heading=carton,destination,assortment,color,M
-
-# Each of $1 stores orders five cartons of 24, and may be $2 short. It gets four, and one of $3
-# garments, or of $4 at every other store. The last carton is marked for no store at all.
-write_stores() {
-  awk -v heading=$heading -v stores="$1" -v short="$2" -v odd="$3" -v even="$4" 'BEGIN {
-    print "sizes M\nassortment SOLID Navy M=24\nlimit destination short=" short > "order"
-    print heading > "packing.csv"
-    for (n = 1; n <= stores; n++) {
-      printf "ship D%d SOLID=5\n", n > "order"
-      printf "%d-%d,D%d,SOLID,Navy,24\n", 5 * n - 4, 5 * n - 1, n > "packing.csv"
-      printf "%d,D%d,SOLID,Navy,%d\n", 5 * n, n, n % 2 ? odd : even > "packing.csv"
-    }
-    print 5 * stores + 1 ",Nowhere,SOLID,Navy,1" > "packing.csv"
-  }'
-}
-
 write_stores 20000 24 2 3
 expect_plan 'a thin carton for each store' '--min-fill 6' 'hold back 20,001, relabel 0 and open 0.' 6
 
@@ -41,5 +25,6 @@ expect_plan 'thin cartons that have to be filled up' '--min-fill 6' 'Then 10,000
 # The most that the files may hold: a million cartons, and nearly a billion garments.
 printf '%s\n' 'sizes M' 'assortment SOLID Navy M=1000' 'ship Leeds SOLID=1000000' 'limit short=1%' \
   > order
-printf '%s\n' $heading 1-999998,Leeds,,Navy,1000 999999-1000000,Leeds,,Navy,2 > packing.csv
+printf '%s\n' $one_size_heading 1-999998,Leeds,,Navy,1000 999999-1000000,Leeds,,Navy,2 \
+  > packing.csv
 expect_plan 'a million cartons' '--make --min-fill 1000000000' 'hold back 2, relabel 0 and open 0.' 1000

@@ -2,6 +2,7 @@
 # Gives the built program, $PROGRAM, shipments that only just have a plan with no thin carton.
 set -eu
 . "$(dirname "$0")/helpers/checks.sh"
+. "$(dirname "$0")/helpers/shipments.sh"
 
 # Runs the case named $1 with the options $2, with --make and without. Each run has to give a plan
 # and no warning, and its saved list has to be acceptable.
@@ -14,16 +15,7 @@ expect_no_thin() {
   done
 }
 
-# Each of 5,000 stores orders five cartons of 24, and has a fifth of 2 or of 20 by turns.
-awk 'BEGIN {
-  print "sizes M\nassortment A Navy M=24\nlimit destination short=22" > "order"
-  print "carton,destination,assortment,color,M\n25001,Nowhere,A,Navy,1" > "packing.csv"
-  for (n = 1; n <= 5000; n++) {
-    printf "ship D%d A=5\n", n > "order"
-    printf "%d-%d,D%d,A,Navy,24\n", 5 * n - 4, 5 * n - 1, n > "packing.csv"
-    printf "%d,D%d,A,Navy,%d\n", 5 * n, n, n % 2 ? 2 : 20 > "packing.csv"
-  }
-}'
+write_stores 5000 22 2 20
 expect_no_thin '5,000 stores' '--min-fill 6'
 
 # better.csv is a packing of the same garments in full cartons.

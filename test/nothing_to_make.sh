@@ -19,7 +19,7 @@ write_stores 5000 22 2 20
 expect_no_thin '5,000 stores' '--min-fill 6'
 
 # better.csv is a packing of the same garments in full cartons.
-cp "$(dirname "$0")"/cases/nine_destinations/* .
+cp "$(dirname "$0")"/cases/full_cartons_need_nothing_made/* .
 mv order.txt order
 expect_exit 0 order better.csv --brief
-expect_no_thin 'nine destinations' '--stock stock.csv --min-fill 18'
+expect_no_thin 'enough for full cartons' '--stock stock.csv --min-fill 18'

@@ -366,12 +366,12 @@ test "with a minimum fill, the printed changes give the saved list, and each thi
   expect plans > 150 and warnings > 10
 }
 
-const five_destinations = embed "../../test/cases/five_destinations/"
-const three_destinations = embed "../../test/cases/three_destinations/"
+const mixes_stay_packed = embed "../../test/cases/mixes_stay_packed/"
+const in_full_cartons = embed "../../test/cases/mixes_stay_packed_in_full_cartons/"
 
 test "a minimum fill doesn't break up hundreds of rightly packed mixed cartons" with scenarios {
   set_time_limit(120s)
-  (files, min_fill) = each((five_destinations, 6), (three_destinations, 24))
+  (files, min_fill) = each((mixes_stay_packed, 6), (in_full_cartons, 24))
   with_program(() => {
     for (name, contents) in files { write_file(name, contents) }
 

@@ -1,4 +1,6 @@
-// What's tried when the usual search gives up, or leaves a thin carton. In order, that's:
+// What's tried when the usual search leaves a thin carton, or gives up on a job that has some
+// stock.
+// In order, that's:
 //
 // 1. the top-up search, which allows no thin carton;
 // 2. both searches, with full cartons only;
@@ -66,6 +68,7 @@ fn in_full_cartons(problem: Problem, without_stock: Problem, effort: Int) -> Lis
     :undecided => search.solve(strict, effort)
   }
 
+  // The usual search only avoids part-filled cartons where it can, so it may have left a thin one.
   :amounts(amounts) = answer else return none
   if problem.left_thin(amounts).is_empty() {
     with_less_work(problem, amounts, effort)
